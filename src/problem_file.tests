@@ -1,0 +1,73 @@
+const sample: Str = """
+  # Roads and vans may come before the places that they name.
+  van Blue capacity 10 load 2 shift 60 base Garage
+  road Garage Dock#1 4   # both ways
+  oneway Dock#1 Café 3
+  depot Garage
+
+  station Dock#1 capacity 20 stock 18 target 10
+  station Café   capacity 12 stock 0  target 6
+  stop 2
+  """
+
+test "every kind of line is read" {
+  problem = parse(sample)
+  expect problem.stations == [
+    Station { name: "Dock#1", capacity: 20, stock: 18, target: 10 },
+    Station { name: "Café", capacity: 12, stock: 0, target: 6 },
+  ]
+  expect problem.vans == [Van { name: "Blue", capacity: 10, load: 2, shift: 60, base: 2 }]
+  expect problem.stop_minutes == 2
+  expect problem.travel.between(2, 0) == 4 and problem.travel.between(0, 2) == 4
+  expect problem.travel.between(0, 1) == 3 and problem.travel.between(1, 0) is none
+}
+
+test "a file from Windows reads the same" {
+  expect parse("\u{feff}" + sample.replace("\n", "\r\n")).stations == parse(sample).stations
+}
+
+test "a stop takes no time unless the file says so" { expect parse("depot A").stop_minutes == 0 }
+
+// Returns what's wrong with `line`, when it's added to the end of the sample.
+fn complaint(line: Str) -> Text {
+  _ = parse("{sample}\n{line}") catch mistake {
+    expect mistake.line == 10
+    return mistake.message
+  }
+
+  "nothing"
+}
+
+test "nothing may start above its capacity" {
+  expect complaint("station S capacity 5 stock 5 target 5") == "nothing"
+  expect complaint("station S capacity 5 stock 6 target 5") == "S's stock is above its capacity"
+  expect complaint("station S capacity 5 stock 5 target 6") == "S's target is above its capacity"
+  expect complaint("van V capacity 5 load 5 shift 0 base Café") == "nothing"
+  expect complaint("van V capacity 5 load 6 shift 0 base Café") == "V's load is above its capacity"
+}
+
+test "nothing may be given twice" {
+  expect complaint("depot Café") == "there are two places called Café"
+  expect complaint("van Blue capacity 1 load 0 shift 1 base Café")
+    == "there are two vans called Blue"
+  expect complaint("oneway Café Dock#1 8") == "nothing"
+  expect complaint("road Café Dock#1 8") == "the time from Dock#1 to Café is given twice"
+  expect complaint("stop 2") == "the time for a stop is given twice"
+}
+
+test "a number has to be whole and in range" {
+  word = each("-1", "1.5", "ten", "4294967296", "99999999999999999999999")
+  expect complaint("road Garage Café {word}")
+    == "expected a whole number from 0 to 4294967295, but found {word}"
+  expect complaint("road Garage Café 4294967295") == "nothing"
+}
+
+test "other mistakes are named" {
+  expect complaint("truck T")
+    == "expected one of station, depot, van, road, oneway, stop, but found truck"
+  expect complaint("station S 5 5 5") == "expected `station NAME capacity N stock N target N`"
+  expect complaint("depot North Yard") == "expected `depot NAME`"
+  expect complaint("road Garage Moon 5") == "there's no station or depot called Moon"
+  expect complaint("road Garage Garage 5") == "a road has to join two different places"
+  expect complaint("depot \u{1b}[2J") == "a name can't contain a control character"
+}
