@@ -1,4 +1,4 @@
-// What the dispatcher knows before the vans set out.
+// What the dispatcher knows before the vans set out, and the routes that answer it.
 import ./travel { Minutes, TravelTimes }
 
 pub type Bikes = Int where 0 <= it <= 4_294_967_295  // The same range as Minutes.
@@ -17,3 +17,11 @@ pub data Problem {
   travel: TravelTimes,
   stop_minutes: Minutes,  // How long each stop takes, however many bikes it moves.
 }
+
+// The bikes that go from a station into a van. A drop is negative.
+pub type Change = Int where -4_294_967_295 <= it <= 4_294_967_295
+
+pub data Stop { station: Size, change: Change }
+
+// One van's stops, in order. A plan has a route for each van, which may be empty.
+pub type Route = List<Stop>

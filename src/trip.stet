@@ -1,0 +1,77 @@
+// Drives one van's route against the clock, from its base and back.
+import ./problem { Problem, Stop }
+
+pub data Trip { arrivals: List<Int>, driving: Int, back_at: Int }
+
+pub type Undrivable = no_way(van: Size, leg: Size) | over_shift(van: Size, back_at: Int)
+
+// Leg i leads to stop i, and one more leads back to the base.
+pub spec fn leg_time(problem: Problem, base: Size, route: [Stop], leg: Int) -> Size? {
+  from = if 0 < leg <= route.size { route[leg - 1].station } else { base }
+  to = if 0 <= leg < route.size { route[leg].station } else { base }
+  problem.travel.between(from, to)
+}
+
+// The minutes at the wheel in the first `legs` legs.
+pub spec fn driven(problem: Problem, base: Size, route: [Stop], legs: Int) -> Int {
+  range_list(0, legs).sum(leg => leg_time(problem, base, route, leg) else 0)
+}
+
+// The minute at which a leg ends, after all the driving and all the stops before it.
+pub spec fn arrival(problem: Problem, base: Size, route: [Stop], leg: Int) -> Int {
+  driven(problem, base, route, leg + 1) + leg * problem.stop_minutes
+}
+
+pub spec fn fits_shift(problem: Problem, van: Int, route: [Stop]) -> Bool {
+  require 0 <= van < problem.vans.size
+
+  base = problem.vans[van].base
+  arrival(problem, base, route, route.size) <= problem.vans[van].shift
+    and every leg in 0..=route.size { leg_time(problem, base, route, leg) is not none }
+}
+
+pub spec fn is_trip_of(trip: Trip, problem: Problem, base: Size, route: [Stop]) -> Bool {
+  trip.driving == driven(problem, base, route, route.size + 1)
+    and trip.back_at == arrival(problem, base, route, route.size)
+    and trip.arrivals.size == route.size
+    and every i, minute in trip.arrivals { minute == arrival(problem, base, route, i) }
+}
+
+pub fn drive(problem: Problem, van: Size, route: [Stop]) -> Trip {
+  require van < problem.vans.size
+
+  // A route is refused if, and only if, a leg can't be driven or the van would be back late.
+  claim succeeds == fits_shift(problem, van, route)
+  claim if succeeds { is_trip_of(result, problem, problem.vans[van].base, route) }
+
+  // Whatever the arithmetic above says, time never runs backward, and no stop is after the shift.
+  claim if succeeds { result.arrivals.is_sorted() }
+  claim if succeeds {
+    every minute in result.arrivals {
+      0 <= minute and minute + problem.stop_minutes <= problem.vans[van].shift
+    }
+  }
+
+  base = problem.vans[van].base
+  var arrivals = List<Int>(), place = base, driving = 0, clock = 0
+  for leg, stop in route {
+    invariant place == if leg == 0 { base } else { route[leg - 1].station }
+    invariant driving == driven(problem, base, route, leg)
+    invariant clock == driving + leg * problem.stop_minutes and clock >= 0
+    invariant every i in 0..leg { leg_time(problem, base, route, i) is not none }
+    invariant arrivals.size == leg and arrivals.is_sorted()
+    invariant every i, minute in arrivals { minute == arrival(problem, base, route, i) }
+    invariant every minute in arrivals { 0 <= minute and minute + problem.stop_minutes <= clock }
+
+    minutes = problem.travel.between(place, stop.station) else fail Undrivable.no_way(van, leg)
+    arrivals.push(clock + minutes)
+    driving += minutes
+    clock += minutes + problem.stop_minutes
+    place = stop.station
+  }
+
+  way_back = problem.travel.between(place, base) else fail Undrivable.no_way(van, route.size)
+  back_at = clock + way_back
+  if back_at > problem.vans[van].shift { fail Undrivable.over_shift(van, back_at) }
+  Trip { arrivals, driving: driving + way_back, back_at }
+}
