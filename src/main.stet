@@ -6,13 +6,15 @@ import ./checker { Rejection }
 import ./ledger { Ledger }
 import ./lines { Mistake }
 import ./plan_file
+import ./planner
 import ./problem { Problem }
 import ./problem_file
 import ./report
 
 // Plans van routes that rebalance shared bikes among docking stations, and checks such plans.
 type Command =
-  | check(problem: cli.File, plan: cli.FileOrDash)   // replay a plan, and check its ledger too
+  | plan(problem: cli.File)  // find routes, and print them with their ledger
+  | check(problem: cli.File, plan: cli.FileOrDash)  // replay a plan, and check its ledger too
   | replay(problem: cli.File, plan: cli.FileOrDash)  // print an edited plan with a new ledger
 
 Command is cli.Cli
@@ -34,6 +36,7 @@ fn main() -> u8 {
 
 fn run(command: Command) {
   output = match command {
+    :plan(problem_name) => make_plan(read_problem(problem_name))
     :check(problem_name, plan_name) => check_plan(read_problem(problem_name), plan_name)
     :replay(problem_name, plan_name) => replay_plan(read_problem(problem_name), plan_name)
   }
@@ -42,6 +45,8 @@ fn run(command: Command) {
     fail Failure { exit_code: exit_output_lost, message: "the output is incomplete: {e}" }
   }
 }
+
+fn make_plan(problem: Problem) -> Text { plan_text(problem, planner.plan(problem)) }
 
 fn check_plan(problem: Problem, file: cli.FileOrDash) -> Text {
   text = read_text(file.path(), file.text())

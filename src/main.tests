@@ -11,6 +11,16 @@ fn refusal(exit_code: u8, message: Str) -> CommandResult {
   CommandResult { exit_code, stderr: "rebalance: {message}\n" }
 }
 
+test "plan prints what it can do, even if targets are missed, and check accepts it" with scenarios {
+  with_tool(() => {
+    planned = run_command("plan town")
+    expect planned.exit_code == 0 and planned.stderr == ""
+    expect planned.stdout.contains("off target:   21 bikes before, 2 after")
+    expect planned.stdout.contains("\nunbalanced ")
+    expect run_command("check town -", input: planned.stdout).stdout.contains("ledger is right")
+  })
+}
+
 test "check passes a good plan, and says how it ends" with scenarios {
   with_tool(() => {
     expect run_command("check town plan") == CommandResult {
