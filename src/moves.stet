@@ -1,0 +1,191 @@
+// Suggests small random changes to the order of the vans' stations. Nothing here has to be
+// drivable or useful, since the search tries each suggestion before it keeps it.
+import parallel
+import random { Rng }
+import ./problem { Problem, Stop }
+import ./tour { Tour }
+
+const neighbors_per_place = 40
+
+// Says which stations are worth trying next to a place.
+pub type Neighbors {
+  off_target: List<Size>,
+  nearest: List<List<Size>>,  // For each station and base, with the nearest first.
+}
+
+// Returns none if every station is on its target.
+pub fn Neighbors.of(problem: Problem) -> Neighbors? {
+  var off_target = List<Size>()
+  for at, station in problem.stations {
+    if station.stock != station.target { off_target.push(at) }
+  }
+
+  if off_target.is_empty() { return none }
+  places = max(problem.stations.size, problem.vans.map(van => van.base + 1).max() else 0)
+  nearest = parallel.filled_by(places, place => nearest_to(problem, place, off_target))
+  Neighbors { off_target, nearest }
+}
+
+fn nearest_to(problem: Problem, place: Size, stations: [Size]) -> List<Size> {
+  var reachable = stations.filter_map(station => {
+    if station == place { return none }
+    (try problem.travel.between(place, station), station)
+  })
+
+  reachable.sort_by_int(((minutes, _)) => minutes)
+  reachable.first_items(neighbors_per_place).map(((_, station)) => station)
+}
+
+// Usually picks a close station, but may pick any, so that none is out of the search's reach.
+fn Neighbors.pick(self, place: Size, edit rng: Rng) -> Size {
+  close = @nearest[place]
+  if close.is_empty() or rng.below(10) == 0 { return @off_target[rng.below(@off_target.size)] }
+  close[rng.below(1 + rng.below(close.size))]
+}
+
+pub data Order { van: Size = 0, stations: List<Size> = [] }
+
+// New orders for one van, or for two different ones. The first gets first pick of the bikes.
+// One Move is used over and over, so that the search doesn't allocate.
+pub type Move { orders: [Order; 2] = [Order {}, Order {}], count: Size = 0 }
+
+pub fn Move.new() -> Move { Move {} }
+
+pub fn Move.changes(self) -> [Order] { @orders[..@count] }
+
+// A position in a van's tour, just before the stop with this index.
+data Gap { van: Size, index: Size }
+
+// `last_visitor` has a van that has been to each station. It's only a hint, and may be out of date.
+pub fn Move.choose(
+  edit self,
+  problem: Problem,
+  neighbors: Neighbors,
+  tours: [Tour],
+  last_visitor: [Size],
+  edit rng: Rng,
+) {
+  @count = 0
+  van = rng.below(tours.size)
+  stops = tours[van].stops
+  gap = Gap { van, index: rng.below(stops.size + 1) }
+  place = if gap.index == 0 { problem.vans[van].base } else { stops[gap.index - 1].station }
+  station = neighbors.pick(place, edit rng)
+  visit = find_stop(tours, last_visitor[station], station, edit rng)
+
+  kind = rng.below(10)
+  if kind == 0 {
+    @replace_run(stops, gap, run_length(stops.size - gap.index, edit rng), [])
+  } else if kind >= 3 and visit is some(other) {
+    @bring_together(tours, gap, other, edit rng)
+  } else {
+    added = [station, neighbors.pick(station, edit rng)]
+    removed = if rng.below(2) == 0 { 0 } else { run_length(stops.size - gap.index, edit rng) }
+    @replace_run(stops, gap, removed, added[..1 + rng.below(2)])
+
+    // If another van serves that station, it makes do with what this one leaves.
+    if visit is some(other) and other.van != van {
+      @replace_run(tours[other.van].stops, other, 0, [])
+    }
+  }
+}
+
+// Finds one of the van's stops at this station, if it has any.
+fn find_stop(tours: [Tour], van: Size, station: Size, edit rng: Rng) -> Gap? {
+  stops = tours[van].stops
+  start = rng.below(stops.size + 1)
+  if stops[start..].find_where(stop => stop.station == station) is some(offset) {
+    return Gap { van, index: start + offset }
+  }
+
+  Gap { van, index: try stops[..start].find_where(stop => stop.station == station) }
+}
+
+// Picks how many stops in a row to work on: usually a few, and sometimes all that are `available`.
+fn run_length(available: Size, edit rng: Rng) -> Size {
+  match rng.below(8) {
+    0 => available
+    1 => min(available, 1 + rng.below(available + 1))
+    else => min(available, 1 + rng.below(1 + rng.below(5)))
+  }
+}
+
+// Rearranges the tours so that the stop at `other` comes next to the one before `gap`.
+fn Move.bring_together(edit self, tours: [Tour], gap: Gap, other: Gap, edit rng: Rng) {
+  if gap.van != other.van { return @trade_runs(tours, gap, other, edit rng) }
+
+  stops = tours[gap.van].stops
+  low = min(gap.index, other.index)
+  high = max(gap.index, other.index)
+  edit order = @start(gap.van)
+  order.add(stops[..low])
+  if rng.below(3) == 0 {
+    (start, end) = if gap.index <= other.index { (low, high + 1) } else { (low + 1, high) }
+    order.add(stops[low..start])
+    order.add_reversed(stops[start..end])
+    order.add(stops[end..])
+    return
+  }
+
+  // Two runs change places. The one at the gap is often empty, so that the other just moves.
+  var low_size = run_length(high - low, edit rng)
+  var high_size = run_length(stops.size - high, edit rng)
+  if rng.below(3) > 0 {
+    if gap.index == low { low_size = 0 } else { high_size = 0 }
+  }
+
+  order.add_either_way(stops[high..high + high_size], edit rng)
+  order.add(stops[low + low_size..high])
+  order.add_either_way(stops[low..low + low_size], edit rng)
+  order.add(stops[high + high_size..])
+}
+
+// Two vans trade runs of stops. The first one's is often empty, so that it just takes over work.
+fn Move.trade_runs(edit self, tours: [Tour], gap: Gap, other: Gap, edit rng: Rng) {
+  ours = tours[gap.van].stops
+  theirs = tours[other.van].stops
+  (our_end, their_end) = match rng.below(5) {
+    0 => (ours.size, theirs.size)
+    1 | 2 => (gap.index, other.index + run_length(theirs.size - other.index, edit rng))
+    else => (
+      gap.index + run_length(ours.size - gap.index, edit rng),
+      other.index + run_length(theirs.size - other.index, edit rng),
+    )
+  }
+
+  edit first = @start(gap.van)
+  first.add(ours[..gap.index])
+  first.add_either_way(theirs[other.index..their_end], edit rng)
+  first.add(ours[our_end..])
+
+  edit second = @start(other.van)
+  second.add(theirs[..other.index])
+  second.add_either_way(ours[gap.index..our_end], edit rng)
+  second.add(theirs[their_end..])
+}
+
+fn Move.replace_run(edit self, stops: [Stop], gap: Gap, removed: Size, added: [Size]) {
+  edit order = @start(gap.van)
+  order.add(stops[..gap.index])
+  order.stations.extend(added)
+  order.add(stops[gap.index + removed..])
+}
+
+fn Move.start(edit self, van: Size) -> edit Order {
+  @count += 1
+  @orders[@count - 1].van = van
+  @orders[@count - 1].stations.clear()
+  @orders[@count - 1]
+}
+
+fn Order.add(edit self, stops: [Stop]) {
+  for stop in stops { @stations.push(stop.station) }
+}
+
+fn Order.add_reversed(edit self, stops: [Stop]) {
+  for stop in reverse stops { @stations.push(stop.station) }
+}
+
+fn Order.add_either_way(edit self, stops: [Stop], edit rng: Rng) {
+  if rng.below(4) == 0 { @add_reversed(stops) } else { @add(stops) }
+}
