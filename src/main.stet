@@ -13,11 +13,17 @@ import ./report
 
 // Plans van routes that rebalance shared bikes among docking stations, and checks such plans.
 type Command =
-  | plan(problem: cli.File)  // find routes, and print them with their ledger
+  | plan(problem: cli.File, SearchOptions)  // find routes, and print them with their ledger
   | check(problem: cli.File, plan: cli.FileOrDash)  // replay a plan, and check its ledger too
   | replay(problem: cli.File, plan: cli.FileOrDash)  // print an edited plan with a new ledger
 
+data SearchOptions {
+  effort: u32 = 100,  // how long to search; 0 gives a quick first draft
+  seed: Int = 1,      // another seed may find another plan
+}
+
 Command is cli.Cli
+SearchOptions is cli.Cli
 
 data Failure { exit_code: u8, message: Text }
 
@@ -36,7 +42,7 @@ fn main() -> u8 {
 
 fn run(command: Command) {
   output = match command {
-    :plan(problem_name) => make_plan(read_problem(problem_name))
+    :plan(problem_name, options) => make_plan(read_problem(problem_name), options)
     :check(problem_name, plan_name) => check_plan(read_problem(problem_name), plan_name)
     :replay(problem_name, plan_name) => replay_plan(read_problem(problem_name), plan_name)
   }
@@ -46,7 +52,9 @@ fn run(command: Command) {
   }
 }
 
-fn make_plan(problem: Problem) -> Text { plan_text(problem, planner.plan(problem)) }
+fn make_plan(problem: Problem, options: SearchOptions) -> Text {
+  plan_text(problem, planner.plan(problem, options.effort, options.seed))
+}
 
 fn check_plan(problem: Problem, file: cli.FileOrDash) -> Text {
   text = read_text(file.path(), file.text())

@@ -13,7 +13,7 @@ fn refusal(exit_code: u8, message: Str) -> CommandResult {
 
 test "plan prints what it can do, even if targets are missed, and check accepts it" with scenarios {
   with_tool(() => {
-    planned = run_command("plan town")
+    planned = run_command("plan town --effort 1")
     expect planned.exit_code == 0 and planned.stderr == ""
     expect planned.stdout.contains("off target:   21 bikes before, 2 after")
     expect planned.stdout.contains("\nunbalanced ")

@@ -3,7 +3,7 @@ import ./problem_file
 import ./samples { drop, pick }
 import ./travel { Road, TravelTimes }
 
-fn plan_for(text: Str) -> Ledger { plan(problem_file.parse(text)) }
+fn plan_for(text: Str) -> Ledger { plan(problem_file.parse(text), effort: 1, seed: 1) }
 
 test "a small van makes several trips" {
   expect plan_for("""
@@ -77,11 +77,49 @@ test "any town gets a plan, whose every stop brings a station nearer its target"
 ) {
   town = sketch.problem()
   var stocks = town.stations.map(station => Int(station.stock))
-  for visit in plan(town).timetable.visits {
+  for visit in plan(town, effort: 1, seed: 1).timetable.visits {
     at = visit.stop.station
     gap_before = (stocks[at] - town.stations[at].target).abs()
     stocks[at] -= visit.stop.change
     expect visit.stop.change != 0
     expect (stocks[at] - town.stations[at].target).abs() == gap_before - visit.stop.change.abs()
   }
+}
+
+test "the search finds the short way round, where the greedy draft zigzags" {
+  town = problem_file.parse("""
+    station A capacity 9 stock 0 target 1
+    station B capacity 9 stock 0 target 9
+    station C capacity 9 stock 0 target 1
+    station D capacity 9 stock 0 target 1
+    depot Yard
+    van Red capacity 12 load 12 shift 99 base Yard
+    road Yard A 2
+    road A B 2
+    road B C 2
+    road C D 3
+    road D Yard 2
+    """)
+  expect plan(town, effort: 0, seed: 1).timetable.trips[0].driving > 11
+  expect plan(town, effort: 1, seed: 1).timetable.trips[0].driving == 11
+}
+
+test "a far station is served even for one bike, if the shift allows" {
+  expect plan_for("""
+    station Near capacity 9 stock 0 target 2
+    station Far capacity 9 stock 0 target 1
+    van Red capacity 3 load 3 shift 2000 base Near
+    road Near Far 1000
+    """).stocks
+    == [2, 1]
+}
+
+test "the search is never worse than the draft, and a seed repeats its plan" (
+  sketch: TownSketch,
+  seed: Int,
+) {
+  town = sketch.problem()
+  tours = find_tours(town, 1, seed)
+  expect annealing.score(tours) <= annealing.score(find_tours(town, 0, seed))
+  expect tours == find_tours(town, 1, seed)
 }

@@ -1,0 +1,131 @@
+// Improves tours by simulated annealing: it keeps each move that helps, and at first some that
+// don't, so as to get out of dead ends.
+import random { Rng }
+import ./moves { Move, Neighbors }
+import ./problem { Problem }
+import ./tour { Excess, Tour }
+
+// Lower is better. Balance comes first, then driving, and then the number of stops.
+pub type Score = (Int, Int, Int)
+
+pub fn score(tours: [Tour]) -> Score {
+  (-tours.sum(t => t.moved), tours.sum(t => t.driving), tours.sum(t => t.stops.size))
+}
+
+// Both are in minutes. A move that wastes `temperature` minutes is kept about one time in three.
+data Climate { temperature: F64, bike_worth: F64 }
+
+const stages = 100
+const first_strict_stage = 85     // From here on, no bike is given up to save time.
+const first_polishing_stage = 97  // Here the search goes back to the best tours so far.
+
+// Work is counted in stops that are tried, so that long tours don't make the search slow.
+const work_per_move = 10
+
+type Search {
+  tours: List<Tour>,
+  excess: Excess,
+  last_visitor: List<Size>,
+  trials: [Tour; 2],  // The tours that the latest move leads to.
+  best: List<Tour>,
+  best_score: Score,
+}
+
+// Returns the best tours that it sees, which are never worse than `start`.
+pub fn improve(
+  problem: Problem,
+  neighbors: Neighbors,
+  start: [Tour],
+  work: Int,
+  edit rng: Rng,
+) -> List<Tour> {
+  var search = Search(problem, start), move = Move()
+  pace = minutes_per_stop(problem, start)
+  for stage in 0..stages {
+    if stage == first_polishing_stage { search = Search(problem, search.best) }
+    climate = climate_at(stage, pace)
+    var work_left = work / stages
+    while work_left > 0 {
+      move.choose(problem, neighbors, search.tours, search.last_visitor, edit rng)
+      search.try_move(problem, move, climate, edit rng)
+      work_left -= work_per_move + move.changes().sum(order => order.stations.size)
+    }
+  }
+
+  search.best
+}
+
+// This sets the scale of the search, so that it works alike in a village and across a region.
+fn minutes_per_stop(problem: Problem, tours: [Tour]) -> F64 {
+  F64(1 + tours.sum(t => t.minutes(problem))) / F64(1 + tours.sum(t => t.stops.size))
+}
+
+// Bikes are cheap at first, so that a tour can give some up on its way to a better shape. By the
+// end, one bike is worth more than any shift. The factors were tuned on random towns of 60 to 400
+// stations, with both short and long shifts.
+fn climate_at(stage: Int, pace: F64) -> Climate {
+  progress = F64(stage) / F64(stages)
+  Climate {
+    temperature: pace * glide(0.6, 0.03, progress),
+    bike_worth: if stage < first_strict_stage { pace * glide(0.18, 4.0, progress) } else { 1e12 },
+  }
+}
+
+// Goes from `start` to `end` by equal ratios, as `progress` goes from 0 to 1.
+fn glide(start: F64, end: F64, progress: F64) -> F64 { start * (end / start).pow(progress) }
+
+fn Search.new(problem: Problem, tours: [Tour]) -> Search {
+  var excess = tour.starting_excess(problem)
+  var last_visitor = List<Size>.filled(problem.stations.size, 0)
+  for van, planned in tours {
+    planned.reserve(edit excess)
+    for stop in planned.stops { last_visitor[stop.station] = van }
+  }
+
+  Search {
+    tours,
+    excess,
+    last_visitor,
+    trials: [Tour.idle(), Tour.idle()],
+    best: tours,
+    best_score: score(tours),
+  }
+}
+
+fn Search.try_move(edit self, problem: Problem, move: Move, climate: Climate, edit rng: Rng) {
+  orders = move.changes()
+  for order in orders { @tours[order.van].release(edit @excess) }
+
+  var tried = 0, fits = true, more_bikes = 0, more_minutes = 0
+  while fits and tried < orders.size {
+    order = orders[tried]
+    edit trial = @trials[tried]
+    fits = trial.follow(problem, problem.vans[order.van], order.stations, edit @excess)
+    more_bikes += trial.moved - @tours[order.van].moved
+    more_minutes += trial.minutes(problem) - @tours[order.van].minutes(problem)
+    tried += 1
+  }
+
+  if fits and climate.accepts(more_bikes, more_minutes, edit rng) { return @keep_trials(move) }
+
+  for trial in @trials[..tried] { trial.release(edit @excess) }
+  for order in orders { @tours[order.van].reserve(edit @excess) }
+}
+
+fn Climate.accepts(self, more_bikes: Int, more_minutes: Int, edit rng: Rng) -> Bool {
+  loss = F64(more_minutes) - @bike_worth * F64(more_bikes)
+  loss <= 0.0 or (loss < 20.0 * @temperature and rng.chance((-loss / @temperature).exp()))
+}
+
+fn Search.keep_trials(edit self, move: Move) {
+  for at, order in move.changes() {
+    swap(edit @tours[order.van], edit @trials[at])
+    for stop in @tours[order.van].stops { @last_visitor[stop.station] = order.van }
+  }
+
+  new_score = score(@tours)
+  if new_score < @best_score {
+    @best = @tours
+    @best_score = new_score
+  }
+}
