@@ -31,16 +31,18 @@ type Search {
   best_score: Score,
 }
 
-// Returns the best tours that it sees, which are never worse than `start`.
+// Returns the best tours that it sees, which are never worse than `start`. A `boldness` above 1
+// makes it try longer detours.
 pub fn improve(
   problem: Problem,
   neighbors: Neighbors,
   start: [Tour],
   work: Int,
+  boldness: F64,
   edit rng: Rng,
 ) -> List<Tour> {
   var search = Search(problem, start), move = Move()
-  pace = minutes_per_stop(problem, start)
+  pace = boldness * minutes_per_stop(problem, start)
   for stage in 0..stages {
     if stage == first_polishing_stage { search = Search(problem, search.best) }
     climate = climate_at(stage, pace)

@@ -18,8 +18,8 @@ type Command =
   | replay(problem: cli.File, plan: cli.FileOrDash)  // print an edited plan with a new ledger
 
 data SearchOptions {
-  effort: u32 = 100,  // how long to search; 0 gives a quick first draft
-  seed: Int = 1,      // another seed may find another plan
+  effort: u32 = planner.default_effort,  // how long to search; 0 gives a quick first draft
+  seed: Int = 1,                         // another seed may find another plan
 }
 
 Command is cli.Cli

@@ -8,10 +8,14 @@ import ./moves { Neighbors }
 import ./problem { Problem }
 import ./tour { Tour }
 
-// This doesn't follow the number of cores, so that a seed gives the same plan on any machine.
-const searches = 4
+// There's one search for each of these. The calm ones do best in large towns, and the bold ones
+// find the far-off trades that small towns need. Their number doesn't follow the number of cores,
+// so that a seed gives the same plan however many there are.
+const boldnesses: [F64; 4] = [0.8, 1.2, 3.0, 10.0]
 
-const work_per_station = 5_000
+// Effort counts work and not seconds, for the same reason.
+pub const default_effort: u32 = 100
+const work_per_station = 5_000  // For each unit of effort.
 
 pub fn plan(problem: Problem, effort: u32, seed: Int) -> Ledger {
   routes = find_tours(problem, effort, seed).map(tour => tour.stops)
@@ -23,9 +27,9 @@ fn find_tours(problem: Problem, effort: u32, seed: Int) -> List<Tour> {
   if problem.vans.is_empty() { return draft }
   neighbors = Neighbors.of(problem) else return draft
   work = work_per_station * Int(effort) * problem.stations.size
-  results = parallel.filled_by(searches, index => {
+  results = parallel.filled_by(boldnesses.size, index => {
     var rng = random.stream(seed, index)
-    annealing.improve(problem, neighbors, draft, work, edit rng)
+    annealing.improve(problem, neighbors, draft, work, boldnesses[index], edit rng)
   })
 
   results.min_by(tours => annealing.score(tours)) else panic("there's more than one search")

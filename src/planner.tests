@@ -123,3 +123,96 @@ test "the search is never worse than the draft, and a seed repeats its plan" (
   expect annealing.score(tours) <= annealing.score(find_tours(town, 0, seed))
   expect tours == find_tours(town, 1, seed)
 }
+
+// A point in the exhaustive search below, which runs the vans one after another.
+data Progress { van: Int, place: Int, load: Int, clock: Int, stocks: List<Int>, driving: Int }
+
+// Tries every order of stops, and every number of bikes that goes toward a target. Returns the
+// fewest bikes that can be left off target, and the least driving that does it.
+fn best_possible(town: Problem) -> (Int, Int) {
+  stocks = town.stations.map(station => Int(station.stock))
+  var waiting: List<Progress> = [setting_out(town, 0, stocks, 0)], seen = Set<Progress>()
+  var best = (bikes_off_target(town, stocks), 0)
+  while waiting.pop() is some(now) {
+    if not seen.add(now) { continue }
+    van = town.vans[now.van]
+    if town.travel.between(now.place, van.base) is some(back) and now.clock + back <= van.shift {
+      outcome = (bikes_off_target(town, now.stocks), now.driving + back)
+      if outcome < best { best = outcome }
+      if now.van + 1 < town.vans.size {
+        waiting.push(setting_out(town, now.van + 1, now.stocks, now.driving + back))
+      }
+    }
+
+    for at, station in town.stations {
+      minutes = town.travel.between(now.place, at) else continue
+      clock = now.clock + minutes + town.stop_minutes
+      over = now.stocks[at] - station.target
+      for change in min(over, 0)..=max(over, 0) {
+        load = now.load + change
+        if change == 0 or clock > van.shift or not 0 <= load <= van.capacity { continue }
+        var next = Progress { ..now, place: at, load, clock, driving: now.driving + minutes }
+        next.stocks[at] -= change
+        waiting.push(next)
+      }
+    }
+  }
+
+  best
+}
+
+fn setting_out(town: Problem, van: Int, stocks: [Int], driving: Int) -> Progress {
+  Progress { van, place: town.vans[van].base, load: town.vans[van].load, clock: 0, stocks, driving }
+}
+
+fn bikes_off_target(town: Problem, stocks: [Int]) -> Int {
+  var total = 0
+  for at, station in town.stations { total += (stocks[at] - station.target).abs() }
+  total
+}
+
+// Four stations on a grid of streets, and two vans that compete for them.
+fn village(seed: Int) -> Problem {
+  var rng = random.new(seed), text = "stop {rng.below(3)}\n", corners = List<(Int, Int)>()
+  for at in 0..4 {
+    text.add("station S{at} capacity 5 stock {rng.below(6)} target {rng.below(6)}\n")
+    (x, y) = (rng.below(7), rng.below(7))
+    for other, (other_x, other_y) in corners {
+      text.add("road S{at} S{other} {(x - other_x).abs() + (y - other_y).abs()}\n")
+    }
+
+    corners.push((x, y))
+  }
+
+  for at in 0..2 {
+    text.add("van V{at} capacity {rng.between(2, 4)} load {rng.below(3)}")
+    text.add(" shift {rng.between(10, 30)} base S{rng.below(4)}\n")
+  }
+
+  problem_file.parse(text)
+}
+
+fn outcome_of_search(town: Problem) -> (Int, Int) {
+  planned = plan(town, default_effort, seed: 1)
+  left = bikes_off_target(town, planned.stocks.map(stock => Int(stock)))
+  (left, planned.timetable.trips.sum(trip => trip.driving))
+}
+
+// The search doesn't promise the best plan, so this guards against its getting worse.
+test "in villages, the search does as well as trying everything" {
+  set_time_limit(120s)
+  town = village(each(0..20))
+  expect outcome_of_search(town) == best_possible(town)
+}
+
+test "the bold searches solve villages where calm ones got stuck" {
+  set_time_limit(120s)
+  town = village(each(70, 254, 539, 544, 784, 940, 1067, 1231, 1374, 1431, 1497))
+  expect outcome_of_search(town) == best_possible(town)
+}
+
+// It's the only miss among villages 0 to 1,499.
+test "village 967 is balanced, though with more driving than it needs" {
+  expect best_possible(village(967)) == (0, 10)
+  expect outcome_of_search(village(967)) <= (0, 14)
+}
