@@ -21,6 +21,16 @@ test "plan prints what it can do, even if targets are missed, and check accepts 
   })
 }
 
+test "a plan reads back whatever its stations and vans are called" with scenarios {
+  name = each("ledger", "route", "pick", "7", "->", "Dock#1", "東京", "e\u{301}\u{200b}")
+  with_tool(() => {
+    write_file("odd", samples.town.replace("Hill", name).replace("Red", name))
+    planned = run_command("plan odd --effort 1").stdout
+    expect planned.contains("route {name}\n  pick 8 {name}\n")
+    expect run_command("check odd -", input: planned).stdout.contains("ledger is right")
+  })
+}
+
 test "check passes a good plan, and says how it ends" with scenarios {
   with_tool(() => {
     expect run_command("check town plan") == CommandResult {

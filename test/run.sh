@@ -35,6 +35,19 @@ sed 's/pick 5 Hill/pick 6 Hill/' replayed > edited
 expect_exit 1 "$PROGRAM" check town edited
 expect_text err 'edited:2: at minute 0, Red can'"'"'t pick 6 at Hill'
 
+# This is README.md's example.
+harbor=$(dirname "$0")/../examples/harbor.txt
+expect_exit 0 "$PROGRAM" plan "$harbor"
+mv out planned
+expect_exit 0 "$PROGRAM" check "$harbor" planned
+expect_text out 'off target:   41 bikes before, 5 after'
+expect_text out 'driving:      52 min'
+
+if [ -w /dev/full ]; then
+  expect_exit 3 sh -c '"$PROGRAM" plan town > /dev/full'
+  expect_text err 'the output is incomplete'
+fi
+
 expect_exit 2 "$PROGRAM" check town missing
 expect_text err 'no such file or folder'
 

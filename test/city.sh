@@ -1,0 +1,73 @@
+#!/bin/sh
+# Plans and checks large problems with the built program, $PROGRAM. It runs in an empty folder.
+set -e
+
+# Prints a problem with ROWS x COLUMNS stations and VANS vans. With `all`, it gives a time for every
+# pair of stations, and otherwise only for the streets of the grid.
+city() {
+  awk -v rows="$1" -v columns="$2" -v vans="$3" -v pairs="$4" '
+    function draw(n) { seed = (seed * 16807) % 2147483647; return seed % n }
+    function apart(a, b) { return a < b ? b - a : a - b }
+    BEGIN {
+      seed = 1
+      count = rows * columns
+      print "stop 3"
+      for (i = 0; i < count; i++) {
+        half = 6 + draw(15)
+        print "station S" i, "capacity", 2 * half, "stock", draw(2 * half + 1), "target", half
+        if (pairs == "all") {
+          for (j = 0; j < i; j++) {
+            blocks = apart(i % columns, j % columns) + apart(int(i / columns), int(j / columns))
+            print "road S" i, "S" j, 2 * blocks
+          }
+        } else {
+          if (i % columns > 0) print "road S" i, "S" i - 1, 1 + draw(3)
+          if (i >= columns) print "road S" i, "S" i - columns, 1 + draw(3)
+        }
+      }
+      for (i = 0; i < vans; i++) {
+        print "van V" i, "capacity 25 load 12 shift 480 base S" draw(count)
+      }
+    }'
+}
+
+# Plans the problem, checks the plan, and sets `left` and `driving` from the check's report.
+plan_and_check() {
+  "$PROGRAM" plan "$@" > plan
+  "$PROGRAM" check "$1" plan > verdict
+  grep -q 'Its ledger is right' verdict
+  left=$(awk '/^off target:/ { print $6 }' verdict)
+  driving=$(awk '/^driving:/ { print $2 }' verdict)
+  echo "$*: $left bikes off target, $driving minutes of driving"
+}
+
+# In a city of 2,000 stations, all that's left is the surplus that the vans have no room for. That
+# takes much less driving than the first draft does.
+city 40 50 40 streets > grid
+no_room_for=$(awk '/^station/ { n += $6 - $8 } /^van/ { n -= $4 - $6 } END { print n }' grid)
+plan_and_check grid --effort 0
+draft_driving=$driving
+plan_and_check grid --effort 20
+[ "$left" -eq "$no_room_for" ]
+[ $((driving * 100)) -le $((draft_driving * 80)) ]
+
+# A full table of times has half a million lines. Five vans can't finish, but beat the first draft.
+city 25 40 5 all > table
+plan_and_check table --effort 0
+draft_left=$left
+plan_and_check table --effort 20
+[ "$left" -lt "$draft_left" ]
+
+# Every number is as large as it may be.
+most=4294967295
+cat > huge <<END
+station Full capacity $most stock $most target 0
+station Empty capacity $most stock 0 target $most
+station Remote capacity $most stock $most target 0
+van Giant capacity $most load $most shift $most base Full
+van Tiny capacity 1 load 0 shift $most base Full
+road Full Empty 0
+road Empty Remote $most
+END
+plan_and_check huge
+[ "$left" -eq "$most" ]
