@@ -27,6 +27,7 @@ type Search {
   excess: Excess,
   last_visitor: List<Size>,
   trials: [Tour; 2],  // The tours that the latest move leads to.
+  score: Score,  // Of `tours`. It's kept up to date, so that a large fleet doesn't slow each move.
   best: List<Tour>,
   best_score: Score,
 }
@@ -89,6 +90,7 @@ fn Search.new(problem: Problem, tours: [Tour]) -> Search {
     excess,
     last_visitor,
     trials: [Tour.idle(), Tour.idle()],
+    score: score(tours),
     best: tours,
     best_score: score(tours),
   }
@@ -121,13 +123,17 @@ fn Climate.accepts(self, more_bikes: Int, more_minutes: Int, edit rng: Rng) -> B
 
 fn Search.keep_trials(edit self, move: Move) {
   for at, order in move.changes() {
-    swap(edit @tours[order.van], edit @trials[at])
-    for stop in @tours[order.van].stops { @last_visitor[stop.station] = order.van }
+    edit kept = @tours[order.van]
+    edit trial = @trials[at]
+    @score.0 -= trial.moved - kept.moved
+    @score.1 += trial.driving - kept.driving
+    @score.2 += trial.stops.size - kept.stops.size
+    swap(edit kept, edit trial)
+    for stop in kept.stops { @last_visitor[stop.station] = order.van }
   }
 
-  new_score = score(@tours)
-  if new_score < @best_score {
+  if @score < @best_score {
     @best = @tours
-    @best_score = new_score
+    @best_score = @score
   }
 }

@@ -1,0 +1,16 @@
+import ./first_draft
+import ./problem_file
+import ./samples
+
+test "the search's running totals stay in step with its tours" (seed: Int) {
+  town = problem_file.parse(samples.town)
+  neighbors = Neighbors.of(town) else panic("it's off target")
+  var search = Search(town, first_draft.tours(town)), move = Move(), rng = random.new(seed)
+  for _ in 0..100 {
+    move.choose(town, neighbors, search.tours, search.last_visitor, edit rng)
+    search.try_move(town, move, Climate { temperature: 10.0, bike_worth: 2.0 }, edit rng)
+    recounted = Search(town, search.tours)
+    expect search.score == recounted.score and search.excess == recounted.excess
+    expect search.best_score == score(search.best) and search.best_score <= search.score
+  }
+}
