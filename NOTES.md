@@ -21,3 +21,17 @@
 6. I get a plan even when the targets can't all be met, and it names each station that's left off
    its target.
 7. The planner never moves a station away from its target, or past it.
+
+## Other rules that a user would notice
+- A van that arrives at a station where it's already standing, or at its own base, drives 0 minutes,
+  but still spends the time for a stop.
+- A van may fix a surplus by keeping the bikes on board. They're counted in the report, but not as
+  off target.
+- Among plans with the same balance and the same driving, the planner prefers fewer stops.
+- The planner never hands bikes from one van to another through a station. A plan that's edited by
+  hand may, and may move a station away from its target. Vans can't wait, but `pick 0` is a stop.
+- The check reports only the first fault. It looks at each van's roads and shift first, then at the
+  stops in the order that they happen, and then at the file's ledger.
+- A plan file with neither a route nor a ledger is refused, so that an empty file can't pass.
+- Names are compared exactly, including their case. A van may have the same name as a place.
+- The first draft gives a van at most 10,000 stops. The search may add more.
