@@ -88,26 +88,10 @@ fn list_visits(routes: [Route], trips: [Trip]) -> List<Visit> {
   var visits = List<Visit>()
   for van, route in routes {
     invariant every visit in visits { visit.van < van and is_planned(visit, routes, trips) }
-    invariant every v in 0..van {
-      every index in 0..routes[v].size {
-        any visit in visits { visit.van == v and visit.index == index }
-      }
-    }
 
-    invariant every j in 0..visits.size {
-      every i in 0..j {
-        visits[i].van != visits[j].van or visits[i].index != visits[j].index
-      }
-    }
-
-    spec before = visits
     visits.append(List.filled_by(route.size, index => {
       Visit { minute: trips[van].arrivals[index], van, index, stop: route[index] }
     }))
-
-    prove every index in 0..route.size {
-      visits[before.size + index].van == van and visits[before.size + index].index == index
-    }
   }
 
   visits

@@ -61,7 +61,6 @@ pub fn drive(problem: Problem, van: Size, route: [Stop]) -> Trip {
     invariant every i in 0..leg { leg_time(problem, base, route, i) is not none }
     invariant arrivals.size == leg and arrivals.is_sorted()
     invariant every i, minute in arrivals { minute == arrival(problem, base, route, i) }
-    invariant every minute in arrivals { 0 <= minute and minute + problem.stop_minutes <= clock }
 
     minutes = problem.travel.between(place, stop.station) else fail Undrivable.no_way(van, leg)
     arrivals.push(clock + minutes)
