@@ -1,7 +1,10 @@
 // Replays a plan stop by stop, and either gives its ledger or says which rule it breaks.
 // It knows nothing of how the plan was found.
 import ./problem { Bikes, Problem, Route }
-import ./timetable { Timetable, Visit }
+import ./rules { are_safe, is_between, taken_from }
+import ./timetable { Timetable, Visit, is_interleaving, stops_made }
+
+part proofs/ledger
 
 // What the visiting van and the station hold after a visit.
 pub data Entry { load: Bikes, stock: Bikes }
@@ -41,6 +44,16 @@ spec fn is_within_capacity(problem: Problem, visits: [Visit]) -> Bool {
 
 spec fn is_always_within_capacity(problem: Problem, visits: [Visit]) -> Bool {
   every done in 0..=visits.size { is_within_capacity(problem, visits[..done]) }
+}
+
+// Each visit leaves its station nearer to its target than it found it, and not past it.
+pub spec fn always_nears_targets(problem: Problem, visits: [Visit]) -> Bool {
+  every at, visit in visits {
+    before = stock_after(problem, visits[..at], visit.stop.station)
+    after = stock_after(problem, visits[..at + 1], visit.stop.station)
+    problem.stations.get(visit.stop.station) is some(station)
+      and (before < after <= station.target or station.target <= after < before)
+  }
 }
 
 spec fn bikes_at_start(problem: Problem) -> Int {
@@ -105,7 +118,18 @@ pub fn replay(problem: Problem, routes: [Route]) -> Ledger {
     if is_always_within_capacity(problem, timed.visits) { succeeds }
   }
 
+  // Routes of the kind that the planner makes always pass.
+  claim if are_safe(problem, routes) {
+    succeeds and always_nears_targets(problem, result.timetable.visits)
+  }
+
   timed = timetable.of(problem, routes)
+  prove if are_safe(problem, routes) {
+    is_always_within_capacity(problem, timed.visits) and always_nears_targets(problem, timed.visits)
+  } by {
+    safe_in_any_order(problem, routes, timed.visits)
+  }
+
   var loads = problem.vans.map(van => van.load)
   var stocks = problem.stations.map(station => station.stock)
   var entries = List<Entry>()
@@ -149,28 +173,17 @@ fn exchange(problem: Problem, visit: Visit, load: Bikes, stock: Bikes) -> Entry 
   fail Breach { visit, limit, load, stock }
 }
 
-// Each visit adds to one van just what it takes from one station.
-proof fn visits_conserve_bikes(problem: Problem, visits: [Visit]) {
-  require every visit in visits {
-    visit.van < problem.vans.size and visit.stop.station < problem.stations.size
-  }
+// Safe routes stay within every capacity, and only bring stations nearer to their targets, however
+// early or late each van runs.
+pub proof fn safe_in_any_order(problem: Problem, routes: [Route], visits: [Visit]) {
+  require are_safe(problem, routes), is_interleaving(visits, routes)
 
-  claim bikes_after(problem, visits) == bikes_at_start(problem)
+  claim is_always_within_capacity(problem, visits)
+  claim always_nears_targets(problem, visits)
 
-  if visits.last() is some(last) {
-    earlier = visits[..visits.size - 1]
-    visits_conserve_bikes(problem, earlier)
-    sum_differs_at(
-      range_list(0, problem.vans.size),
-      last.van,
-      van => load_after(problem, visits, van),
-      van => load_after(problem, earlier, van),
-    )
-    sum_differs_at(
-      range_list(0, problem.stations.size),
-      last.stop.station,
-      station => stock_after(problem, visits, station),
-      station => stock_after(problem, earlier, station),
-    )
+  prove every done in 0..=visits.size {
+    is_within_capacity(problem, visits[..done]) and is_short_of_targets(problem, visits[..done])
+  } by {
+    safe_so_far(problem, routes, visits[..done])
   }
 }

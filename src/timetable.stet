@@ -1,5 +1,6 @@
 // Puts all the vans' stops into the one order in which they happen.
 import ./problem { Problem, Route, Stop }
+import ./rules
 import ./trip { Trip }
 
 // `index` is the stop's position in the van's route.
@@ -41,9 +42,26 @@ pub spec fn is_timetable_of(timetable: Timetable, problem: Problem, routes: [Rou
     }
 }
 
+spec fn keeps_route_order(visits: [Visit]) -> Bool {
+  every j, later in visits {
+    every earlier in visits[..j] { earlier.van != later.van or earlier.index < later.index }
+  }
+}
+
+pub spec fn stops_made(visits: [Visit], van: Int) -> Int { visits.count(visit => visit.van == van) }
+
+// Each visit is the next stop on some van's route. The minutes play no part, so this covers any way
+// that the day may really go, with vans that run early or late, or break down.
+pub spec fn is_interleaving(visits: [Visit], routes: [Route]) -> Bool {
+  every at, visit in visits {
+    routes.get(visit.van) is some(route)
+      and route.get(stops_made(visits[..at], visit.van)) == visit.stop
+  }
+}
+
 pub spec fn all_fit_shifts(problem: Problem, routes: [Route]) -> Bool {
   routes.size == problem.vans.size
-    and every van, route in routes { trip.fits_shift(problem, van, route) }
+    and every van, route in routes { rules.fits_shift(problem, van, route) }
 }
 
 pub fn of(problem: Problem, routes: [Route]) -> Timetable {
@@ -54,18 +72,16 @@ pub fn of(problem: Problem, routes: [Route]) -> Timetable {
 
   // Merging the routes never changes the order of a van's own stops.
   claim if succeeds {
-    every j, later in result.visits {
-      every earlier in result.visits[..j] {
-        earlier.van != later.van or earlier.index < later.index
-      }
-    }
+    keeps_route_order(result.visits) and is_interleaving(result.visits, routes)
   }
 
   var trips = List<Trip>()
   for van, route in routes { trips.push(trip.drive(problem, van, route)) }
 
   visits = list_visits(routes, trips).sorted_by(visit => (visit.minute, visit.van, visit.index))
-  Timetable { trips, visits }
+  timetable = Timetable { trips, visits }
+  proof timetable_is_interleaving(timetable, problem, routes, timetable.visits.size)
+  timetable
 }
 
 fn list_visits(routes: [Route], trips: [Trip]) -> List<Visit> {
@@ -95,4 +111,25 @@ fn list_visits(routes: [Route], trips: [Trip]) -> List<Visit> {
   }
 
   visits
+}
+
+// A van's visits are numbered 0, 1, 2 and so on, since they're in order and none is missing.
+proof fn timetable_is_interleaving(timed: Timetable, problem: Problem, routes: [Route], done: Int) {
+  require is_timetable_of(timed, problem, routes), keeps_route_order(timed.visits)
+  require 0 <= done <= timed.visits.size
+  decreases done
+
+  claim is_interleaving(timed.visits[..done], routes)
+  claim every at, visit in timed.visits {
+    (at < done) == (visit.index < stops_made(timed.visits[..done], visit.van))
+  }
+
+  if done > 0 {
+    timetable_is_interleaving(timed, problem, routes, done - 1)
+    last = timed.visits[done - 1]
+    made = stops_made(timed.visits[..done - 1], last.van)
+    prove 0 <= made <= last.index
+    prove any visit in timed.visits { visit.van == last.van and visit.index == made }
+    prove last.index == made
+  }
 }

@@ -1,34 +1,10 @@
 // Drives one van's route against the clock, from its base and back.
 import ./problem { Problem, Stop }
+import ./rules { arrival, driven, fits_shift, leg_time }
 
 pub data Trip { arrivals: List<Int>, driving: Int, back_at: Int }
 
 pub type Undrivable = no_way(van: Size, leg: Size) | over_shift(van: Size, back_at: Int)
-
-// Leg i leads to stop i, and one more leads back to the base.
-pub spec fn leg_time(problem: Problem, base: Size, route: [Stop], leg: Int) -> Size? {
-  from = if 0 < leg <= route.size { route[leg - 1].station } else { base }
-  to = if 0 <= leg < route.size { route[leg].station } else { base }
-  problem.travel.between(from, to)
-}
-
-// The minutes at the wheel in the first `legs` legs.
-pub spec fn driven(problem: Problem, base: Size, route: [Stop], legs: Int) -> Int {
-  range_list(0, legs).sum(leg => leg_time(problem, base, route, leg) else 0)
-}
-
-// The minute at which a leg ends, after all the driving and all the stops before it.
-pub spec fn arrival(problem: Problem, base: Size, route: [Stop], leg: Int) -> Int {
-  driven(problem, base, route, leg + 1) + leg * problem.stop_minutes
-}
-
-pub spec fn fits_shift(problem: Problem, van: Int, route: [Stop]) -> Bool {
-  require 0 <= van < problem.vans.size
-
-  base = problem.vans[van].base
-  arrival(problem, base, route, route.size) <= problem.vans[van].shift
-    and every leg in 0..=route.size { leg_time(problem, base, route, leg) is not none }
-}
 
 pub spec fn is_trip_of(trip: Trip, problem: Problem, base: Size, route: [Stop]) -> Bool {
   trip.driving == driven(problem, base, route, route.size + 1)

@@ -1,0 +1,69 @@
+// The terms in which both the search and the replay state their claims. Nothing here ever runs, so
+// the two still share no code.
+import ./problem { Problem, Route, Station, Stop, Van }
+
+// Leg i leads to stop i, and one more leads back to the base.
+pub spec fn leg_time(problem: Problem, base: Size, route: [Stop], leg: Int) -> Size? {
+  from = if 0 < leg <= route.size { route[leg - 1].station } else { base }
+  to = if 0 <= leg < route.size { route[leg].station } else { base }
+  problem.travel.between(from, to)
+}
+
+// The minutes at the wheel in the first `legs` legs.
+pub spec fn driven(problem: Problem, base: Size, route: [Stop], legs: Int) -> Int {
+  range_list(0, legs).sum(leg => leg_time(problem, base, route, leg) else 0)
+}
+
+// The minute at which a leg ends, after all the driving and all the stops before it.
+pub spec fn arrival(problem: Problem, base: Size, route: [Stop], leg: Int) -> Int {
+  driven(problem, base, route, leg + 1) + leg * problem.stop_minutes
+}
+
+pub spec fn fits_shift(problem: Problem, van: Int, route: [Stop]) -> Bool {
+  require 0 <= van < problem.vans.size
+
+  base = problem.vans[van].base
+  arrival(problem, base, route, route.size) <= problem.vans[van].shift
+    and every leg in 0..=route.size { leg_time(problem, base, route, leg) is not none }
+}
+
+// The bikes that a route takes from a station. It's negative if the route leaves bikes there.
+pub spec fn taken_from(route: [Stop], station: Int) -> Int {
+  route.sum(stop => if stop.station == station { stop.change } else { 0 })
+}
+
+pub spec fn fits_van(van: Van, route: [Stop]) -> Bool {
+  every done in 0..=route.size {
+    0 <= van.load + route[..done].sum(stop => stop.change) <= van.capacity
+  }
+}
+
+// Each stop picks up at a station that began with too many, or drops at one that had too few.
+pub spec fn only_helps(stations: [Station], route: [Stop]) -> Bool {
+  every stop in route {
+    stations.get(stop.station) is some(station)
+      and ((stop.change > 0 and station.stock > station.target)
+        or (stop.change < 0 and station.stock < station.target))
+  }
+}
+
+pub spec fn is_between(value: Int, one_end: Int, other_end: Int) -> Bool {
+  one_end <= value <= other_end or other_end <= value <= one_end
+}
+
+pub spec fn is_safe_route(problem: Problem, van: Int, route: [Stop]) -> Bool {
+  0 <= van < problem.vans.size
+    and fits_shift(problem, van, route)
+    and fits_van(problem.vans[van], route)
+    and only_helps(problem.stations, route)
+}
+
+// Each route works by itself, and together they take no station past its target. Such routes keep
+// every rule, in whatever order the vans arrive.
+pub spec fn are_safe(problem: Problem, routes: [Route]) -> Bool {
+  routes.size == problem.vans.size
+    and every van, route in routes { is_safe_route(problem, van, route) }
+    and every at, station in problem.stations {
+      is_between(routes.sum(route => taken_from(route, at)), 0, station.stock - station.target)
+    }
+}
