@@ -16,6 +16,12 @@ test "a chain can be longer than any one road may be" {
   expect times.between(0, 2) == 8_589_934_590
 }
 
+test "a ring of roads that take no time is no shortcut to it" {
+  times = TravelTimes(4, [road(0, 1, 7), road(1, 2, 0), road(2, 1, 0), road(2, 3, 0)])
+  expect times.between(0, 3) == 7 and times.between(1, 3) == 0
+  expect times.between(2, 0) is none
+}
+
 type Place = Int where 0 <= it < 5
 
 test "matches a simple model" (given: Map<(Place, Place), Minutes>) {
