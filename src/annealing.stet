@@ -104,7 +104,7 @@ fn Search.try_move(edit self, problem: Problem, move: Move, climate: Climate, ed
   while fits and tried < orders.size {
     order = orders[tried]
     edit trial = @trials[tried]
-    fits = trial.follow(problem, problem.vans[order.van], order.stations, edit @excess)
+    fits = trial.follow(problem, order.van, order.stations, edit @excess)
     more_bikes += trial.moved - @tours[order.van].moved
     more_minutes += trial.minutes(problem) - @tours[order.van].minutes(problem)
     tried += 1

@@ -16,7 +16,7 @@ pub data Problem {
   vans: List<Van>,
   travel: TravelTimes,
   stop_minutes: Minutes,  // How long each stop takes, however many bikes it moves.
-}
+} where vans.all(van => van.base < travel.place_count())
 
 // The bikes that go from a station into a van. A drop is negative.
 pub type Change = Int where -4_294_967_295 <= it <= 4_294_967_295

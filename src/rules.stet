@@ -27,6 +27,29 @@ pub spec fn fits_shift(problem: Problem, van: Int, route: [Stop]) -> Bool {
     and every leg in 0..=route.size { leg_time(problem, base, route, leg) is not none }
 }
 
+// The van can drive all these stops in `driving` minutes, and is then at `place`.
+pub spec fn has_reached(
+  problem: Problem,
+  base: Size,
+  route: [Stop],
+  place: Int,
+  driving: Int,
+) -> Bool {
+  place == (route.last()?.station else base)
+    and driving == driven(problem, base, route, route.size)
+    and every leg in 0..route.size { leg_time(problem, base, route, leg) is not none }
+}
+
+// A new stop changes none of the legs before it.
+pub proof fn one_more_stop(problem: Problem, base: Size, route: [Stop], stop: Stop) {
+  claim every leg in 0..route.size {
+    leg_time(problem, base, route + [stop], leg) == leg_time(problem, base, route, leg)
+  }
+
+  claim driven(problem, base, route + [stop], route.size)
+    == driven(problem, base, route, route.size)
+}
+
 // The bikes that a route takes from a station. It's negative if the route leaves bikes there.
 pub spec fn taken_from(route: [Stop], station: Int) -> Int {
   route.sum(stop => if stop.station == station { stop.change } else { 0 })

@@ -1,11 +1,25 @@
 // The planner's own view of a route. It chooses only the order of the stations, and the loads
 // follow from that order: at each one, the van moves as many bikes as help.
-import ./problem { Bikes, Change, Problem, Route, Stop, Van }
+import ./problem { Bikes, Change, Problem, Route, Stop }
+import ./rules { fits_van, is_between, is_safe_route, only_helps, taken_from }
 
 // For each station, the bikes above its target that no tour has dealt with yet. It's negative for
 // a shortage. All the tours draw on this one list, and each only brings it nearer to zero. So vans
 // can share a station in any order, and it stays between its starting stock and its target.
 pub type Excess = List<Change>
+
+// No station has been moved away from its target, or past it.
+pub spec fn is_excess_of(excess: [Change], problem: Problem) -> Bool {
+  excess.size == problem.stations.size and every at, station in problem.stations {
+    is_between(excess[at], 0, station.stock - station.target)
+  }
+}
+
+// The route's bikes are all the difference between the two lists.
+pub spec fn is_taken_off(after: [Change], before: [Change], route: [Stop]) -> Bool {
+  after.size == before.size
+    and every at, bikes in before { after[at] == bikes - taken_from(route, at) }
+}
 
 pub fn starting_excess(problem: Problem) -> Excess {
   problem.stations.map(station => station.stock - station.target)
@@ -31,19 +45,52 @@ pub type Tour { pub readonly stops: Route, pub readonly moved: Int, pub readonly
 
 pub fn Tour.idle() -> Tour { Tour { stops: [], moved: 0, driving: 0 } }
 
+pub fn Tour.of(take stops: Route, driving: Int) -> Tour {
+  Tour { moved: stops.sum(stop => stop.change.abs()), stops, driving }
+}
+
+pub spec fn taken_by(tours: [Tour], station: Int) -> Int {
+  tours.sum(tour => taken_from(tour.stops, station))
+}
+
+// The first vans can safely make these tours, and `excess` is the work that they leave.
+pub spec fn leave(tours: [Tour], problem: Problem, excess: [Change]) -> Bool {
+  is_excess_of(excess, problem)
+    and every van, tour in tours { is_safe_route(problem, van, tour.stops) }
+    and every at, station in problem.stations {
+      excess[at] == station.stock - station.target - taken_by(tours, at)
+    }
+}
+
+pub spec fn are_safe(tours: [Tour], problem: Problem) -> Bool {
+  rules.are_safe(problem, tours.map(tour => tour.stops))
+}
+
 // Makes this the tour that visits `order`, leaving out the stations where the van could do nothing,
 // and takes its bikes off `excess`. Returns whether it fits the shift. If it doesn't, the tour is
 // good only for `release`.
 pub fn Tour.follow(
   edit self,
   problem: Problem,
-  van: Van,
+  van_number: Size,
   order: [Size],
   edit excess: Excess,
 ) -> Bool {
+  proved require van_number < problem.vans.size and is_excess_of(excess, problem)
+
+  claim is_excess_of(excess, problem) and is_taken_off(excess, old excess, @stops)
+  claim only_helps(problem.stations, @stops)
+  claim if result { is_safe_route(problem, van_number, @stops) }
+
+  van = problem.vans[van_number]
   @stops.clear()
   var load = van.load, place = van.base, moved = 0, driving = 0
   for station in order {
+    invariant is_excess_of(excess, problem) and is_taken_off(excess, old excess, @stops)
+    invariant only_helps(problem.stations, @stops) and fits_van(van, @stops)
+    invariant load == van.load + @stops.sum(stop => stop.change)
+    invariant rules.has_reached(problem, van.base, @stops, place, driving)
+
     change = best_change(excess[station], load, van.capacity)
     if change == 0 { continue }
     driving += problem.travel.between(place, station) else return false
@@ -51,6 +98,7 @@ pub fn Tour.follow(
     load += change
     moved += change.abs()
     excess[station] -= change
+    proof rules.one_more_stop(problem, van.base, @stops, Stop { station, change })
     @stops.push(Stop { station, change })
   }
 
@@ -64,10 +112,14 @@ pub fn Tour.minutes(self, problem: Problem) -> Int { @driving + @stops.size * pr
 
 // Leaves this tour's work for other tours to do.
 pub fn Tour.release(self, edit excess: Excess) {
+  claim is_taken_off(old excess, excess, @stops)
+
   for stop in @stops { excess[stop.station] += stop.change }
 }
 
 // Undoes `release`.
 pub fn Tour.reserve(self, edit excess: Excess) {
+  claim is_taken_off(excess, old excess, @stops)
+
   for stop in @stops { excess[stop.station] -= stop.change }
 }

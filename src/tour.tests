@@ -4,7 +4,7 @@ import ./samples { drop, pick }
 test "a van moves all that helps, and skips a station where nothing does" {
   town = problem_file.parse(samples.town)
   var excess = starting_excess(town), tour = Tour.idle()
-  expect tour.follow(town, town.vans[0], [2, 0, 1, 0], edit excess)
+  expect tour.follow(town, 0, [2, 0, 1, 0], edit excess)
   expect tour == Tour { stops: [pick(8, 0), drop(8, 1)], moved: 16, driving: 20 }
   expect excess == [0, -1, -4]
 }
@@ -12,8 +12,8 @@ test "a van moves all that helps, and skips a station where nothing does" {
 test "a second van gets only the work that's left" {
   town = problem_file.parse(samples.town)
   var excess = starting_excess(town), red = Tour.idle(), blue = Tour.idle()
-  expect red.follow(town, town.vans[0], [0, 1], edit excess)
-  expect blue.follow(town, town.vans[1], [1, 2], edit excess)
+  expect red.follow(town, 0, [0, 1], edit excess)
+  expect blue.follow(town, 1, [1, 2], edit excess)
   expect blue.stops == [drop(1, 1), drop(2, 2)]
 
   red.release(edit excess)
@@ -25,7 +25,7 @@ test "a second van gets only the work that's left" {
 test "a tour that doesn't fit the shift says so, and can be released" {
   town = problem_file.parse(samples.town)
   var excess = starting_excess(town), tour = Tour.idle()
-  expect not tour.follow(town, town.vans[1], [0, 1], edit excess)
+  expect not tour.follow(town, 1, [0, 1], edit excess)
   tour.release(edit excess)
   expect excess == starting_excess(town)
 }
