@@ -1,9 +1,12 @@
 // Improves tours by simulated annealing: it keeps each move that helps, and at first some that
 // don't, so as to get out of dead ends.
 import random { Rng }
-import ./moves { Move, Neighbors }
+import ./moves { Move, Neighbors, Order }
 import ./problem { Problem }
-import ./tour { Excess, Tour }
+import ./rules { is_safe_route, taken_from }
+import ./tour { Excess, Tour, is_excess_of, taken_by }
+
+part proofs/annealing
 
 // Lower is better. Balance comes first, then driving, and then the number of stops.
 pub type Score = (Int, Int, Int)
@@ -32,6 +35,12 @@ type Search {
   best_score: Score,
 }
 
+spec fn Search.is_safe(self, problem: Problem) -> Bool {
+  @tours.size == problem.vans.size
+    and tour.leave(@tours, problem, @excess)
+    and tour.are_safe(@best, problem)
+}
+
 // Returns the best tours that it sees, which are never worse than `start`. A `boldness` above 1
 // makes it try longer detours.
 pub fn improve(
@@ -42,13 +51,21 @@ pub fn improve(
   boldness: F64,
   edit rng: Rng,
 ) -> List<Tour> {
+  proved require tour.are_safe(start, problem)
+
+  claim tour.are_safe(result, problem)
+
   var search = Search(problem, start), move = Move()
   pace = boldness * minutes_per_stop(problem, start)
   for stage in 0..stages {
+    invariant search.is_safe(problem)
+
     if stage == first_polishing_stage { search = Search(problem, search.best) }
     climate = climate_at(stage, pace)
     var work_left = work / stages
     while work_left > 0 {
+      invariant search.is_safe(problem)
+
       move.choose(problem, neighbors, search.tours, search.last_visitor, edit rng)
       search.try_move(problem, move, climate, edit rng)
       work_left -= work_per_move + move.changes().sum(order => order.stations.size)
@@ -78,9 +95,18 @@ fn climate_at(stage: Int, pace: F64) -> Climate {
 fn glide(start: F64, end: F64, progress: F64) -> F64 { start * (end / start).pow(progress) }
 
 fn Search.new(problem: Problem, tours: [Tour]) -> Search {
+  proved require tour.are_safe(tours, problem)
+
+  claim result.is_safe(problem)
+
   var excess = tour.starting_excess(problem)
   var last_visitor = List<Size>.filled(problem.stations.size, 0)
   for van, planned in tours {
+    invariant excess.size == problem.stations.size
+    invariant every at, station in problem.stations {
+      excess[at] == station.stock - station.target - taken_by(tours[..van], at)
+    }
+
     planned.reserve(edit excess)
     for stop in planned.stops { last_visitor[stop.station] = van }
   }
@@ -97,11 +123,27 @@ fn Search.new(problem: Problem, tours: [Tour]) -> Search {
 }
 
 fn Search.try_move(edit self, problem: Problem, move: Move, climate: Climate, edit rng: Rng) {
+  proved require @is_safe(problem) and move.is_for(@tours.size)
+
+  claim @is_safe(problem)
+
   orders = move.changes()
-  for order in orders { @tours[order.van].release(edit @excess) }
+  for done, order in orders {
+    invariant is_released(@excess, old @excess, @tours, orders[..done], [])
+
+    @tours[order.van].release(edit @excess)
+  }
+
+  proof released_work_is_excess(problem, @tours, orders, old @excess, @excess)
 
   var tried = 0, fits = true, more_bikes = 0, more_minutes = 0
   while fits and tried < orders.size {
+    invariant 0 <= tried <= orders.size and is_excess_of(@excess, problem)
+    invariant is_released(@excess, old @excess, @tours, orders, @trials[..tried])
+    invariant if fits {
+      every i in 0..tried { is_safe_route(problem, orders[i].van, @trials[i].stops) }
+    }
+
     order = orders[tried]
     edit trial = @trials[tried]
     fits = trial.follow(problem, order.van, order.stations, edit @excess)
@@ -110,10 +152,22 @@ fn Search.try_move(edit self, problem: Problem, move: Move, climate: Climate, ed
     tried += 1
   }
 
-  if fits and climate.accepts(more_bikes, more_minutes, edit rng) { return @keep_trials(move) }
+  if fits and climate.accepts(more_bikes, more_minutes, edit rng) {
+    proof trials_take_over(problem, @tours, orders, @trials, old @excess, @excess)
+    return @keep_trials(move)
+  }
 
-  for trial in @trials[..tried] { trial.release(edit @excess) }
-  for order in orders { @tours[order.van].reserve(edit @excess) }
+  for done, trial in @trials[..tried] {
+    invariant is_released(@excess, old @excess, @tours, orders, @trials[done..tried])
+
+    trial.release(edit @excess)
+  }
+
+  for done, order in orders {
+    invariant is_released(@excess, old @excess, @tours, orders[done..], [])
+
+    @tours[order.van].reserve(edit @excess)
+  }
 }
 
 fn Climate.accepts(self, more_bikes: Int, more_minutes: Int, edit rng: Rng) -> Bool {
@@ -122,7 +176,15 @@ fn Climate.accepts(self, more_bikes: Int, more_minutes: Int, edit rng: Rng) -> B
 }
 
 fn Search.keep_trials(edit self, move: Move) {
+  proved require move.is_for(@tours.size)
+
+  claim @excess == old @excess and (@best == old @best or @best == @tours)
+  claim @tours == replaced(old @tours, move.changes(), old @trials)
+
   for at, order in move.changes() {
+    invariant @tours == replaced(old @tours, move.changes()[..at], old @trials)
+    invariant @trials[at..] == (old @trials)[at..]
+
     edit kept = @tours[order.van]
     edit trial = @trials[at]
     @score.0 -= trial.moved - kept.moved

@@ -53,6 +53,12 @@ pub fn Move.new() -> Move { Move {} }
 
 pub fn Move.changes(self) -> [Order] { @orders[..@count] }
 
+pub spec fn Move.is_for(self, van_count: Int) -> Bool {
+  1 <= @count <= 2
+    and every order in @orders[..@count] { order.van < van_count }
+    and (@count == 1 or @orders[0].van != @orders[1].van)
+}
+
 // A position in a van's tour, just before the stop with this index.
 data Gap { van: Size, index: Size }
 
@@ -65,6 +71,8 @@ pub fn Move.choose(
   last_visitor: [Size],
   edit rng: Rng,
 ) {
+  claim @is_for(tours.size)
+
   @count = 0
   van = rng.below(tours.size)
   stops = tours[van].stops

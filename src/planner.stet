@@ -23,6 +23,8 @@ pub fn plan(problem: Problem, effort: u32, seed: Int) -> Ledger {
 }
 
 fn find_tours(problem: Problem, effort: u32, seed: Int) -> List<Tour> {
+  claim tour.are_safe(result, problem)
+
   draft = first_draft.tours(problem)
   if problem.vans.is_empty() { return draft }
   neighbors = Neighbors.of(problem) else return draft

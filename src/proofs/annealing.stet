@@ -1,0 +1,93 @@
+part of annealing
+
+// What the vans in these orders take from a station on their present tours.
+spec fn taken_by_vans(tours: [Tour], orders: [Order], station: Int) -> Int {
+  orders.sum(order => if tours.get(order.van) is some(t) {
+    taken_from(t.stops, station)
+  } else {
+    0
+  })
+}
+
+// These orders' vans have given their work back, and the trials have taken theirs.
+spec fn is_released(
+  now: Excess,
+  before: Excess,
+  tours: [Tour],
+  orders: [Order],
+  trials: [Tour],
+) -> Bool {
+  now.size == before.size and every at, bikes in before {
+    now[at] == bikes + taken_by_vans(tours, orders, at) - taken_by(trials, at)
+  }
+}
+
+spec fn are_for_one_or_two_vans(orders: [Order], tours: [Tour]) -> Bool {
+  every order in orders { order.van < tours.size }
+    and (orders.size == 1 or (orders.size == 2 and orders[0].van != orders[1].van))
+}
+
+// The tours, after each order's van has taken on its trial.
+spec fn replaced(tours: [Tour], orders: [Order], trials: [Tour]) -> [Tour] {
+  claim result.size == tours.size
+
+  last = orders.last() else return tours
+  earlier = replaced(tours, orders[..orders.size - 1], trials)
+  if last.van >= tours.size or orders.size > trials.size { return earlier }
+  earlier.with_item_at(last.van, trials[orders.size - 1])
+}
+
+// All the tours move a station the same way, so some of them do no more than all of them.
+proof fn released_work_is_excess(
+  problem: Problem,
+  tours: [Tour],
+  orders: [Order],
+  before: Excess,
+  now: Excess,
+) {
+  require tour.leave(tours, problem, before), are_for_one_or_two_vans(orders, tours)
+  require is_released(now, before, tours, orders, [])
+
+  claim is_excess_of(now, problem)
+
+  prove every at, station in problem.stations {
+    rules.is_between(now[at], 0, station.stock - station.target)
+  } by {
+    others = tours
+      .with_item_at(orders[0].van, Tour.idle())
+      .with_item_at(orders[orders.size - 1].van, Tour.idle())
+    prove taken_by(others, at) == taken_by(tours, at) - taken_by_vans(tours, orders, at)
+    prove every t in tours + others {
+      if station.stock > station.target {
+        taken_from(t.stops, at) >= 0
+      } else {
+        taken_from(t.stops, at) <= 0
+      }
+    }
+
+    prove if station.stock > station.target {
+      0 <= taken_by_vans(tours, orders, at) <= taken_by(tours, at)
+    }
+
+    prove if station.stock <= station.target {
+      taken_by(tours, at) <= taken_by_vans(tours, orders, at) <= 0
+    }
+  }
+}
+
+proof fn trials_take_over(
+  problem: Problem,
+  tours: [Tour],
+  orders: [Order],
+  trials: [Tour],
+  before: Excess,
+  now: Excess,
+) {
+  require tours.size == problem.vans.size, tour.leave(tours, problem, before)
+  require are_for_one_or_two_vans(orders, tours), orders.size <= trials.size
+  require is_released(now, before, tours, orders, trials[..orders.size]), is_excess_of(now, problem)
+  require every i, order in orders { is_safe_route(problem, order.van, trials[i].stops) }
+
+  claim tour.leave(replaced(tours, orders, trials), problem, now)
+  claim tour.are_safe(replaced(tours, orders, trials), problem)
+}
