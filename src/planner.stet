@@ -6,6 +6,7 @@ import ./first_draft
 import ./ledger { Ledger }
 import ./moves { Neighbors }
 import ./problem { Problem }
+import ./rules
 import ./tour { Tour }
 
 // There's one search for each of these. The calm ones do best in large towns, and the bold ones
@@ -18,8 +19,16 @@ pub const default_effort: u32 = 100
 const work_per_station = 5_000  // For each unit of effort.
 
 pub fn plan(problem: Problem, effort: u32, seed: Int) -> Ledger {
+  // No station is moved away from its target, or past it, even if the vans run early or late
+  // (see `ledger.safe_in_any_order`).
+  claim rules.are_safe(problem, result.routes)
+  claim ledger.always_nears_targets(problem, result.timetable.visits)
+
   routes = find_tours(problem, effort, seed).map(tour => tour.stops)
-  ledger.replay(problem, routes) catch _ { panic("the search proposed a plan that breaks a rule") }
+  ledger.replay(problem, routes) catch _ {
+    prove false  // The search's routes always pass.
+    panic("the search proposed a plan that breaks a rule")
+  }
 }
 
 fn find_tours(problem: Problem, effort: u32, seed: Int) -> List<Tour> {
