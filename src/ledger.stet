@@ -88,6 +88,10 @@ pub fn replay(problem: Problem, routes: [Route]) -> Ledger {
   require routes.size == problem.vans.size
   require routes.all(route => route.all(stop => stop.station < problem.stations.size))
 
+  // Every plan gets a verdict, however long its routes are.
+  claim never panics
+  claim terminates
+
   // Every route can be driven within its van's shift.
   claim if succeeds { timetable.all_fit_shifts(problem, routes) }
 

@@ -1,10 +1,10 @@
 // Drives one van's route against the clock, from its base and back.
-import ./problem { Problem, Stop }
+import ./problem { Problem, Stop, Van }
 import ./rules { arrival, driven, fits_shift, leg_time }
 
 pub data Trip { arrivals: List<Int>, driving: Int, back_at: Int }
 
-pub type Undrivable = no_way(van: Size, leg: Size) | over_shift(van: Size, back_at: Int)
+pub type Undrivable = no_way(van: Size, leg: Size) | over_shift(van: Size, back_at: i128)
 
 pub spec fn is_trip_of(trip: Trip, problem: Problem, base: Size, route: [Stop]) -> Bool {
   trip.driving == driven(problem, base, route, route.size + 1)
@@ -28,18 +28,22 @@ pub fn drive(problem: Problem, van: Size, route: [Stop]) -> Trip {
     }
   }
 
-  base = problem.vans[van].base
-  var arrivals = List<Int>(), place = base, driving = 0, clock = 0
+  Van { base, shift, .. } = problem.vans[van]
+
+  // A long route by hand can take more minutes than an Int holds, and still has to be refused.
+  var arrivals = List<Int>(), place = base, driving: i128 = 0, clock: i128 = 0
   for leg, stop in route {
     invariant place == if leg == 0 { base } else { route[leg - 1].station }
-    invariant driving == driven(problem, base, route, leg)
-    invariant clock == driving + leg * problem.stop_minutes and clock >= 0
+    invariant driving == driven(problem, base, route, leg) and driving >= 0
+    invariant clock == driving + leg * problem.stop_minutes and clock <= leg * (1 << 57)
     invariant every i in 0..leg { leg_time(problem, base, route, i) is not none }
-    invariant arrivals.size == leg and arrivals.is_sorted()
-    invariant every i, minute in arrivals { minute == arrival(problem, base, route, i) }
+    invariant (arrivals.size == leg or clock > shift) and arrivals.is_sorted()
+    invariant every minute in arrivals { 0 <= minute and minute + problem.stop_minutes <= clock }
+    invariant clock > shift
+      or every i, minute in arrivals { minute == arrival(problem, base, route, i) }
 
     minutes = problem.travel.between(place, stop.station) else fail Undrivable.no_way(van, leg)
-    arrivals.push(clock + minutes)
+    if clock + minutes <= shift { arrivals.push(Int(clock + minutes)) }
     driving += minutes
     clock += minutes + problem.stop_minutes
     place = stop.station
@@ -47,6 +51,6 @@ pub fn drive(problem: Problem, van: Size, route: [Stop]) -> Trip {
 
   way_back = problem.travel.between(place, base) else fail Undrivable.no_way(van, route.size)
   back_at = clock + way_back
-  if back_at > problem.vans[van].shift { fail Undrivable.over_shift(van, back_at) }
-  Trip { arrivals, driving: driving + way_back, back_at }
+  if back_at > shift { fail Undrivable.over_shift(van, back_at) }
+  Trip { arrivals, driving: Int(driving + way_back), back_at: Int(back_at) }
 }

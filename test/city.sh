@@ -71,3 +71,15 @@ road Empty Remote $most
 END
 plan_and_check huge
 [ "$left" -eq "$most" ]
+
+# A route by hand that takes more than 2^63 minutes is refused like any other that's too long.
+awk -v most=$most 'BEGIN {
+  for (i = 0; i < 4000; i++) print "station S" i, "capacity 1 stock 0 target 0"
+  for (i = 1; i < 4000; i++) print "road S" i, "S" i - 1, most
+  print "van V capacity 1 load 0 shift 10 base S0"
+}' > line
+awk 'BEGIN { print "route V"; for (i = 0; i < 300000; i++) print "pick 0 S3999\npick 0 S0" }' > to-and-fro
+code=0
+"$PROGRAM" check line to-and-fro 2> complaint || code=$?
+[ "$code" -eq 1 ]
+grep -q 'V is back at minute 10305344527623000000, but' complaint
