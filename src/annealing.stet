@@ -9,10 +9,23 @@ import ./tour { Excess, Tour, is_excess_of, taken_by }
 part proofs/annealing
 
 // Lower is better. Balance comes first, then driving, and then the number of stops.
-pub type Score = (Int, Int, Int)
+pub type Score = (i128, i128, i128)
+
+spec fn is_score_of(total: Score, tours: [Tour]) -> Bool {
+  total.0 == -tours.sum(t => t.moved)
+    and total.1 == tours.sum(t => t.driving)
+    and total.2 == tours.sum(t => t.stops.size)
+}
 
 pub fn score(tours: [Tour]) -> Score {
-  (-tours.sum(t => t.moved), tours.sum(t => t.driving), tours.sum(t => t.stops.size))
+  claim is_score_of(result, tours)
+  claim never panics
+
+  (
+    -tours.sum(t => i128(t.moved)),
+    tours.sum(t => i128(t.driving)),
+    tours.sum(t => i128(t.stops.size)),
+  )
 }
 
 // Both are in minutes. A move that wastes `temperature` minutes is kept about one time in three.
@@ -39,6 +52,8 @@ spec fn Search.is_safe(self, problem: Problem) -> Bool {
   @tours.size == problem.vans.size
     and tour.leave(@tours, problem, @excess)
     and tour.are_safe(@best, problem)
+    and moves.are_hints_for(@last_visitor, problem)
+    and is_score_of(@score, @tours)
 }
 
 // Returns the best tours that it sees, which are never worse than `start`. A `boldness` above 1
@@ -47,16 +62,18 @@ pub fn improve(
   problem: Problem,
   neighbors: Neighbors,
   start: [Tour],
-  work: Int,
+  work: i128,
   boldness: F64,
   edit rng: Rng,
 ) -> List<Tour> {
-  proved require tour.are_safe(start, problem)
+  proved require tour.are_safe(start, problem) and start.size > 0 and neighbors.is_for(problem)
 
+  claim never panics
+  claim terminates
   claim tour.are_safe(result, problem)
 
   var search = Search(problem, start), move = Move()
-  pace = boldness * minutes_per_stop(problem, start)
+  pace = boldness * minutes_per_stop(start)
   for stage in 0..stages {
     invariant search.is_safe(problem)
 
@@ -68,7 +85,7 @@ pub fn improve(
 
       move.choose(problem, neighbors, search.tours, search.last_visitor, edit rng)
       search.try_move(problem, move, climate, edit rng)
-      work_left -= work_per_move + move.changes().sum(order => order.stations.size)
+      work_left -= work_per_move + move.station_count()
     }
   }
 
@@ -76,8 +93,8 @@ pub fn improve(
 }
 
 // This sets the scale of the search, so that it works alike in a village and across a region.
-fn minutes_per_stop(problem: Problem, tours: [Tour]) -> F64 {
-  F64(1 + tours.sum(t => t.minutes(problem))) / F64(1 + tours.sum(t => t.stops.size))
+fn minutes_per_stop(tours: [Tour]) -> F64 {
+  (1.0 + tours.sum(t => F64(t.minutes))) / (1.0 + tours.sum(t => F64(t.stops.size)))
 }
 
 // Bikes are cheap at first, so that a tour can give some up on its way to a better shape. By the
@@ -95,18 +112,21 @@ fn climate_at(stage: Int, pace: F64) -> Climate {
 fn glide(start: F64, end: F64, progress: F64) -> F64 { start * (end / start).pow(progress) }
 
 fn Search.new(problem: Problem, tours: [Tour]) -> Search {
-  proved require tour.are_safe(tours, problem)
+  proved require tour.are_safe(tours, problem) and tours.size > 0
 
+  claim never panics
   claim result.is_safe(problem)
 
   var excess = tour.starting_excess(problem)
   var last_visitor = List<Size>.filled(problem.stations.size, 0)
   for van, planned in tours {
-    invariant excess.size == problem.stations.size
+    invariant excess.size == problem.stations.size and moves.are_hints_for(last_visitor, problem)
     invariant every at, station in problem.stations {
       excess[at] == station.stock - station.target - taken_by(tours[..van], at)
     }
 
+    proof first_tours_fit(problem, tours, van + 1)
+    proof tour.ends_in_range(problem, excess, planned.stops, -1)
     planned.reserve(edit excess)
     for stop in planned.stops { last_visitor[stop.station] = van }
   }
@@ -123,22 +143,26 @@ fn Search.new(problem: Problem, tours: [Tour]) -> Search {
 }
 
 fn Search.try_move(edit self, problem: Problem, move: Move, climate: Climate, edit rng: Rng) {
-  proved require @is_safe(problem) and move.is_for(@tours.size)
+  proved require @is_safe(problem) and move.is_for(problem)
 
+  claim never panics
   claim @is_safe(problem)
 
   orders = move.changes()
   for done, order in orders {
     invariant is_released(@excess, old @excess, @tours, orders[..done], [])
 
+    proof can_release(problem, @tours, orders[..done + 1], old @excess)
+    proof tour.ends_in_range(problem, @excess, @tours[order.van].stops, 1)
     @tours[order.van].release(edit @excess)
   }
 
-  proof released_work_is_excess(problem, @tours, orders, old @excess, @excess)
+  proof can_release(problem, @tours, orders, old @excess)
 
   var tried = 0, fits = true, more_bikes = 0, more_minutes = 0
   while fits and tried < orders.size {
     invariant 0 <= tried <= orders.size and is_excess_of(@excess, problem)
+    invariant every trial in @trials[..tried] { rules.only_helps(problem.stations, trial.stops) }
     invariant is_released(@excess, old @excess, @tours, orders, @trials[..tried])
     invariant if fits {
       every i in 0..tried { is_safe_route(problem, orders[i].van, @trials[i].stops) }
@@ -148,24 +172,30 @@ fn Search.try_move(edit self, problem: Problem, move: Move, climate: Climate, ed
     edit trial = @trials[tried]
     fits = trial.follow(problem, order.van, order.stations, edit @excess)
     more_bikes += trial.moved - @tours[order.van].moved
-    more_minutes += trial.minutes(problem) - @tours[order.van].minutes(problem)
+    more_minutes += trial.minutes - @tours[order.van].minutes
     tried += 1
   }
 
   if fits and climate.accepts(more_bikes, more_minutes, edit rng) {
     proof trials_take_over(problem, @tours, orders, @trials, old @excess, @excess)
-    return @keep_trials(move)
+    return @keep_trials(orders)
   }
 
+  proof goes_one_way(problem, @trials[..tried])
   for done, trial in @trials[..tried] {
     invariant is_released(@excess, old @excess, @tours, orders, @trials[done..tried])
 
+    proof goes_one_way(problem, @trials[..done + 1])
+    proof goes_one_way(problem, @trials[done + 1..tried])
+    proof tour.ends_in_range(problem, @excess, trial.stops, 1)
     trial.release(edit @excess)
   }
 
   for done, order in orders {
     invariant is_released(@excess, old @excess, @tours, orders[done..], [])
 
+    proof can_release(problem, @tours, orders[done + 1..], old @excess)
+    proof tour.ends_in_range(problem, @excess, @tours[order.van].stops, -1)
     @tours[order.van].reserve(edit @excess)
   }
 }
@@ -175,16 +205,27 @@ fn Climate.accepts(self, more_bikes: Int, more_minutes: Int, edit rng: Rng) -> B
   loss <= 0.0 or (loss < 20.0 * @temperature and rng.chance((-loss / @temperature).exp()))
 }
 
-fn Search.keep_trials(edit self, move: Move) {
-  proved require move.is_for(@tours.size)
+fn Search.keep_trials(edit self, orders: [Order]) {
+  proved require are_for_different_vans(orders, @tours) and is_score_of(@score, @tours)
+  proved require every trial in @trials[..orders.size] {
+    every stop in trial.stops { stop.station < @last_visitor.size }
+  }
 
+  proved require every van in @last_visitor { van < @tours.size }
+
+  claim never panics
+  claim @last_visitor.size == old @last_visitor.size
+    and every van in @last_visitor { van < @tours.size }
+  claim is_score_of(@score, @tours)
   claim @excess == old @excess and (@best == old @best or @best == @tours)
-  claim @tours == replaced(old @tours, move.changes(), old @trials)
+  claim @tours == replaced(old @tours, orders, old @trials)
 
-  for at, order in move.changes() {
-    invariant @tours == replaced(old @tours, move.changes()[..at], old @trials)
+  for at, order in orders {
+    invariant @tours == replaced(old @tours, orders[..at], old @trials)
+    invariant is_score_of(@score, @tours)
     invariant @trials[at..] == (old @trials)[at..]
 
+    proof score_is_small(@score, @tours)
     edit kept = @tours[order.van]
     edit trial = @trials[at]
     @score.0 -= trial.moved - kept.moved

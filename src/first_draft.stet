@@ -1,6 +1,7 @@
 // Builds tours quickly, by always driving to the station with the most bikes to move per minute.
 import ./problem { Bikes, Problem, Route, Stop, Van }
 import ./rules { fits_van, is_safe_route, only_helps }
+import ./travel { Minutes }
 import ./tour { Excess, Tour, is_excess_of, is_taken_off }
 
 // No real shift has room for this many. It keeps a problem with billions of bikes and roads that
@@ -9,6 +10,7 @@ const max_stops_per_van = 10_000
 
 pub fn tours(problem: Problem) -> List<Tour> {
   claim tour.are_safe(result, problem)
+  claim never panics
 
   var excess = tour.starting_excess(problem), drafted = List<Tour>()
   for van in 0..problem.vans.size {
@@ -20,7 +22,7 @@ pub fn tours(problem: Problem) -> List<Tour> {
   drafted
 }
 
-type Position { place: Size, load: Bikes, driving: Int, clock: Int }
+type Position { place: Size, load: Bikes, driving: Minutes, clock: Minutes }
 
 // Takes the tour's bikes off `excess`.
 fn greedy_tour(problem: Problem, van_number: Size, edit excess: Excess) -> Tour {
@@ -37,7 +39,7 @@ fn greedy_tour(problem: Problem, van_number: Size, edit excess: Excess) -> Tour 
     invariant now.load == van.load + stops.sum(stop => stop.change)
     invariant rules.has_reached(problem, van.base, stops, now.place, now.driving)
     invariant now.clock == now.driving + stops.size * problem.stop_minutes
-    invariant can_get_back(problem, van, now)
+    invariant can_get_back(problem, van, now) and now.driving <= now.clock
 
     next = best_next_stop(problem, van, excess, now) else break
     stop = Stop { station: next.place, change: next.load - now.load }
@@ -48,7 +50,7 @@ fn greedy_tour(problem: Problem, van_number: Size, edit excess: Excess) -> Tour 
   }
 
   way_back = problem.travel.between(now.place, van.base) else panic("each stop left a way back")
-  Tour.of(stops, now.driving + way_back)
+  Tour.of(stops, now.driving + way_back, now.clock + way_back)
 }
 
 spec fn can_get_back(problem: Problem, van: Van, now: Position) -> Bool {
@@ -70,6 +72,8 @@ spec fn is_next(next: Position, now: Position, problem: Problem, van: Van, exces
 
 // Returns where the van stands after the best stop that still lets it get back in time.
 fn best_next_stop(problem: Problem, van: Van, excess: Excess, now: Position) -> Position? {
+  proved require now.load <= van.capacity and now.driving <= now.clock
+
   claim if result is some(next) { is_next(next, now, problem, van, excess) }
 
   var best: Position? = none, best_rate = 0.0

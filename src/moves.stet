@@ -13,8 +13,22 @@ pub type Neighbors {
   nearest: List<List<Size>>,  // For each station and base, with the nearest first.
 }
 
+pub spec fn are_stations(places: [Size], problem: Problem) -> Bool {
+  every place in places { place < problem.stations.size }
+}
+
+pub spec fn Neighbors.is_for(self, problem: Problem) -> Bool {
+  @off_target.size > 0
+    and are_stations(@off_target, problem)
+    and @nearest.size >= problem.stations.size
+    and every van in problem.vans { van.base < @nearest.size }
+    and every close in @nearest { are_stations(close, problem) }
+}
+
 // Returns none if every station is on its target.
 pub fn Neighbors.of(problem: Problem) -> Neighbors? {
+  claim if result is some(neighbors) { neighbors.is_for(problem) }
+
   var off_target = List<Size>()
   for at, station in problem.stations {
     if station.stock != station.target { off_target.push(at) }
@@ -27,6 +41,8 @@ pub fn Neighbors.of(problem: Problem) -> Neighbors? {
 }
 
 fn nearest_to(problem: Problem, place: Size, stations: [Size]) -> List<Size> {
+  claim every station in result { stations.has(station) }
+
   var reachable = stations.filter_map(station => {
     if station == place { return none }
     (try problem.travel.between(place, station), station)
@@ -53,14 +69,39 @@ pub fn Move.new() -> Move { Move {} }
 
 pub fn Move.changes(self) -> [Order] { @orders[..@count] }
 
-pub spec fn Move.is_for(self, van_count: Int) -> Bool {
+pub fn Move.station_count(self) -> Int {
+  @orders[0].stations.size + if @count == 2 { @orders[1].stations.size } else { 0 }
+}
+
+pub spec fn Move.is_for(self, problem: Problem) -> Bool {
   1 <= @count <= 2
-    and every order in @orders[..@count] { order.van < van_count }
+    and every order in @orders[..@count] {
+      order.van < problem.vans.size and are_stations(order.stations, problem)
+    }
     and (@count == 1 or @orders[0].van != @orders[1].van)
 }
 
 // A position in a van's tour, just before the stop with this index.
 data Gap { van: Size, index: Size }
+
+spec fn Gap.is_in(self, tours: [Tour]) -> Bool {
+  tours.get(@van) is some(t) and @index <= t.stops.size
+}
+
+spec fn Gap.is_at_stop(self, tours: [Tour]) -> Bool {
+  tours.get(@van) is some(t) and @index < t.stops.size
+}
+
+pub spec fn are_tours_of(tours: [Tour], problem: Problem) -> Bool {
+  tours.size == problem.vans.size and every t in tours {
+    every stop in t.stops { stop.station < problem.stations.size }
+  }
+}
+
+pub spec fn are_hints_for(last_visitor: [Size], problem: Problem) -> Bool {
+  last_visitor.size == problem.stations.size
+    and every van in last_visitor { van < problem.vans.size }
+}
 
 // `last_visitor` has a van that has been to each station. It's only a hint, and may be out of date.
 pub fn Move.choose(
@@ -71,7 +112,11 @@ pub fn Move.choose(
   last_visitor: [Size],
   edit rng: Rng,
 ) {
-  claim @is_for(tours.size)
+  proved require are_tours_of(tours, problem) and tours.size > 0
+  proved require neighbors.is_for(problem) and are_hints_for(last_visitor, problem)
+
+  claim @is_for(problem)
+  claim never panics
 
   @count = 0
   van = rng.below(tours.size)
@@ -120,6 +165,14 @@ fn run_length(available: Size, edit rng: Rng) -> Size {
 
 // Rearranges the tours so that the stop at `other` comes next to the one before `gap`.
 fn Move.bring_together(edit self, tours: [Tour], gap: Gap, other: Gap, edit rng: Rng) {
+  proved require @count == 0 and gap.is_in(tours) and other.is_at_stop(tours)
+
+  claim every problem: Problem {
+    if are_tours_of(tours, problem) { @is_for(problem) }
+  }
+
+  claim never panics
+
   if gap.van != other.van { return @trade_runs(tours, gap, other, edit rng) }
 
   stops = tours[gap.van].stops
@@ -150,6 +203,15 @@ fn Move.bring_together(edit self, tours: [Tour], gap: Gap, other: Gap, edit rng:
 
 // Two vans trade runs of stops. The first one's is often empty, so that it just takes over work.
 fn Move.trade_runs(edit self, tours: [Tour], gap: Gap, other: Gap, edit rng: Rng) {
+  proved require @count == 0 and gap.is_in(tours) and other.is_at_stop(tours)
+  proved require gap.van != other.van
+
+  claim every problem: Problem {
+    if are_tours_of(tours, problem) { @is_for(problem) }
+  }
+
+  claim never panics
+
   ours = tours[gap.van].stops
   theirs = tours[other.van].stops
   (our_end, their_end) = match rng.below(5) {
@@ -187,10 +249,14 @@ fn Move.start(edit self, van: Size) -> edit Order {
 }
 
 fn Order.add(edit self, stops: [Stop]) {
+  claim @stations == old @stations + stops.map(stop => stop.station)
+
   for stop in stops { @stations.push(stop.station) }
 }
 
 fn Order.add_reversed(edit self, stops: [Stop]) {
+  claim @stations == old @stations + stops.reversed().map(stop => stop.station)
+
   for stop in reverse stops { @stations.push(stop.station) }
 }
 

@@ -19,16 +19,17 @@ pub const default_effort: u32 = 100
 const work_per_station = 5_000  // For each unit of effort.
 
 pub fn plan(problem: Problem, effort: u32, seed: Int) -> Ledger {
+  // There's always a plan.
+  claim never panics
+  claim terminates
+
   // No station is moved away from its target, or past it, even if the vans run early or late
   // (see `ledger.safe_in_any_order`).
   claim rules.are_safe(problem, result.routes)
   claim ledger.always_nears_targets(problem, result.timetable.visits)
 
   routes = find_tours(problem, effort, seed).map(tour => tour.stops)
-  ledger.replay(problem, routes) catch _ {
-    prove false  // The search's routes always pass.
-    panic("the search proposed a plan that breaks a rule")
-  }
+  ledger.replay(problem, routes) catch _ { panic("the search proposed a plan that breaks a rule") }
 }
 
 fn find_tours(problem: Problem, effort: u32, seed: Int) -> List<Tour> {
@@ -37,7 +38,7 @@ fn find_tours(problem: Problem, effort: u32, seed: Int) -> List<Tour> {
   draft = first_draft.tours(problem)
   if problem.vans.is_empty() { return draft }
   neighbors = Neighbors.of(problem) else return draft
-  work = work_per_station * Int(effort) * problem.stations.size
+  work = work_per_station * i128(effort) * problem.stations.size
   results = parallel.filled_by(boldnesses.size, index => {
     var rng = random.stream(seed, index)
     annealing.improve(problem, neighbors, draft, work, boldnesses[index], edit rng)

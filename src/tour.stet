@@ -1,6 +1,7 @@
 // The planner's own view of a route. It chooses only the order of the stations, and the loads
 // follow from that order: at each one, the van moves as many bikes as help.
 import ./problem { Bikes, Change, Problem, Route, Stop }
+import ./travel { Minutes }
 import ./rules { fits_van, is_between, is_safe_route, only_helps, taken_from }
 
 // For each station, the bikes above its target that no tour has dealt with yet. It's negative for
@@ -41,12 +42,22 @@ pub fn best_change(excess: Change, load: Bikes, capacity: Bikes) -> Change {
 
 // `moved` counts each bike that's picked up and each that's dropped. Every one of those brings a
 // station one bike nearer to its target.
-pub type Tour { pub readonly stops: Route, pub readonly moved: Int, pub readonly driving: Int }
+pub type Tour {
+  pub readonly stops: Route,
+  pub readonly moved: Size,
+  pub readonly driving: Minutes,
+  pub readonly minutes: Minutes,  // How long the van is out.
+}
 
-pub fn Tour.idle() -> Tour { Tour { stops: [], moved: 0, driving: 0 } }
+// With no more stops than this, a tour's count of bikes can't overflow.
+const max_stops = 1 << 24
 
-pub fn Tour.of(take stops: Route, driving: Int) -> Tour {
-  Tour { moved: stops.sum(stop => stop.change.abs()), stops, driving }
+pub fn Tour.idle() -> Tour { Tour { stops: [], moved: 0, driving: 0, minutes: 0 } }
+
+pub fn Tour.of(take stops: Route, driving: Minutes, minutes: Minutes) -> Tour {
+  require stops.size <= max_stops
+
+  Tour { moved: stops.sum(stop => stop.change.abs()), stops, driving, minutes }
 }
 
 pub spec fn taken_by(tours: [Tour], station: Int) -> Int {
@@ -77,17 +88,22 @@ pub fn Tour.follow(
   edit excess: Excess,
 ) -> Bool {
   proved require van_number < problem.vans.size and is_excess_of(excess, problem)
+  proved require every station in order { station < problem.stations.size }
 
+  claim never panics
   claim is_excess_of(excess, problem) and is_taken_off(excess, old excess, @stops)
   claim only_helps(problem.stations, @stops)
   claim if result { is_safe_route(problem, van_number, @stops) }
 
   van = problem.vans[van_number]
   @stops.clear()
-  var load = van.load, place = van.base, moved = 0, driving = 0
-  for station in order {
+  if order.size > max_stops { return false }
+
+  var load = van.load, place = van.base, moved: Size = 0, driving: i128 = 0
+  for done, station in order {
     invariant is_excess_of(excess, problem) and is_taken_off(excess, old excess, @stops)
     invariant only_helps(problem.stations, @stops) and fits_van(van, @stops)
+    invariant @stops.size <= done and moved <= done * (1 << 32) and 0 <= driving <= done * (1 << 56)
     invariant load == van.load + @stops.sum(stop => stop.change)
     invariant rules.has_reached(problem, van.base, @stops, place, driving)
 
@@ -102,16 +118,29 @@ pub fn Tour.follow(
     @stops.push(Stop { station, change })
   }
 
+  driving += problem.travel.between(place, van.base) else return false
+  minutes = driving + @stops.size * problem.stop_minutes
+  if minutes > van.shift { return false }
   @moved = moved
-  @driving = driving + (problem.travel.between(place, van.base) else return false)
-  @minutes(problem) <= van.shift
+  @driving = Int(driving)
+  @minutes = Int(minutes)
+  true
 }
 
-// How long the van is out.
-pub fn Tour.minutes(self, problem: Problem) -> Int { @driving + @stops.size * problem.stop_minutes }
+// Giving `times` the route's bikes back to `excess`, a stop at a time, keeps each count in range.
+pub spec fn can_adjust(excess: [Change], route: [Stop], times: Int) -> Bool {
+  every stop in route { stop.station < excess.size } and every done in 0..=route.size {
+    every at, bikes in excess {
+      (bikes + times * taken_from(route[..done], at)).abs() <= 4_294_967_295
+    }
+  }
+}
 
 // Leaves this tour's work for other tours to do.
 pub fn Tour.release(self, edit excess: Excess) {
+  proved require can_adjust(excess, @stops, 1)
+
+  claim never panics
   claim is_taken_off(old excess, excess, @stops)
 
   for stop in @stops { excess[stop.station] += stop.change }
@@ -119,7 +148,28 @@ pub fn Tour.release(self, edit excess: Excess) {
 
 // Undoes `release`.
 pub fn Tour.reserve(self, edit excess: Excess) {
+  proved require can_adjust(excess, @stops, -1)
+
+  claim never panics
   claim is_taken_off(excess, old excess, @stops)
 
   for stop in @stops { excess[stop.station] -= stop.change }
+}
+
+// A route moves each station only one way, so a count that ends in range is in range all along.
+pub proof fn ends_in_range(problem: Problem, excess: [Change], route: [Stop], times: Int) {
+  require only_helps(problem.stations, route),
+    excess.size == problem.stations.size,
+    times == 1 or times == -1
+  require every at, station in problem.stations {
+    is_between(excess[at] + times * taken_from(route, at), 0, station.stock - station.target)
+  }
+
+  claim can_adjust(excess, route, times)
+
+  prove every done in 0..=route.size {
+    every at in 0..excess.size {
+      is_between(taken_from(route[..done], at), 0, taken_from(route, at))
+    }
+  }
 }
