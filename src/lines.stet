@@ -5,14 +5,65 @@ pub data Line { number: Int, words: List<Str> }
 // A line that can't be understood.
 pub data Mistake { line: Int, message: Text }
 
-// Yields each line that has any words. A word that begins with # starts a comment.
+// A word that begins with # starts a comment.
+pub spec fn words_in(line: [u8]) -> [[u8]] {
+  words = line.word_list()
+  words[..words.find_where(word => word.starts_with("#")) else words.size]
+}
+
+// The words of each line that has any.
+pub spec fn word_lines(text: [u8]) -> [[[u8]]] {
+  text.parts('\n').map(line => words_in(line)).filter(words => words.size > 0)
+}
+
+// A file may begin with a byte order mark.
+pub spec fn in_file(text: [u8]) -> [[[u8]]] {
+  word_lines(if text.starts_with("\u{feff}") { text[3..] } else { text })
+}
+
+pub spec fn is_word(word: [u8]) -> Bool {
+  word.size > 0 and word[0] != '#' and every c in word { not c.is_space() }
+}
+
+pub spec fn words_of(lines: [Line]) -> [[[u8]]] { lines.map(line => line.words) }
+
+// Yields each line that has any words.
 pub type Lines { rest: Str?, number: Int }
 
-pub fn of(text: Str) -> Lines { Lines { rest: text.trim_prefix("\u{feff}"), number: 0 } }
+pub spec fn Lines.left(self) -> [[[u8]]] {
+  if @rest is some(text) { word_lines(text) } else { [] }
+}
+
+pub fn of(text: Str) -> Lines {
+  claim result.left() == in_file(text)
+
+  Lines { rest: text.trim_prefix("\u{feff}"), number: 0 }
+}
+
+pub fn list(text: Str) -> List<Line> {
+  claim words_of(result) == in_file(text)
+
+  var found = List<Line>()
+  for line in of(text) {
+    invariant words_of(found) + _rest.left() == in_file(text)
+
+    found.push(line)
+  }
+
+  found
+}
 
 pub Lines is Iterator {
   fn next(edit self) -> Line? {
+    claim if result is some(line) {
+      (old self).left() == [line.words] + @left() and every word in line.words { is_word(word) }
+    } else {
+      (old self).left().size == 0
+    }
+
     loop {
+      invariant @left() == (old self).left()
+
       (line, rest) = (try @rest).cut('\n')
       @rest = rest
       @number += 1
