@@ -76,8 +76,15 @@ pub Lines is Iterator {
 
 pub fn Line.mistake(self, message: Str) -> Mistake { Mistake { line: @number, message } }
 
+// The number that a word spells, if it's one that a file may have.
+pub spec fn count_in(word: [u8]) -> Int? {
+  if word.parse_digits(10) is some(number) and number <= 4_294_967_295 { number } else { none }
+}
+
 // Reads one of the line's words as a count of bikes or minutes.
 pub fn Line.count(self, word: Str) -> u32 {
+  claim if count_in(word) is some(count) { succeeds and result == count } else { fails }
+
   if word.parse_digits(10) is some(number) and u32.of(number) is some(count) { return count }
   fail @mistake("expected a whole number from 0 to {u32.max_value()}, but found {word}")
 }

@@ -1,4 +1,5 @@
 // What the dispatcher knows before the vans set out, and the routes that answer it.
+import ./lines { is_word }
 import ./travel { Minutes, TravelTimes }
 
 pub type Bikes = Int where 0 <= it <= 4_294_967_295  // The same range as Minutes.
@@ -17,6 +18,18 @@ pub data Problem {
   travel: TravelTimes,
   stop_minutes: Minutes,  // How long each stop takes, however many bikes it moves.
 } where vans.all(van => van.base < travel.place_count())
+
+pub spec fn are_good_names(names: [[u8]]) -> Bool {
+  every j, name in names {
+    is_word(name) and every i in 0..j { names[i] != name }
+  }
+}
+
+// Each name is one word, and tells its station or its van from all the others.
+pub spec fn Problem.has_good_names(self) -> Bool {
+  are_good_names(@stations.map(station => station.name))
+    and are_good_names(@vans.map(van => van.name))
+}
 
 // The bikes that go from a station into a van. A drop is negative.
 pub type Change = Int where -4_294_967_295 <= it <= 4_294_967_295

@@ -1,6 +1,10 @@
 // Reads a problem file. README.md describes the format.
-import ./lines { Line }
-import ./problem { Problem, Station, Van }
+import ./lines { Line, in_file }
+import ./problem { Problem, Station, Van, are_good_names }
+import ./problem_format {
+  lines_for, names_in, places_in, says_problem, says_roads, says_stations, says_stop_minutes,
+  says_vans,
+}
 import ./travel { Minutes, Road, TravelTimes }
 
 table Keyword | form: Str {
@@ -20,37 +24,99 @@ type Draft {
   timed_pairs: Set<(Size, Size)> = Set(),
   stop_minutes: Minutes? = none,
 }
+  // A place's number is its position.
+  claim every at, entry in @places.entry_list() { entry.value == at }
+
+spec fn Draft.place_names(self) -> [[u8]] { @places.entry_list().map(entry => entry.key) }
 
 pub fn parse(text: Str) -> Problem {
-  var draft = Draft {}
+  claim if succeeds {
+    says_problem(in_file(text), result) and result.has_good_names()
+  }
 
   // Lines may come in any order, so the places are numbered first, with stations before depots.
-  var depots = List<Line>()
-  for line in lines.of(text) {
-    match keyword_of(line) {
-      :station => draft.add_station(line)
-      :depot => depots.push(line)
-      :van | :road | :oneway | :stop => {}
-    }
-  }
-
-  for line in depots { draft.add_depot(line) }
-
-  for line in lines.of(text) {
-    match keyword_of(line) {
-      :station | :depot => {}
-      :van => draft.add_van(line)
-      :road => draft.add_roads(line, both_ways: true)
-      :oneway => draft.add_roads(line, both_ways: false)
-      :stop => draft.set_stop_minutes(line)
-    }
-  }
+  var draft = Draft {}
+  draft.add_places(text)
+  draft.add_the_rest(text)
 
   Problem {
     travel: TravelTimes(draft.places.size, draft.roads),
     stations: draft.stations,
     vans: draft.vans,
     stop_minutes: draft.stop_minutes else 0,
+  }
+}
+
+fn Draft.add_places(edit self, text: Str) {
+  proved require identical(self, Draft {})
+
+  claim if succeeds {
+    @place_names() == places_in(in_file(text)) and says_stations(in_file(text), @stations)
+  }
+
+  claim every station in @stations { lines.is_word(station.name) }
+  claim identical(self, Draft { ..old self, places: @places, stations: @stations })
+
+  spec file = in_file(text)
+  spec var done = 0
+  var depots = List<Line>()
+  for line in lines.of(text) {
+    invariant 0 <= done <= file.size and _rest.left() == file[done..]
+    invariant says_stations(file[..done], @stations)
+    invariant every station in @stations { lines.is_word(station.name) }
+    invariant @place_names() == names_in(lines_for("station", file[..done]))
+    invariant lines.words_of(depots) == lines_for("depot", file[..done])
+
+    prove file[..done + 1] == file[..done] + [line.words]
+    match keyword_of(line) {
+      :station => @add_station(line)
+      :depot => depots.push(line)
+      :van | :road | :oneway | :stop => {}
+    }
+
+    spec done += 1
+  }
+
+  for at, line in depots {
+    invariant @place_names()
+      == names_in(lines_for("station", file)) + names_in(lines.words_of(depots[..at]))
+
+    @add_depot(line)
+  }
+}
+
+fn Draft.add_the_rest(edit self, text: Str) {
+  proved require @vans.is_empty() and @roads.is_empty() and @stop_minutes is none
+
+  claim if succeeds {
+    says_vans(in_file(text), @vans, @place_names())
+      and says_roads(in_file(text), @roads, @place_names())
+      and says_stop_minutes(in_file(text), @stop_minutes else 0)
+  }
+
+  claim are_good_names(@vans.map(van => van.name))
+  claim identical(@places, old @places) and @stations == old @stations
+
+  spec file = in_file(text)
+  spec var done = 0
+  for line in lines.of(text) {
+    invariant 0 <= done <= file.size and _rest.left() == file[done..]
+    invariant says_vans(file[..done], @vans, @place_names())
+      and are_good_names(@vans.map(van => van.name))
+    invariant says_roads(file[..done], @roads, @place_names())
+    invariant says_stop_minutes(file[..done], @stop_minutes else 0)
+    invariant (@stop_minutes is none) == (lines_for("stop", file[..done]).size == 0)
+
+    prove file[..done + 1] == file[..done] + [line.words]
+    match keyword_of(line) {
+      :station | :depot => {}
+      :van => @add_van(line)
+      :road => @add_roads(line, both_ways: true)
+      :oneway => @add_roads(line, both_ways: false)
+      :stop => @set_stop_minutes(line)
+    }
+
+    spec done += 1
   }
 }
 
@@ -98,6 +164,15 @@ fn Draft.add_van(edit self, line: Line) {
 }
 
 fn Draft.add_roads(edit self, line: Line, both_ways: Bool) {
+  proved require line.words.size > 0 and line.words[0] == if both_ways { "road" } else { "oneway" }
+
+  claim if succeeds {
+    every road: Road {
+      @roads.has(road)
+        == ((old @roads).has(road) or problem_format.says_road(line.words, road, @place_names()))
+    }
+  }
+
   [_, from_name, to_name, minutes_word] = line.words else fail wrong_form(line)
   from = @place(line, from_name)
   to = @place(line, to_name)
@@ -123,6 +198,11 @@ fn Draft.set_stop_minutes(edit self, line: Line) {
 }
 
 fn Draft.place(self, line: Line, name: Str) -> Size {
+  claim if succeeds { @place_names().get(result) == name }
+  claim if succeeds {
+    every at, other in @place_names() { other != name or at == result }
+  }
+
   @places.get(name) else fail line.mistake("there's no station or depot called {name}")
 }
 

@@ -1,0 +1,78 @@
+// What a problem file means, as README.md describes it. Only claims use this. A file is given as
+// the words of each of its lines.
+import ./lines { count_in }
+import ./problem { Problem, Station, Van }
+import ./travel { Road }
+
+pub spec fn lines_for(keyword: [u8], file: [[[u8]]]) -> [[[u8]]] {
+  file.filter(words => words.size > 0 and words[0] == keyword)
+}
+
+pub spec fn names_in(lines: [[[u8]]]) -> [[u8]] { lines.map(words => words.get(1) else []) }
+
+// The places' names, in the order of their numbers.
+pub spec fn places_in(file: [[[u8]]]) -> [[u8]] {
+  names_in(lines_for("station", file)) + names_in(lines_for("depot", file))
+}
+
+pub spec fn says_station(words: [[u8]], station: Station) -> Bool {
+  words is ["station", name, "capacity", capacity, "stock", stock, "target", target]
+    and name == station.name
+    and count_in(capacity) == station.capacity
+    and count_in(stock) == station.stock
+    and count_in(target) == station.target
+}
+
+pub spec fn says_van(words: [[u8]], van: Van, places: [[u8]]) -> Bool {
+  words is ["van", name, "capacity", capacity, "load", load, "shift", shift, "base", base]
+    and name == van.name
+    and count_in(capacity) == van.capacity
+    and count_in(load) == van.load
+    and count_in(shift) == van.shift
+    and places.get(van.base) == base
+}
+
+pub spec fn says_road(words: [[u8]], road: Road, places: [[u8]]) -> Bool {
+  words is [keyword, first, second, minutes]
+    and count_in(minutes) == road.minutes
+    and places.get(road.from) is some(from)
+    and places.get(road.to) is some(to)
+    and (((keyword == "oneway" or keyword == "road") and from == first and to == second)
+      or (keyword == "road" and from == second and to == first))
+}
+
+pub spec fn says_stations(file: [[[u8]]], stations: [Station]) -> Bool {
+  given = lines_for("station", file)
+  given.size == stations.size and every at, words in given { says_station(words, stations[at]) }
+}
+
+pub spec fn says_vans(file: [[[u8]]], vans: [Van], places: [[u8]]) -> Bool {
+  given = lines_for("van", file)
+  given.size == vans.size and every at, words in given { says_van(words, vans[at], places) }
+}
+
+pub spec fn says_roads(file: [[[u8]]], roads: [Road], places: [[u8]]) -> Bool {
+  every road: Road {
+    roads.has(road) == any words in file { says_road(words, road, places) }
+  }
+}
+
+pub spec fn says_stop_minutes(file: [[[u8]]], minutes: Int) -> Bool {
+  match lines_for("stop", file) {
+    [] => minutes == 0
+    [[_, given]] => count_in(given) == minutes
+    else => false
+  }
+}
+
+// The problem has the file's stations and vans, and the travel times of just the file's roads.
+pub spec fn says_problem(file: [[[u8]]], problem: Problem) -> Bool {
+  places = places_in(file)
+  says_stations(file, problem.stations)
+    and says_vans(file, problem.vans, places)
+    and says_stop_minutes(file, problem.stop_minutes)
+    and problem.travel.place_count() == places.size
+    and any roads: List<Road> {
+      says_roads(file, roads, places) and travel.are_times_of(problem.travel, roads)
+    }
+}
