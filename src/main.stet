@@ -57,6 +57,8 @@ fn make_plan(problem: Problem, options: SearchOptions) -> Text {
 }
 
 fn check_plan(problem: Problem, file: cli.FileOrDash) -> Text {
+  proved require problem.has_good_names()
+
   text = read_text(file.path(), file.text())
   plan = plan_file.parse(problem, text) catch e { fail bad_line(file.text(), e) }
   replayed = checker.check_routes(problem, plan) catch e { fail rejected(file.text(), e) }
@@ -66,6 +68,8 @@ fn check_plan(problem: Problem, file: cli.FileOrDash) -> Text {
 }
 
 fn replay_plan(problem: Problem, file: cli.FileOrDash) -> Text {
+  proved require problem.has_good_names()
+
   text = read_text(file.path(), file.text())
   plan = plan_file.parse(problem, text) catch e { fail bad_line(file.text(), e) }
   replayed = checker.check_routes(problem, plan) catch e { fail rejected(file.text(), e) }
