@@ -1,0 +1,39 @@
+part of page
+
+proof fn one_more_line(text: [u8], line: [u8]) {
+  require text.size == 0 or text[text.size - 1] == '\n'
+  require not line.has('\n'), every word in line.word_list() { is_word(word) }
+
+  claim word_lines(text + line + "\n")
+    == word_lines(text) + if line.word_list().size > 0 { [line.word_list()] } else { [] }
+
+  prove lines.words_in(line) == line.word_list()
+
+  parts_join(line, '\n', [])
+  if text.size > 0 {
+    before = text[..text.size - 1]
+    parts_join(before, '\n', [])
+    parts_join(before, '\n', line + "\n")
+    prove text + line + "\n" == before + "\n" + (line + "\n")
+  }
+}
+
+proof fn one_more_word(line: [u8], gap: [u8], word: [u8]) {
+  require is_word(word), every c in gap { c == ' ' }, line.size == 0 or gap.size > 0
+  decreases line.size
+
+  claim (line + gap + word).word_list() == line.word_list() + [word]
+
+  whole = line + gap + word
+  start = line.word_start(0)
+  if start == line.size {
+    prove whole.word_start(0) == line.size + gap.size
+    prove whole.word_end(line.size + gap.size + 1) == whole.size
+  } else {
+    end = line.word_end(start + 1)
+    prove whole.word_start(0) == start
+    prove whole.word_end(start + 1) == end
+    prove whole[end..] == line[end..] + gap + word
+    one_more_word(line[end..], gap, word)
+  }
+}
