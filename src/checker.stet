@@ -21,6 +21,8 @@ pub fn check_routes(problem: Problem, plan: PlanFile) -> Ledger {
 // If the file has a ledger, it has to say just what the replay does, apart from spacing and
 // comments.
 pub fn check_ledger(problem: Problem, plan: PlanFile, replayed: Ledger) {
+  proved require report.can_report(problem, replayed)
+
   last_line = plan.ledger.last() else return
   true_text = report.ledger_text(problem, replayed)
   true_lines = lines.of(true_text).list()

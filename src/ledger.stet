@@ -24,13 +24,13 @@ pub type Limit = station_empty | station_full | van_empty | van_full
 pub data Breach { visit: Visit, limit: Limit, load: Bikes, stock: Bikes }
 
 // A van holds what it started with, plus all that it picked up, less all that it dropped.
-spec fn load_after(problem: Problem, visits: [Visit], van: Int) -> Int {
+pub spec fn load_after(problem: Problem, visits: [Visit], van: Int) -> Int {
   (problem.vans.get(van)?.load else 0)
     + visits.sum(visit => if visit.van == van { visit.stop.change } else { 0 })
 }
 
 // A station holds what it started with, less all that any van took, plus all that any van left.
-spec fn stock_after(problem: Problem, visits: [Visit], station: Int) -> Int {
+pub spec fn stock_after(problem: Problem, visits: [Visit], station: Int) -> Int {
   (problem.stations.get(station)?.stock else 0)
     - visits.sum(visit => if visit.stop.station == station { visit.stop.change } else { 0 })
 }
@@ -84,6 +84,16 @@ spec fn are_true_counts(
     and every station, stock in stocks { stock == stock_after(problem, visits, station) }
 }
 
+// The ledger has its routes' own stops, with the counts that they really leave.
+pub spec fn Ledger.is_true_of(self, problem: Problem) -> Bool {
+  timetable.is_timetable_of(@timetable, problem, @routes)
+    and every route in @routes {
+      every stop in route { stop.station < problem.stations.size }
+    }
+    and are_true_entries(@entries, problem, @timetable.visits)
+    and are_true_counts(@loads, @stocks, problem, @timetable.visits)
+}
+
 pub fn replay(problem: Problem, routes: [Route]) -> Ledger {
   require routes.size == problem.vans.size
   require routes.all(route => route.all(stop => stop.station < problem.stations.size))
@@ -110,12 +120,7 @@ pub fn replay(problem: Problem, routes: [Route]) -> Ledger {
   }
 
   // The ledger has the plan's own stops, with the counts that they really leave.
-  claim if succeeds {
-    result.routes == routes
-      and timetable.is_timetable_of(result.timetable, problem, routes)
-      and are_true_entries(result.entries, problem, result.timetable.visits)
-      and are_true_counts(result.loads, result.stocks, problem, result.timetable.visits)
-  }
+  claim if succeeds { result.routes == routes and result.is_true_of(problem) }
 
   // A plan that keeps the rules is never refused.
   claim if timetable.of(problem, routes) returns timed {

@@ -3,7 +3,6 @@ import cli
 import io
 import system
 import ./checker { Rejection }
-import ./ledger { Ledger }
 import ./lines { Mistake }
 import ./plan_file
 import ./planner
@@ -53,7 +52,9 @@ fn run(command: Command) {
 }
 
 fn make_plan(problem: Problem, options: SearchOptions) -> Text {
-  plan_text(problem, planner.plan(problem, options.effort, options.seed))
+  proved require problem.has_good_names()
+
+  report.plan_text(problem, planner.plan(problem, options.effort, options.seed))
 }
 
 fn check_plan(problem: Problem, file: cli.FileOrDash) -> Text {
@@ -73,11 +74,7 @@ fn replay_plan(problem: Problem, file: cli.FileOrDash) -> Text {
   text = read_text(file.path(), file.text())
   plan = plan_file.parse(problem, text) catch e { fail bad_line(file.text(), e) }
   replayed = checker.check_routes(problem, plan) catch e { fail rejected(file.text(), e) }
-  plan_text(problem, replayed)
-}
-
-fn plan_text(problem: Problem, replayed: Ledger) -> Text {
-  report.routes_text(problem, replayed) + report.ledger_text(problem, replayed)
+  report.plan_text(problem, replayed)
 }
 
 fn read_problem(file: cli.File) -> Problem {

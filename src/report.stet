@@ -1,132 +1,266 @@
 // Writes out a plan that has passed its replay: the routes, the ledger, and how the day ends.
-import unicode
+// Each part is proved to have the words that ledger_format.stet gives it.
 import ./ledger { Ledger }
+import ./ledger_format as format
+import ./lines { in_file }
+import ./page { Cell, Page, is_printable, words_in_row }
 import ./problem { Bikes, Problem, Station, Stop }
 
-pub fn routes_text(problem: Problem, ledger: Ledger) -> Text {
-  var text = ""
-  for van, route in ledger.routes {
-    text.add("route {problem.vans[van].name}\n")
-    for stop in route {
-      text.add("  {move_text(stop)} {problem.stations[stop.station].name}\n")
-    }
-
-    text.add("\n")
-  }
-
-  text
+pub spec fn can_report(problem: Problem, ledger: Ledger) -> Bool {
+  problem.has_good_names() and ledger.is_true_of(problem)
 }
 
-pub fn move_text(stop: Stop) -> Text {
-  if stop.change < 0 { "drop {-stop.change}" } else { "pick {stop.change}" }
+pub fn plan_text(problem: Problem, ledger: Ledger) -> Text {
+  proved require can_report(problem, ledger)
+
+  claim in_file(result)
+    == format.route_lines(problem, ledger.routes)
+      + format.ledger_lines(problem, ledger.routes, ledger.timetable.visits)
+
+  var page = Page()
+  add_routes(edit page, problem, ledger)
+  add_ledger(edit page, problem, ledger)
+  page.text
 }
 
-// No line here begins with a name, so that none can be taken for part of a route.
 pub fn ledger_text(problem: Problem, ledger: Ledger) -> Text {
-  sections: List<Text> = [
-    stops_table(problem, ledger),
-    vans_table(problem, ledger),
-    outcome_text(problem, ledger),
-  ]
-  "ledger\n" + sections.filter(section => not section.is_empty()).join("\n")
-}
+  proved require can_report(problem, ledger)
 
-fn stops_table(problem: Problem, ledger: Ledger) -> Text {
-  var rows: List<List<Text>> = [["minute", "van", "move", "station", "van load", "station stock"]]
-  for at, visit in ledger.timetable.visits {
-    van = problem.vans[visit.van]
-    station = problem.stations[visit.stop.station]
-    entry = ledger.entries[at]
-    rows.push([
-      "{visit.minute}",
-      van.name,
-      move_text(visit.stop),
-      station.name,
-      count_text(entry.load - visit.stop.change, entry.load, van.capacity),
-      count_text(entry.stock + visit.stop.change, entry.stock, station.capacity),
-    ])
-  }
+  claim in_file(result) == format.ledger_lines(problem, ledger.routes, ledger.timetable.visits)
 
-  unicode.format_table(rows, [:right])
-}
-
-// The counts are padded to line up with any others that have two digits.
-fn count_text(before: Int, after: Int, capacity: Int) -> Text {
-  "{"{before}".pad_start(2)} -> {"{after}".pad_start(2)} of {capacity}"
-}
-
-fn vans_table(problem: Problem, ledger: Ledger) -> Text {
-  var rows = List<List<Text>>()
-  for at, van in problem.vans {
-    trip = ledger.timetable.trips[at]
-    rows.push([
-      "van {van.name}",
-      ledger.routes[at].size.with_noun("stop", "stops"),
-      "drives {trip.driving} min",
-      "back at minute {trip.back_at} of {van.shift}",
-      "with {bikes_text(ledger.loads[at])}",
-    ])
-  }
-
-  unicode.format_table(rows, [])
+  var page = Page()
+  add_ledger(edit page, problem, ledger)
+  page.text
 }
 
 // Lists the stations that are left off their targets, and the plan's totals.
 pub fn outcome_text(problem: Problem, ledger: Ledger) -> Text {
-  gaps = unbalanced(problem.stations, ledger.stocks)
-  rows = gaps.map(gap => gap_row(problem.stations[gap.station], gap))
+  proved require can_report(problem, ledger)
+
+  claim in_file(result) == format.outcome_lines(problem, ledger.routes, ledger.timetable.visits)
+
+  var page = Page()
+  add_outcome(edit page, problem, ledger)
+  page.text
+}
+
+fn add_routes(edit page: Page, problem: Problem, ledger: Ledger) {
+  proved require can_report(problem, ledger)
+
+  claim page.lines() == (old page).lines() + format.route_lines(problem, ledger.routes)
+
+  for van, route in ledger.routes {
+    invariant page.lines() == (old page).lines() + format.route_lines(problem, ledger.routes[..van])
+
+    page.add_line(["route", problem.vans[van].name])
+    spec heading = page.lines()
+    for at, stop in route {
+      invariant page.lines() == heading + route[..at].map(done => format.stop_words(problem, done))
+
+      page.add_line(move_words(stop) + [problem.stations[stop.station].name], [2])
+    }
+
+    page.add_blank_line()
+  }
+}
+
+fn move_words(stop: Stop) -> Cell {
+  if stop.change < 0 { ["drop", "{-stop.change}"] } else { ["pick", "{stop.change}"] }
+}
+
+pub fn move_text(stop: Stop) -> Text { move_words(stop).join(" ") }
+
+// No line here begins with a name, so that none can be taken for part of a route.
+fn add_ledger(edit page: Page, problem: Problem, ledger: Ledger) {
+  proved require can_report(problem, ledger)
+
+  claim page.lines()
+    == (old page).lines() + format.ledger_lines(problem, ledger.routes, ledger.timetable.visits)
+
+  page.add_line(["ledger"])
+  add_visits(edit page, problem, ledger)
+  page.add_blank_line()
+  add_vans(edit page, problem, ledger)
+  if not problem.vans.is_empty() { page.add_blank_line() }
+  add_outcome(edit page, problem, ledger)
+}
+
+fn add_visits(edit page: Page, problem: Problem, ledger: Ledger) {
+  proved require can_report(problem, ledger)
+
+  claim page.lines() == (old page).lines() + format.visit_lines(problem, ledger.timetable.visits)
+
+  var rows: List<List<Cell>> = [
+    [["minute"], ["van"], ["move"], ["station"], ["van", "load"], ["station", "stock"]],
+  ]
+  for at in 0..ledger.entries.size {
+    invariant rows.size == at + 1 and every row in rows { is_printable(words_in_row(row)) }
+    invariant every i, row in rows {
+      words_in_row(row) == format.visit_lines(problem, ledger.timetable.visits)[i]
+    }
+
+    rows.push(visit_row(problem, ledger, at))
+  }
+
+  page.add_table(rows, [:right, :left, :left, :left, :counts, :counts])
+}
+
+fn visit_row(problem: Problem, ledger: Ledger, at: Size) -> List<Cell> {
+  proved require can_report(problem, ledger) and at < ledger.entries.size
+
+  claim words_in_row(result) == format.visit_line(problem, ledger.timetable.visits, at)
+  claim is_printable(words_in_row(result))
+
+  visit = ledger.timetable.visits[at]
+  van = problem.vans[visit.van]
+  station = problem.stations[visit.stop.station]
+  entry = ledger.entries[at]
+  [
+    ["{visit.minute}"],
+    [van.name],
+    move_words(visit.stop),
+    [station.name],
+    count_words(entry.load - visit.stop.change, entry.load, van.capacity),
+    count_words(entry.stock + visit.stop.change, entry.stock, station.capacity),
+  ]
+}
+
+fn count_words(before: Int, after: Int, capacity: Int) -> Cell {
+  ["{before}", "->", "{after}", "of", "{capacity}"]
+}
+
+fn add_vans(edit page: Page, problem: Problem, ledger: Ledger) {
+  proved require can_report(problem, ledger)
+
+  claim page.lines()
+    == (old page).lines() + format.van_lines(problem, ledger.routes, ledger.timetable.visits)
+
+  page.add_table(List.filled_by(problem.vans.size, at => van_row(problem, ledger, at)), [])
+}
+
+fn van_row(problem: Problem, ledger: Ledger, at: Size) -> List<Cell> {
+  proved require can_report(problem, ledger) and at < problem.vans.size
+
+  claim words_in_row(result) == format.van_line(problem, ledger.routes, ledger.timetable.visits, at)
+  claim is_printable(words_in_row(result))
+
+  van = problem.vans[at]
+  trip = ledger.timetable.trips[at]
+  stops = ledger.routes[at].size
+  [
+    ["van", van.name],
+    [stops.with_commas(), if stops == 1 { "stop" } else { "stops" }],
+    ["drives", "{trip.driving}", "min"],
+    ["back", "at", "minute", "{trip.back_at}", "of", "{van.shift}"],
+    ["with", "{ledger.loads[at]}", bikes_noun(ledger.loads[at])],
+  ]
+}
+
+fn add_outcome(edit page: Page, problem: Problem, ledger: Ledger) {
+  proved require can_report(problem, ledger)
+
+  claim page.lines()
+    == (old page).lines() + format.outcome_lines(problem, ledger.routes, ledger.timetable.visits)
+
+  rows = unbalanced_rows(problem, ledger)
+  page.add_table(rows, [])
+  if not rows.is_empty() { page.add_blank_line() }
+  add_totals(edit page, problem, ledger)
+}
+
+fn unbalanced_rows(problem: Problem, ledger: Ledger) -> List<List<Cell>> {
+  proved require can_report(problem, ledger)
+
+  claim result.map(row => words_in_row(row))
+    == format.unbalanced_lines(problem, ledger.timetable.visits)
+  claim every row in result { is_printable(words_in_row(row)) }
+
+  spec visits = ledger.timetable.visits
+  off = unbalanced(problem.stations, ledger.stocks)
+  prove off == range_list(0, problem.stations.size)
+    .filter(at => format.excess_after(problem, visits, at) != 0)
+  off.map(at => unbalanced_row(problem, ledger, at))
+}
+
+fn unbalanced_row(problem: Problem, ledger: Ledger, at: Size) -> List<Cell> {
+  proved require can_report(problem, ledger) and at < problem.stations.size
+
+  claim words_in_row(result) == format.unbalanced_line(problem, ledger.timetable.visits, at)
+  claim is_printable(words_in_row(result))
+
+  station = problem.stations[at]
+  excess = ledger.stocks[at] - station.target
+  [
+    ["unbalanced", station.name],
+    ["has", "{ledger.stocks[at]}"],
+    ["wants", "{station.target}"],
+    if excess > 0 { ["{excess}", "over"] } else { ["{-excess}", "short"] },
+  ]
+}
+
+fn add_totals(edit page: Page, problem: Problem, ledger: Ledger) {
+  proved require can_report(problem, ledger)
+
+  claim page.lines()
+    == (old page).lines() + format.total_lines(problem, ledger.routes, ledger.timetable.visits)
+
+  spec visits = ledger.timetable.visits
   starting_stocks = problem.stations.map(station => station.stock)
-  off_before = unbalanced(problem.stations, starting_stocks).sum(gap => gap.excess.abs())
-  off_after = gaps.sum(gap => gap.excess.abs())
+  off_before = off_target(problem.stations, starting_stocks)
+  off_after = off_target(problem.stations, ledger.stocks)
   docked_before = problem.stations.sum(station => Int(station.stock))
   carried_before = problem.vans.sum(van => Int(van.load))
   docked = ledger.stocks.sum(stock => Int(stock))
   carried = ledger.loads.sum(load => Int(load))
   driving = ledger.timetable.trips.sum(trip => trip.driving)
+  prove off_before == format.off_target(problem, [])
+  prove off_after == format.off_target(problem, visits)
+  prove docked_before == format.docked(problem, []) and docked == format.docked(problem, visits)
+  prove carried_before == format.carried(problem, []) and carried == format.carried(problem, visits)
+  prove driving == format.total_driving(problem, ledger.routes)
 
-  var text = unicode.format_table(rows, [])
-  if not rows.is_empty() { text.add("\n") }
-  text.add("bikes before: {docked_before} docked + {carried_before} in vans")
-  text.add(" = {docked_before + carried_before}\n")
-  text.add("bikes after:  {docked} docked + {carried} in vans = {docked + carried}\n")
-  text.add("off target:   {bikes_text(off_before)} before, {off_after} after\n")
-  text.add("driving:      {driving} min\n")
-  text
+  page.add_line(census_words("before:", docked_before, carried_before))
+  page.add_line(census_words("after:", docked, carried), [0, 0, 1])
+  page.add_line(
+    ["off", "target:", "{off_before}", bikes_noun(off_before), "before,", "{off_after}", "after"],
+    [0, 0, 2],
+  )
+  page.add_line(["driving:", "{driving}", "min"], [0, 5])
 }
 
-fn gap_row(station: Station, gap: Gap) -> List<Text> {
-  [
-    "unbalanced {station.name}",
-    "has {station.target + gap.excess}",
-    "wants {station.target}",
-    if gap.excess > 0 { "{gap.excess} over" } else { "{-gap.excess} short" },
-  ]
+fn census_words(when: Str, docked: Int, carried: Int) -> List<Text> {
+  ["bikes", when, "{docked}", "docked", "+", "{carried}", "in", "vans", "=", "{docked + carried}"]
 }
 
-pub fn bikes_text(bikes: Int) -> Text {
-  if bikes == 1 { "1 bike" } else { "{bikes} bikes" }
+fn off_target(stations: [Station], stocks: [Bikes]) -> Int {
+  claim result
+    == range_list(0, stations.size).sum(at => ((stocks.get(at) else 0) - stations[at].target).abs())
+
+  var total = 0
+  for at, station in stations { total += (stocks[at] - station.target).abs() }
+  total
 }
 
-// `excess` is how many bikes a station has above its target. It's negative for a shortage.
-data Gap { station: Size, excess: Int }
+fn bikes_noun(bikes: Int) -> Text {
+  if bikes == 1 { "bike" } else { "bikes" }
+}
 
-fn unbalanced(stations: [Station], stocks: [Bikes]) -> List<Gap> {
+pub fn bikes_text(bikes: Int) -> Text { "{bikes} {bikes_noun(bikes)}" }
+
+fn unbalanced(stations: [Station], stocks: [Bikes]) -> List<Size> {
   require stocks.size == stations.size
 
-  // Every station that's off its target is listed once, with the right amount, and no other is.
+  // Every station that's off its target is listed once, and no other is.
   claim every at, station in stations {
-    result.count(gap => gap.station == at) == if stocks[at] == station.target { 0 } else { 1 }
+    result.count(listed => listed == at) == if stocks[at] == station.target { 0 } else { 1 }
   }
 
-  claim every gap in result {
-    gap.station < stations.size and gap.excess == stocks[gap.station] - stations[gap.station].target
-  }
+  claim result == range_list(0, stations.size).filter(at => stocks[at] != stations[at].target)
 
-  var gaps = List<Gap>()
+  var off = List<Size>()
   for at, station in stations {
-    excess = stocks[at] - station.target
-    if excess != 0 { gaps.push(Gap { station: at, excess }) }
+    if stocks[at] != station.target { off.push(at) }
   }
 
-  gaps
+  off
 }

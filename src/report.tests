@@ -5,7 +5,7 @@ import ./samples { drop, pick }
 test "a plan is written as its routes and its ledger" {
   town = problem_file.parse(samples.town)
   replayed = replay(town, [[pick(8, 0), drop(7, 1)], [drop(1, 2), drop(2, 1)]])
-  expect routes_text(town, replayed) == samples.town_routes
+  expect plan_text(town, replayed) == samples.town_routes + samples.town_ledger
   expect ledger_text(town, replayed) == samples.town_ledger
 }
 
