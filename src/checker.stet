@@ -1,15 +1,72 @@
 // Judges a plan file, and explains what's wrong in the terms of that file.
 import ./ledger { Breach, Ledger }
-import ./lines
+import ./ledger_format
+import ./lines { in_file }
 import ./plan_file { PlanFile }
-import ./problem { Problem }
+import ./plan_format { is_readable, ledger_part, routes_part, says_routes }
+import ./problem { Problem, Route }
 import ./report { bikes_text }
 import ./trip { Undrivable }
 
+part proofs/checker
+
 pub type Rejection = broken_rule(line: Int, message: Text) | wrong_ledger(line: Int, message: Text)
 
+pub data Passed { ledger: Ledger, had_ledger: Bool }
+
+// The ledger is for the routes that the file gives, and they keep every rule.
+pub spec fn is_replay_of(replayed: Ledger, file: [[[u8]]], problem: Problem) -> Bool {
+  says_routes(routes_part(file), replayed.routes, problem) and replayed.keeps_rules(problem)
+}
+
+// If a file has a ledger, it has to say just what the replay does, apart from spacing and comments.
+spec fn is_right_or_absent(part: [[[u8]]], replayed: Ledger, problem: Problem) -> Bool {
+  part.size == 0
+    or part == ledger_format.ledger_lines(problem, replayed.routes, replayed.timetable.visits)
+}
+
+pub fn check(problem: Problem, text: Str) -> Passed {
+  proved require problem.has_good_names()
+
+  // No plan passes unless it keeps the rules, and any ledger that it has is right.
+  claim if succeeds {
+    is_replay_of(result.ledger, in_file(text), problem)
+      and is_right_or_absent(ledger_part(in_file(text)), result.ledger, problem)
+      and result.had_ledger == (ledger_part(in_file(text)).size > 0)
+  }
+
+  // Every such plan passes, if it's well formed.
+  claim every routes: List<Route> {
+    if is_readable(in_file(text), problem)
+        and says_routes(routes_part(in_file(text)), routes, problem) {
+      if ledger.replay(problem, routes) returns replayed {
+        if is_right_or_absent(ledger_part(in_file(text)), replayed, problem) { succeeds }
+      }
+    }
+  }
+
+  plan = plan_file.parse(problem, text)
+  prove every routes: List<Route> {
+    if says_routes(routes_part(in_file(text)), routes, problem) { routes == plan.routes }
+  } by {
+    has_one_meaning(problem, routes_part(in_file(text)), routes, plan.routes)
+  }
+
+  replayed = check_routes(problem, plan)
+  check_ledger(problem, plan, replayed)
+  Passed { ledger: replayed, had_ledger: not plan.ledger.is_empty() }
+}
+
 // Replays the routes, and takes no notice of the file's own ledger.
-pub fn check_routes(problem: Problem, plan: PlanFile) -> Ledger {
+pub fn replay(problem: Problem, text: Str) -> Ledger {
+  proved require problem.has_good_names()
+
+  claim if succeeds { is_replay_of(result, in_file(text), problem) }
+
+  check_routes(problem, plan_file.parse(problem, text))
+}
+
+fn check_routes(problem: Problem, plan: PlanFile) -> Ledger {
   ledger.replay(problem, plan.routes) catch e {
     fail match e {
       Undrivable(reason) => explain_undrivable(problem, plan, reason)
@@ -18,15 +75,19 @@ pub fn check_routes(problem: Problem, plan: PlanFile) -> Ledger {
   }
 }
 
-// If the file has a ledger, it has to say just what the replay does, apart from spacing and
-// comments.
-pub fn check_ledger(problem: Problem, plan: PlanFile, replayed: Ledger) {
+fn check_ledger(problem: Problem, plan: PlanFile, replayed: Ledger) {
   proved require report.can_report(problem, replayed)
+
+  claim succeeds == is_right_or_absent(lines.words_of(plan.ledger), replayed, problem)
 
   last_line = plan.ledger.last() else return
   true_text = report.ledger_text(problem, replayed)
-  true_lines = lines.of(true_text).list()
+  true_lines = lines.list(true_text)
+  spec true_words = ledger_format.ledger_lines(problem, replayed.routes, replayed.timetable.visits)
+  prove lines.words_of(true_lines) == true_words
   for at, true_line in true_lines {
+    invariant at <= plan.ledger.size and lines.words_of(plan.ledger)[..at] == true_words[..at]
+
     words = true_line.words.join(" ")
     line = plan.ledger.get(at)
       else fail Rejection.wrong_ledger(last_line.number, "the ledger ends before `{words}`")

@@ -9,8 +9,7 @@ const extra_places: Str = """
 
 fn verdict(text: Str, problem_text: Str = samples.town) -> Text {
   town = problem_file.parse(problem_text)
-  plan = plan_file.parse(town, text)
-  check_ledger(town, plan, check_routes(town, plan)) catch e {
+  _ = check(town, text) catch Rejection(e) {
     return match e {
       :broken_rule(line, message) | :wrong_ledger(line, message) => "{line}: {message}"
     }

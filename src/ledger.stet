@@ -94,6 +94,13 @@ pub spec fn Ledger.is_true_of(self, problem: Problem) -> Bool {
     and are_true_counts(@loads, @stocks, problem, @timetable.visits)
 }
 
+// It's true, every route fits its shift, and no stop takes a van or a station out of its capacity.
+pub spec fn Ledger.keeps_rules(self, problem: Problem) -> Bool {
+  @is_true_of(problem)
+    and timetable.all_fit_shifts(problem, @routes)
+    and is_always_within_capacity(problem, @timetable.visits)
+}
+
 pub fn replay(problem: Problem, routes: [Route]) -> Ledger {
   require routes.size == problem.vans.size
   require routes.all(route => route.all(stop => stop.station < problem.stations.size))

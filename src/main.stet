@@ -4,7 +4,6 @@ import io
 import system
 import ./checker { Rejection }
 import ./lines { Mistake }
-import ./plan_file
 import ./planner
 import ./problem { Problem }
 import ./problem_file
@@ -61,19 +60,28 @@ fn check_plan(problem: Problem, file: cli.FileOrDash) -> Text {
   proved require problem.has_good_names()
 
   text = read_text(file.path(), file.text())
-  plan = plan_file.parse(problem, text) catch e { fail bad_line(file.text(), e) }
-  replayed = checker.check_routes(problem, plan) catch e { fail rejected(file.text(), e) }
-  checker.check_ledger(problem, plan, replayed) catch e { fail rejected(file.text(), e) }
-  ledger_note = if plan.ledger.is_empty() { "It has no ledger." } else { "Its ledger is right." }
-  "The plan keeps every rule. {ledger_note}\n\n{report.outcome_text(problem, replayed)}"
+  passed = checker.check(problem, text) catch e {
+    fail match e {
+      Mistake(mistake) => bad_line(file.text(), mistake)
+      Rejection(rejection) => rejected(file.text(), rejection)
+    }
+  }
+
+  ledger_note = if passed.had_ledger { "Its ledger is right." } else { "It has no ledger." }
+  "The plan keeps every rule. {ledger_note}\n\n{report.outcome_text(problem, passed.ledger)}"
 }
 
 fn replay_plan(problem: Problem, file: cli.FileOrDash) -> Text {
   proved require problem.has_good_names()
 
   text = read_text(file.path(), file.text())
-  plan = plan_file.parse(problem, text) catch e { fail bad_line(file.text(), e) }
-  replayed = checker.check_routes(problem, plan) catch e { fail rejected(file.text(), e) }
+  replayed = checker.replay(problem, text) catch e {
+    fail match e {
+      Mistake(mistake) => bad_line(file.text(), mistake)
+      Rejection(rejection) => rejected(file.text(), rejection)
+    }
+  }
+
   report.plan_text(problem, replayed)
 }
 

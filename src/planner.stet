@@ -22,6 +22,7 @@ pub fn plan(problem: Problem, effort: u32, seed: Int) -> Ledger {
   // There's always a plan.
   claim never panics
   claim terminates
+  claim result.keeps_rules(problem)
 
   // No station is moved away from its target, or past it, even if the vans run early or late
   // (see `ledger.safe_in_any_order`).
