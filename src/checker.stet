@@ -1,6 +1,6 @@
 // Judges a plan file, and explains what's wrong in the terms of that file.
 import ./ledger { Breach, Ledger }
-import ./ledger_format
+import ./ledger_format { route_lines }
 import ./lines { in_file }
 import ./plan_file { PlanFile }
 import ./plan_format { is_readable, ledger_part, routes_part, says_routes }
@@ -55,6 +55,27 @@ pub fn check(problem: Problem, text: Str) -> Passed {
   replayed = check_routes(problem, plan)
   check_ledger(problem, plan, replayed)
   Passed { ledger: replayed, had_ledger: not plan.ledger.is_empty() }
+}
+
+// Whatever plan is printed reads back as the same routes, and passes the check. Only the proof and
+// the tests use this.
+pub fn printed_plan_passes(problem: Problem, routes: List<Route>) -> Bool {
+  proved require problem.has_good_names()
+
+  claim result
+
+  replayed = ledger.replay(problem, routes) catch _ { return true }
+  text = report.plan_text(problem, replayed)
+  spec in_ledger = ledger_format.ledger_lines(problem, routes, replayed.timetable.visits)
+  proof routes_read_back(problem, routes)
+  proof ledger_has_no_routes(problem, routes, replayed.timetable.visits)
+  proof parts_read_back(problem, route_lines(problem, routes), in_ledger)
+  prove says_routes(routes_part(in_file(text)), routes, problem)
+    and is_readable(in_file(text), problem)
+  prove is_right_or_absent(ledger_part(in_file(text)), replayed, problem)
+  passed = check(problem, text) catch _ { return false }
+  proof has_one_meaning(problem, routes_part(in_file(text)), routes, passed.ledger.routes)
+  passed.had_ledger and passed.ledger.routes == routes
 }
 
 // Replays the routes, and takes no notice of the file's own ledger.

@@ -69,3 +69,13 @@ test "a ledger's spacing and comments don't matter" {
   expect verdict(town_routes + town_ledger.replace("  ", "\t").replace("\n", " # seen\r\n"))
     == "passed"
 }
+
+type Small = Int where -3 <= it <= 3
+type StationNumber = Int where 0 <= it <= 2
+type ShortRoute = List<(StationNumber, Small)> where it.size <= 3
+
+test "any plan that's printed passes, with the same routes" (red: ShortRoute, blue: ShortRoute) {
+  routes: List<Route> =
+    [red, blue].map(route => route.map(((at, bikes)) => samples.pick(bikes, at)))
+  expect printed_plan_passes(problem_file.parse(samples.town), routes)
+}

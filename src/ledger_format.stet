@@ -146,3 +146,7 @@ pub spec fn ledger_lines(problem: Problem, routes: [Route], visits: [Visit]) -> 
     + van_lines(problem, routes, visits)
     + outcome_lines(problem, routes, visits)
 }
+
+pub spec fn plan_lines(problem: Problem, routes: [Route], visits: [Visit]) -> [[[u8]]] {
+  route_lines(problem, routes) + ledger_lines(problem, routes, visits)
+}

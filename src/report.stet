@@ -13,9 +13,7 @@ pub spec fn can_report(problem: Problem, ledger: Ledger) -> Bool {
 pub fn plan_text(problem: Problem, ledger: Ledger) -> Text {
   proved require can_report(problem, ledger)
 
-  claim in_file(result)
-    == format.route_lines(problem, ledger.routes)
-      + format.ledger_lines(problem, ledger.routes, ledger.timetable.visits)
+  claim in_file(result) == format.plan_lines(problem, ledger.routes, ledger.timetable.visits)
 
   var page = Page()
   add_routes(edit page, problem, ledger)
