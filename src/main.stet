@@ -39,6 +39,23 @@ fn main() -> u8 {
 }
 
 fn run(command: Command) {
+  // Each command prints just the report on a ledger, for the problem that was read.
+  claim if succeeds {
+    any read_problem(_) returned problem {
+      match command {
+        :plan(_, _) => any planner.plan(given, _, _) returned planned {
+          given == problem and io.printed() == report.plan_text(problem, planned)
+        }
+        :check(_, _) => any checker.check(given, _) returned passed {
+          given == problem and io.printed() == verdict_text(problem, passed)
+        }
+        :replay(_, _) => any checker.replay(given, _) returned replayed {
+          given == problem and io.printed() == report.plan_text(problem, replayed)
+        }
+      }
+    }
+  }
+
   output = match command {
     :plan(problem_name, options) => make_plan(read_problem(problem_name), options)
     :check(problem_name, plan_name) => check_plan(read_problem(problem_name), plan_name)
@@ -66,6 +83,12 @@ fn check_plan(problem: Problem, file: cli.FileOrDash) -> Text {
       Rejection(rejection) => rejected(file.text(), rejection)
     }
   }
+
+  verdict_text(problem, passed)
+}
+
+fn verdict_text(problem: Problem, passed: checker.Passed) -> Text {
+  proved require report.can_report(problem, passed.ledger)
 
   ledger_note = if passed.had_ledger { "Its ledger is right." } else { "It has no ledger." }
   "The plan keeps every rule. {ledger_note}\n\n{report.outcome_text(problem, passed.ledger)}"
