@@ -60,6 +60,8 @@ pub fn check(problem: Problem, text: Str) -> Passed {
 // Whatever plan is printed reads back as the same routes, and passes the check. Only the proof and
 // the tests use this.
 pub fn printed_plan_passes(problem: Problem, routes: List<Route>) -> Bool {
+  require routes.size == problem.vans.size
+  require routes.all(route => route.all(stop => stop.station < problem.stations.size))
   proved require problem.has_good_names()
 
   claim result

@@ -1,5 +1,6 @@
 // These tests run the real main on a simulated machine.
 import server/scenarios { CommandResult, run_command, start_command, write_file }
+import ./auditor { ShortRoute, Stops, Town, single_spaced }
 import ./samples { town_ledger, town_outcome, town_routes }
 
 fn with_tool(scene: fn()) {
@@ -18,6 +19,35 @@ test "plan prints what it can do, even if targets are missed, and check accepts 
     expect planned.stdout.contains("off target:   21 bikes before, 2 after")
     expect planned.stdout.contains("\nunbalanced ")
     expect run_command("check town -", input: planned.stdout).stdout.contains("ledger is right")
+  })
+}
+
+test "the auditor finds the same ledger as plan prints" (town: Town) with scenarios {
+  with_tool(() => {
+    write_file("any", town.text())
+    planned = run_command("plan any --effort 1")
+    expect planned.exit_code == 0
+    expect town.audit(auditor.routes_in(planned.stdout)) == single_spaced(planned.stdout)
+  })
+}
+
+test "the auditor and the tool agree on routes written by hand" (
+  town: Town,
+  first: ShortRoute,
+  second: ShortRoute,
+) with scenarios {
+  routes: List<Stops> =
+    [first, second].map(route => route.map(((at, change)) => (Int(at), Int(change))))
+  with_tool(() => {
+    write_file("any", town.text())
+    replayed = run_command("replay any -", input: auditor.routes_text(routes))
+    if town.audit(routes) is some(plan) {
+      expect replayed.exit_code == 0 and single_spaced(replayed.stdout) == plan
+      expect run_command("check any -", input: plan).stdout.contains("Its ledger is right")
+    } else {
+      expect replayed.exit_code == 1 and replayed.stdout == ""
+      expect run_command("check any -", input: auditor.routes_text(routes)).exit_code == 1
+    }
   })
 }
 
@@ -74,6 +104,7 @@ test "input that can't be read gets exit code 2" with scenarios {
     expect run_command("check nowhere plan") == refusal(2, "nowhere: no such file or folder")
     expect run_command("check town -", input: [255]) == refusal(2, "-: this isn't UTF-8 text")
     expect run_command("check town -") == refusal(2, "-:1: the plan is empty")
+    expect run_command("replay town -") == refusal(2, "-:1: the plan is empty")
     write_file("bad", "\ndepot")
     expect run_command("check bad plan") == refusal(2, "bad:2: expected `depot NAME`")
     expect run_command("check town").exit_code == 2

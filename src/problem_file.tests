@@ -66,8 +66,13 @@ test "other mistakes are named" {
   expect complaint("truck T")
     == "expected one of station, depot, van, road, oneway, stop, but found truck"
   expect complaint("station S 5 5 5") == "expected `station NAME capacity N stock N target N`"
+  expect complaint("van V 5 0 60 Café")
+    == "expected `van NAME capacity N load N shift MINUTES base PLACE`"
+  expect complaint("road Garage Café") == "expected `road PLACE PLACE MINUTES`"
+  expect complaint("stop 2 min") == "expected `stop MINUTES`"
   expect complaint("depot North Yard") == "expected `depot NAME`"
   expect complaint("road Garage Moon 5") == "there's no station or depot called Moon"
   expect complaint("road Garage Garage 5") == "a road has to join two different places"
   expect complaint("depot \u{1b}[2J") == "a name can't contain a control character"
+  expect complaint("depot A\u{200e}") == "a name can't contain a control character"
 }
