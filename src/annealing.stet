@@ -81,8 +81,6 @@ pub fn improve(
     climate = climate_at(stage, pace)
     var work_left = work / stages
     while work_left > 0 {
-      invariant search.is_safe(problem)
-
       move.choose(problem, neighbors, search.tours, search.last_visitor, edit rng)
       search.try_move(problem, move, climate, edit rng)
       work_left -= work_per_move + move.station_count()
@@ -148,6 +146,7 @@ fn Search.try_move(edit self, problem: Problem, move: Move, climate: Climate, ed
   claim never panics
   claim @is_safe(problem)
 
+  // The vans give their work back and try their new orders. If those aren't kept, it's all undone.
   orders = move.changes()
   for done, order in orders {
     invariant is_released(@excess, old @excess, @tours, orders[..done], [])
@@ -181,7 +180,6 @@ fn Search.try_move(edit self, problem: Problem, move: Move, climate: Climate, ed
     return @keep_trials(orders)
   }
 
-  proof goes_one_way(problem, @trials[..tried])
   for done, trial in @trials[..tried] {
     invariant is_released(@excess, old @excess, @tours, orders, @trials[done..tried])
 

@@ -127,9 +127,8 @@ pub fn Town.audit(self, routes: [Stops]) -> Text? {
     if clock > van.shift { return none }
     driving = clock - routes[at].size * @stop_minutes
     all_driving += driving
-    trips.push(
-      "{routes[at].size.with_noun("stop")} drives {driving} min back at minute {clock} of {van.shift}"
-    )
+    stops = routes[at].size.with_noun("stop")
+    trips.push("{stops} drives {driving} min back at minute {clock} of {van.shift}")
   }
 
   var loads = List.filled_by(2, at => Int(@vans[at].load))

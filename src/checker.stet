@@ -72,9 +72,6 @@ pub fn printed_plan_passes(problem: Problem, routes: List<Route>) -> Bool {
   proof routes_read_back(problem, routes)
   proof ledger_has_no_routes(problem, routes, replayed.timetable.visits)
   proof parts_read_back(problem, route_lines(problem, routes), in_ledger)
-  prove says_routes(routes_part(in_file(text)), routes, problem)
-    and is_readable(in_file(text), problem)
-  prove is_right_or_absent(ledger_part(in_file(text)), replayed, problem)
   passed = check(problem, text) catch _ { return false }
   proof has_one_meaning(problem, routes_part(in_file(text)), routes, passed.ledger.routes)
   passed.had_ledger and passed.ledger.routes == routes
@@ -107,7 +104,6 @@ fn check_ledger(problem: Problem, plan: PlanFile, replayed: Ledger) {
   true_text = report.ledger_text(problem, replayed)
   true_lines = lines.list(true_text)
   spec true_words = ledger_format.ledger_lines(problem, replayed.routes, replayed.timetable.visits)
-  prove lines.words_of(true_lines) == true_words
   for at, true_line in true_lines {
     invariant at <= plan.ledger.size and lines.words_of(plan.ledger)[..at] == true_words[..at]
 

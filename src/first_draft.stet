@@ -1,8 +1,8 @@
 // Builds tours quickly, by always driving to the station with the most bikes to move per minute.
 import ./problem { Bikes, Problem, Route, Stop, Van }
 import ./rules { fits_van, is_safe_route, only_helps }
-import ./travel { Minutes }
 import ./tour { Excess, Tour, is_excess_of, is_taken_off }
+import ./travel { Minutes }
 
 // No real shift has room for this many. It keeps a problem with billions of bikes and roads that
 // take no time from filling the memory.
@@ -78,8 +78,6 @@ fn best_next_stop(problem: Problem, van: Van, excess: Excess, now: Position) -> 
 
   var best: Position? = none, best_rate = 0.0
   for station, bikes in excess {
-    invariant if best is some(next) { is_next(next, now, problem, van, excess) }
-
     change = tour.best_change(bikes, now.load, van.capacity)
     if change == 0 { continue }
     driving = problem.travel.between(now.place, station) else continue

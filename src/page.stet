@@ -44,7 +44,6 @@ pub fn Page.add_line(edit self, words: [Text], indents: [Size] = []) {
 pub fn Page.add_blank_line(edit self) {
   claim @lines() == (old self).lines()
 
-  proof one_more_line(@text, "")
   @text.add("\n")
 }
 

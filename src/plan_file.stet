@@ -25,9 +25,7 @@ pub fn parse(problem: Problem, text: Str) -> PlanFile {
   if all.is_empty() { fail Mistake { line: 1, message: "the plan is empty" } }
 
   ledger_start = all.find_where(line => line.words == ["ledger"]) else all.size
-  prove ledger_start == plan_format.ledger_start(in_file(text))
   prove words_of(all[..ledger_start]) == plan_format.routes_part(in_file(text))
-  prove words_of(all[ledger_start..]) == plan_format.ledger_part(in_file(text))
   var plan = parse_routes(problem, all[..ledger_start])
   check_has_no_routes(all[ledger_start..])
   plan.ledger.extend(all[ledger_start..])

@@ -128,8 +128,6 @@ proof fn timetable_is_interleaving(timed: Timetable, problem: Problem, routes: [
     timetable_is_interleaving(timed, problem, routes, done - 1)
     last = timed.visits[done - 1]
     made = stops_made(timed.visits[..done - 1], last.van)
-    prove 0 <= made <= last.index
     prove any visit in timed.visits { visit.van == last.van and visit.index == made }
-    prove last.index == made
   }
 }

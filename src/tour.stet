@@ -1,8 +1,8 @@
 // The planner's own view of a route. It chooses only the order of the stations, and the loads
 // follow from that order: at each one, the van moves as many bikes as help.
 import ./problem { Bikes, Change, Problem, Route, Stop }
-import ./travel { Minutes }
 import ./rules { fits_van, is_between, is_safe_route, only_helps, taken_from }
+import ./travel { Minutes }
 
 // For each station, the bikes above its target that no tour has dealt with yet. It's negative for
 // a shortage. All the tours draw on this one list, and each only brings it nearer to zero. So vans
@@ -127,7 +127,7 @@ pub fn Tour.follow(
   true
 }
 
-// Giving `times` the route's bikes back to `excess`, a stop at a time, keeps each count in range.
+// Each count stays in range while the route's bikes are given back (`times` is 1) or taken (-1).
 pub spec fn can_adjust(excess: [Change], route: [Stop], times: Int) -> Bool {
   every stop in route { stop.station < excess.size } and every done in 0..=route.size {
     every at, bikes in excess {

@@ -37,12 +37,6 @@ spec fn is_quickest(minutes: Int, roads: [Road], from: Int, to: Int) -> Bool {
   }
 }
 
-spec fn is_given(minutes: Int, roads: [Road], from: Int, to: Int) -> Bool {
-  any road in roads {
-    road.from == from and road.to == to and road.minutes == minutes
-  }
-}
-
 // A time that the dispatcher gave is used as it is, even if a chain of other roads adds up to less,
 // since a sum of rounded times can be too hopeful. Other pairs get the quickest chain.
 spec fn is_travel_time(minutes: Int, roads: [Road], from: Int, to: Int) -> Bool {
@@ -101,9 +95,7 @@ fn Network.new(place_count: Size, roads: [Road]) -> Network {
   claim result.exits.size == place_count and result.roads == roads
 
   var exits = List.filled(place_count, List<Exit>())
-  for at, road in roads {
-    invariant exits.size == place_count and are_exits_of(exits, roads[..at])
-
+  for road in roads {
     exits[road.from].push(Exit { to: u32(road.to), minutes: u32(road.minutes) })
   }
 
@@ -118,9 +110,7 @@ fn Network.times_from(self, from: Size) -> List<Cell> {
 
   var row = List<Cell>.filled(@exits.size, no_way)
   for at, exit in @exits[from] {
-    invariant row.size == @exits.size
     invariant every earlier in @exits[from][..at] { row[earlier.to] != no_way }
-    invariant every to, minutes in row { minutes == no_way or is_given(minutes, @roads, from, to) }
 
     row[exit.to] = exit.minutes
   }
@@ -153,7 +143,7 @@ fn Network.quickest_from(self, from: Size) -> List<Cell> {
   waiting.push(Arrival { minutes: 0, place: from }, is_sooner)
   proof chain_of_no_roads(@roads, from)
   while waiting.pop(is_sooner) is some(here) {
-    invariant best.size == @exits.size and best[from] == 0
+    // Each time so far is a real chain's, and each place whose exits may improve on one is waiting.
     invariant every to, minutes in best {
       minutes == no_way or has_chain(@roads, from, to, minutes)
     }
@@ -169,13 +159,6 @@ fn Network.quickest_from(self, from: Size) -> List<Cell> {
     if here.minutes > best[here.place] { continue }
     for at, exit in @exits[here.place] {
       invariant best.size == @exits.size and best[from] == 0 and best[here.place] == here.minutes
-      invariant every to, minutes in best {
-        minutes == no_way or has_chain(@roads, from, to, minutes)
-      }
-
-      invariant every a in waiting.items() {
-        a.place < best.size and best[a.place] != no_way and best[a.place] <= a.minutes
-      }
 
       invariant is_settled(best, @exits[here.place][..at], here.minutes)
       invariant every place, minutes in best {

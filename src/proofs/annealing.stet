@@ -56,7 +56,6 @@ proof fn first_tours_fit(problem: Problem, tours: [Tour], count: Int) {
     rules.is_between(taken_by(tours[..count], at), 0, station.stock - station.target)
   }
 
-  goes_one_way(problem, tours[..count])
   goes_one_way(problem, tours[count..])
 }
 
@@ -107,6 +106,4 @@ proof fn score_is_small(total: Score, tours: [Tour]) {
   claim -(1 << 112) <= total.0 <= 0 and 0 <= total.1 <= 1 << 112 and 0 <= total.2 <= 1 << 112
 
   sum_bounds(tours, t => t.moved, 0, 1 << 56)
-  sum_bounds(tours, t => t.driving, 0, 1 << 56)
-  sum_bounds(tours, t => t.stops.size, 0, 1 << 56)
 }

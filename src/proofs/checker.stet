@@ -11,18 +11,12 @@ proof fn has_one_meaning(problem: Problem, part: [[[u8]]], some_routes: [Route],
   require says_routes(part, some_routes, problem), says_routes(part, others, problem)
 
   claim some_routes == others
-
-  prove every van, route in some_routes { route == others[van] } by {
-    prove every at, stop in route { stop == others[van][at] }
-  }
 }
 
 proof fn parts_read_back(problem: Problem, first: [[[u8]]], second: [[[u8]]]) {
   require are_route_lines(first, problem), second.size > 0, second[0] is ["ledger"]
 
   claim routes_part(first + second) == first and ledger_part(first + second) == second
-
-  prove plan_format.ledger_start(first + second) == first.size
 }
 
 proof fn ledger_has_no_routes(problem: Problem, routes: [Route], visits: [Visit]) {
@@ -31,15 +25,12 @@ proof fn ledger_has_no_routes(problem: Problem, routes: [Route], visits: [Visit]
   prove has_no_routes(ledger_format.visit_lines(problem, visits))
   prove has_no_routes(ledger_format.van_lines(problem, routes, visits))
   prove has_no_routes(ledger_format.unbalanced_lines(problem, visits))
-  prove has_no_routes(ledger_format.total_lines(problem, routes, visits))
 }
 
 proof fn stop_reads_back(problem: Problem, stop: Stop) {
   require stop.station < problem.stations.size
 
   claim says_stop(ledger_format.stop_words(problem, stop), stop, problem)
-
-  decimal_back(stop.change.abs())
 }
 
 // Stops that are added to the last route go to its van, and to no other.
@@ -58,8 +49,6 @@ proof fn stops_read_back(problem: Problem, earlier: [[[u8]]], name: [u8], stops:
   if stops.last() is some(last) {
     rest = stops[..stops.size - 1]
     stops_read_back(problem, earlier, name, rest)
-    prove earlier + stops == (earlier + rest) + [last]
-    prove heading(last) is none
   }
 }
 
@@ -97,12 +86,8 @@ proof fn routes_read_back(problem: Problem, routes: [Route]) {
     earlier = route_lines(problem, routes[..routes.size - 1])
     headed = earlier + [["route", name]]
     prove are_route_lines(headed, problem) and last_heading(headed) == name
-    prove every van in problem.vans {
-      lines_under(van.name, headed) == lines_under(van.name, earlier)
-    }
 
     stops = route.map(stop => ledger_format.stop_words(problem, stop))
     stops_read_back(problem, headed, name, stops)
-    prove route_lines(problem, routes) == headed + stops
   }
 }

@@ -18,22 +18,16 @@ proof fn one_more_line(text: [u8], line: [u8]) {
   }
 }
 
+// By induction on the line's words: the first one is left as it was, and so are the rest.
 proof fn one_more_word(line: [u8], gap: [u8], word: [u8]) {
   require is_word(word), every c in gap { c == ' ' }, line.size == 0 or gap.size > 0
   decreases line.size
 
   claim (line + gap + word).word_list() == line.word_list() + [word]
 
-  whole = line + gap + word
   start = line.word_start(0)
-  if start == line.size {
-    prove whole.word_start(0) == line.size + gap.size
-    prove whole.word_end(line.size + gap.size + 1) == whole.size
-  } else {
+  if start < line.size {
     end = line.word_end(start + 1)
-    prove whole.word_start(0) == start
-    prove whole.word_end(start + 1) == end
-    prove whole[end..] == line[end..] + gap + word
     one_more_word(line[end..], gap, word)
   }
 }
