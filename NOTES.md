@@ -34,4 +34,4 @@
   stops in the order that they happen, and then at the file's ledger.
 - A plan file with neither a route nor a ledger is refused, so that an empty file can't pass.
 - Names are compared exactly, including their case. A van may have the same name as a place.
-- The first draft gives a van at most 10,000 stops. The search may add more.
+- The first draft gives a van at most 10,000 stops. The search may add more, up to 16,777,216.

@@ -90,25 +90,48 @@ about 1 s for 100 stations, 20 s for 2,000 and a minute for 5,000, and cities th
 more. It keeps a time for every pair of places, which is 200 MB for 5,000.
 
 ## What's proved, and what's tested
-**Proved** of the replay that all three commands run, for any problem and routes that it's given:
+The proofs hold for any input, as long as memory lasts. Unless it says otherwise, each is about the
+runs that don't crash.
+
+**Proved of the replay,** which all three commands run:
 - It passes a plan only if, after every stop, every van and every station holds between zero bikes
   and its capacity, however many vans visit that station.
 - No bike appears or vanishes, at any stop or in the final count.
 - It passes a plan only if every van can drive its route and be back within its shift.
 - Its ledger has each of the plan's stops once, in the order that they happen, with the right
   minute, load and stock.
-- It never refuses a plan that keeps these rules.
+- It never refuses a plan that keeps these rules, and never crashes.
 
-It's also proved that the list of unbalanced stations has just those that end off target, each with
-the right amount.
+**Proved of the planner,** once a problem has been read:
+- It always finishes without crashing, with routes that pass the replay.
+- Each of its stops brings a station nearer to its target, and never past it.
+- However early or late each van runs, that still holds, and so do the capacities, provided that
+  each van makes its own stops in order. A late van may of course overrun its shift.
 
-**Checked on every run:** the search isn't proved. Its routes go through the replay before they're
-printed, and if they broke a rule, `plan` would crash and print no plan.
+Routes with no stops would meet all of that, so how much a plan achieves is only tested.
+
+**Proved of reading a problem:**
+- If a file is accepted, the problem has just its stations, vans, roads and time for a stop.
+- The time between two places is the one that the file gives, or else that of the quickest chain of
+  its roads. It's missing only if there's no such chain.
+
+**Proved of printing and checking a plan:**
+- Every word of a printed plan is the one that [src/ledger_format.stet](src/ledger_format.stet)
+  works out from the problem and the stops: the routes, the counts, the vans' lines, the totals, and
+  an `unbalanced` line for just those stations that end off target.
+- A plan file is read just if it's well formed, and each van gets just the stops under its name.
+- `check` passes a well-formed plan if, and only if, its routes keep the rules and any ledger that
+  it has is right, word for word.
+- A printed plan reads back as the same routes, and passes `check`.
+- A command that succeeds has printed the report on its own plan, for the problem that it read.
 
 **Only tested:**
-- Reading the two files, working out travel times from the roads, printing the ledger and its
-  totals, and comparing a file's ledger with the replay's.
-- That `plan` always finds a plan, and only moves stations toward their targets. The choice of how
-  many bikes to move at one stop is proved to do that, but not how the search keeps count.
-- How good the plans are. They're compared with an exhaustive search on small problems, and with the
-  greedy routes on problems of up to 2,000 stations.
+- That a good problem file is accepted, and a bad one refused, as when it gives a time twice.
+- That reading the files, working out the travel times, printing and explaining a refusal don't
+  crash.
+- The command line, getting the files' text, the exit codes, the messages and their line numbers,
+  how `check` puts its verdict together, and how the columns line up.
+- How good the plans are, and that a seed repeats its plan. They're compared with an exhaustive
+  search on small problems, and with the greedy routes on problems of up to 2,000 stations.
+- That the claims mean what this page says. On small towns, the whole tool is compared with an
+  auditor that shares no code with the program or its claims.
