@@ -30,6 +30,20 @@ test "a station that's too far, or has no way back, is left as it is" {
     == [[drop(2, 0)]]
 }
 
+// Each van has time for just one of East and West, and room for all of Hub's surplus.
+test "a van leaves the bikes that it can't deliver for one that can" {
+  expect plan_for("""
+    station Hub capacity 20 stock 20 target 10
+    station East capacity 10 stock 0 target 5
+    station West capacity 10 stock 0 target 5
+    van Red capacity 10 load 0 shift 20 base Hub
+    van Blue capacity 10 load 0 shift 20 base Hub
+    road Hub East 10
+    road Hub West 10
+    """).stocks
+    == [10, 5, 5]
+}
+
 test "there's a plan even with no vans, or no stations" {
   expect plan_for("station Hill capacity 9 stock 7 target 0").stocks == [7]
   expect plan_for("depot Yard\nvan Red capacity 4 load 2 shift 20 base Yard").loads == [2]
