@@ -138,6 +138,36 @@ test "the search is never worse than the draft, and a seed repeats its plan" (
   expect tours == find_tours(town, 1, seed)
 }
 
+type Share = Int where 1 <= it <= 500
+type Shares = List<Share> where 2 <= it.size <= 4
+
+// There's a van for each outlying station, with time for just one. Either the hub has the bikes
+// that they lack, and the vans start empty, or it lacks the bikes that they have over, and the vans
+// start full. Any one van could do all of the hub's part.
+fn hub_and_spokes(shares: Shares, spare_room: Few, is_hub_full: Bool) -> Problem {
+  total = shares.sum(share => Int(share))
+  capacity = total + spare_room
+  (hub_stock, load) = if is_hub_full { (total, 0) } else { (0, capacity) }
+  var text = "station Hub capacity {total} stock {hub_stock} target {total - hub_stock}\n"
+  for at, share in shares {
+    stock = if is_hub_full { 0 } else { share }
+    text.add("station S{at} capacity {share} stock {stock} target {share - stock}\n")
+    text.add("van V{at} capacity {capacity} load {load} shift 20 base Hub\nroad Hub S{at} 10\n")
+  }
+
+  problem_file.parse(text)
+}
+
+test "vans share a station's bikes, or its docks, so that every target is met" (
+  shares: Shares,
+  spare_room: Few,
+  is_hub_full: Bool,
+  seed: Int,
+) {
+  town = hub_and_spokes(shares, spare_room, is_hub_full)
+  expect plan(town, effort: 2, seed).stocks == town.stations.map(station => station.target)
+}
+
 // A point in the exhaustive search below, which runs the vans one after another.
 data Progress { van: Int, place: Int, load: Int, clock: Int, stocks: List<Int>, driving: Int }
 
