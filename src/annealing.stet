@@ -169,7 +169,7 @@ fn Search.try_move(edit self, problem: Problem, move: Move, climate: Climate, ed
 
     order = orders[tried]
     edit trial = @trials[tried]
-    fits = trial.follow(problem, order.van, order.stations, edit @excess)
+    fits = trial.follow(problem, order.van, order.stations, edit @excess, order.sharing)
     more_bikes += trial.moved - @tours[order.van].moved
     more_minutes += trial.minutes - @tours[order.van].minutes
     tried += 1

@@ -59,7 +59,11 @@ fn Neighbors.pick(self, place: Size, edit rng: Rng) -> Size {
   close[rng.below(1 + rng.below(close.size))]
 }
 
-pub data Order { van: Size = 0, stations: List<Size> = [] }
+pub data Order {
+  van: Size = 0,
+  stations: List<Size> = [],
+  sharing: Size? = none,  // A station where this van leaves what it doesn't need for the next.
+}
 
 // New orders for one van, or for two different ones. The first gets first pick of the bikes.
 // One Move is used over and over, so that the search doesn't allocate.
@@ -123,7 +127,10 @@ pub fn Move.choose(
   stops = tours[van].stops
   gap = Gap { van, index: rng.below(stops.size + 1) }
   place = if gap.index == 0 { problem.vans[van].base } else { stops[gap.index - 1].station }
-  station = neighbors.pick(place, edit rng)
+
+  // A place isn't its own neighbor, but a van that's based at a station may well begin there.
+  begins_at_base = gap.index == 0 and place < problem.stations.size and rng.below(4) == 0
+  station = if begins_at_base { place } else { neighbors.pick(place, edit rng) }
   visit = find_stop(tours, last_visitor[station], station, edit rng)
 
   kind = rng.below(10)
@@ -141,6 +148,15 @@ pub fn Move.choose(
       @replace_run(tours[other.van].stops, other, 0, [])
     }
   }
+
+  if @count == 2 and rng.below(2) == 0 { @share_a_station(edit rng) }
+}
+
+// Without this, the first van could take all of a station's bikes and leave the second with none
+// to deliver.
+fn Move.share_a_station(edit self, edit rng: Rng) {
+  station = rng.choice(@orders[0].stations) else return
+  if @orders[1].stations.has(station) { @orders[0].sharing = station }
 }
 
 // Finds one of the van's stops at this station, if it has any.
@@ -245,6 +261,7 @@ fn Move.start(edit self, van: Size) -> edit Order {
   @count += 1
   @orders[@count - 1].van = van
   @orders[@count - 1].stations.clear()
+  @orders[@count - 1].sharing = none
   @orders[@count - 1]
 }
 

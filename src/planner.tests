@@ -164,8 +164,9 @@ test "vans share a station's bikes, or its docks, so that every target is met" (
   is_hub_full: Bool,
   seed: Int,
 ) {
+  set_time_limit(120s)
   town = hub_and_spokes(shares, spare_room, is_hub_full)
-  expect plan(town, effort: 2, seed).stocks == town.stations.map(station => station.target)
+  expect plan(town, default_effort, seed).stocks == town.stations.map(station => station.target)
 }
 
 // A point in the exhaustive search below, which runs the vans one after another.

@@ -1,5 +1,6 @@
 // The planner's own view of a route. It chooses only the order of the stations, and the loads
-// follow from that order: at each one, the van moves as many bikes as help.
+// follow from that order: at each one, the van moves as many bikes as help, unless it's sharing
+// that station with another van.
 import ./problem { Bikes, Change, Problem, Route, Stop }
 import ./rules { fits_van, is_between, is_safe_route, only_helps, taken_from }
 import ./travel { Minutes }
@@ -38,6 +39,32 @@ pub fn best_change(excess: Change, load: Bikes, capacity: Bikes) -> Change {
   claim result == excess or load + result == if excess > 0 { capacity } else { 0 }
 
   excess.clamp(-load, capacity - load)
+}
+
+// Cuts a pick down to the bikes that the van can drop at the stations `ahead`, or a drop down to
+// the room that it can fill there.
+fn needed_part(
+  change: Change,
+  load: Bikes,
+  capacity: Bikes,
+  ahead: [Size],
+  excess: [Change],
+) -> Change {
+  proved require every station in ahead { station < excess.size }
+
+  claim is_between(result, 0, change)
+
+  var needed: Bikes = 0
+  for station in reverse ahead {
+    wanted = if change > 0 { -excess[station] } else { excess[station] }
+    needed = (needed + wanted).clamp(0, capacity)
+  }
+
+  if change > 0 {
+    (needed - load).clamp(0, change)
+  } else {
+    (capacity - load - needed).clamp(change, 0)
+  }
 }
 
 // `moved` counts each bike that's picked up and each that's dropped. Every one of those brings a
@@ -79,13 +106,14 @@ pub spec fn are_safe(tours: [Tour], problem: Problem) -> Bool {
 
 // Makes this the tour that visits `order`, leaving out the stations where the van could do nothing,
 // and takes its bikes off `excess`. Returns whether it fits the shift. If it doesn't, the tour is
-// good only for `release`.
+// good only for `release`. At the station `sharing`, the van does only what its later stops need.
 pub fn Tour.follow(
   edit self,
   problem: Problem,
   van_number: Size,
   order: [Size],
   edit excess: Excess,
+  sharing: Size? = none,
 ) -> Bool {
   proved require van_number < problem.vans.size and is_excess_of(excess, problem)
   proved require every station in order { station < problem.stations.size }
@@ -107,7 +135,13 @@ pub fn Tour.follow(
     invariant load == van.load + @stops.sum(stop => stop.change)
     invariant rules.has_reached(problem, van.base, @stops, place, driving)
 
-    change = best_change(excess[station], load, van.capacity)
+    var change = best_change(excess[station], load, van.capacity)
+    if sharing == station {
+      ahead = order[done + 1..]
+      until_back = ahead[..ahead.find(station) else ahead.size]
+      change = needed_part(change, load, van.capacity, until_back, excess)
+    }
+
     if change == 0 { continue }
     driving += problem.travel.between(place, station) else return false
     place = station

@@ -22,6 +22,28 @@ test "a second van gets only the work that's left" {
   expect excess == [0, 0, -2]
 }
 
+test "a van that's sharing a station moves only what its later stops need" {
+  town = problem_file.parse("""
+    station Hub capacity 20 stock 20 target 0
+    station Low capacity 9 stock 0 target 6
+    station High capacity 9 stock 2 target 0
+    van Red capacity 10 load 1 shift 0 base Hub
+    van Blue capacity 10 load 9 shift 0 base Hub
+    road Hub Low 0
+    road Hub High 0
+    """)
+  (van, order, stops): (Size, List<Size>, Route) = each(
+    (0, [0, 1], [pick(5, 0), drop(6, 1)]),
+    (0, [0, 2, 1], [pick(3, 0), pick(2, 2), drop(6, 1)]),
+    (0, [0, 1, 2], [pick(5, 0), drop(6, 1), pick(2, 2)]),
+    (0, [0, 2, 0, 1], [pick(2, 2), pick(3, 0), drop(6, 1)]),
+    (1, [1, 2], [drop(1, 1), pick(2, 2)]),
+  )
+  var excess = starting_excess(town), tour = Tour.idle()
+  expect tour.follow(town, van, order, edit excess, sharing: order[0])
+  expect tour.stops == stops
+}
+
 test "a tour that doesn't fit the shift says so, and can be released" {
   town = problem_file.parse(samples.town)
   var excess = starting_excess(town), tour = Tour.idle()
