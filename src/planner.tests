@@ -256,6 +256,13 @@ test "the bold searches solve villages where calm ones got stuck" {
   expect outcome_of_search(town) == best_possible(town)
 }
 
+test "slow stops are no reason to drive further, if there's time for them" {
+  set_time_limit(120s)
+  (left, driving) = outcome_of_search(problem_file.parse(samples.district(4, stop_minutes: 0)))
+  slow = outcome_of_search(problem_file.parse(samples.district(4, stop_minutes: 60)))
+  expect slow.0 == left and slow.1 * 100 <= driving * 105
+}
+
 // It's the only miss among villages 0 to 1,499.
 test "village 967 is balanced, though with more driving than it needs" {
   expect best_possible(village(967)) == (0, 10)
