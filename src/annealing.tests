@@ -1,4 +1,5 @@
 import ./first_draft
+import ./problem { Route }
 import ./problem_file
 import ./samples
 
@@ -13,4 +14,20 @@ test "the search's running totals stay in step with its tours" (seed: Int) {
     expect search.score == recounted.score and search.excess == recounted.excess
     expect search.best_score == score(search.best) and search.best_score <= search.score
   }
+}
+
+fn improved(town: Problem, start: [Tour], seed: Int) -> List<Route> {
+  neighbors = Neighbors.of(town) else panic("it's off target")
+  var rng = random.new(seed)
+  improve(town, neighbors, start, work: 20_000, boldness: 1.0, edit rng).map(tour => tour.stops)
+}
+
+test "the time for a stop matters to the search only when a shift runs out" (
+  seed: Int,
+  stop_minutes: u16,
+) {
+  quick = problem_file.parse(samples.district(seed, stop_minutes: 0))
+  slow = problem_file.parse(samples.district(seed, stop_minutes))
+  start = first_draft.tours(slow)
+  expect improved(slow, start, seed) == improved(quick, start, seed)
 }
