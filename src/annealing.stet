@@ -28,7 +28,8 @@ pub fn score(tours: [Tour]) -> Score {
   )
 }
 
-// Both are in minutes. A move that wastes `temperature` minutes is kept about one time in three.
+// Both are in minutes of driving. A move that wastes `temperature` minutes is kept about one time
+// in three.
 data Climate { temperature: F64, bike_worth: F64 }
 
 const stages = 100
@@ -73,7 +74,7 @@ pub fn improve(
   claim tour.are_safe(result, problem)
 
   var search = Search(problem, start), move = Move()
-  pace = boldness * minutes_per_stop(start)
+  pace = boldness * driving_per_stop(start)
   for stage in 0..stages {
     invariant search.is_safe(problem)
 
@@ -91,8 +92,8 @@ pub fn improve(
 }
 
 // This sets the scale of the search, so that it works alike in a village and across a region.
-fn minutes_per_stop(tours: [Tour]) -> F64 {
-  (1.0 + tours.sum(t => F64(t.minutes))) / (1.0 + tours.sum(t => F64(t.stops.size)))
+fn driving_per_stop(tours: [Tour]) -> F64 {
+  (1.0 + tours.sum(t => F64(t.driving))) / (1.0 + tours.sum(t => F64(t.stops.size)))
 }
 
 // Bikes are cheap at first, so that a tour can give some up on its way to a better shape. By the
@@ -158,7 +159,7 @@ fn Search.try_move(edit self, problem: Problem, move: Move, climate: Climate, ed
 
   proof can_release(problem, @tours, orders, old @excess)
 
-  var tried = 0, fits = true, more_bikes = 0, more_minutes = 0
+  var tried = 0, fits = true, more_bikes = 0, more_driving = 0
   while fits and tried < orders.size {
     invariant 0 <= tried <= orders.size and is_excess_of(@excess, problem)
     invariant every trial in @trials[..tried] { rules.only_helps(problem.stations, trial.stops) }
@@ -171,11 +172,11 @@ fn Search.try_move(edit self, problem: Problem, move: Move, climate: Climate, ed
     edit trial = @trials[tried]
     fits = trial.follow(problem, order.van, order.stations, edit @excess, order.sharing)
     more_bikes += trial.moved - @tours[order.van].moved
-    more_minutes += trial.minutes - @tours[order.van].minutes
+    more_driving += trial.driving - @tours[order.van].driving
     tried += 1
   }
 
-  if fits and climate.accepts(more_bikes, more_minutes, edit rng) {
+  if fits and climate.accepts(more_bikes, more_driving, edit rng) {
     proof trials_take_over(problem, @tours, orders, @trials, old @excess, @excess)
     return @keep_trials(orders)
   }
@@ -198,8 +199,8 @@ fn Search.try_move(edit self, problem: Problem, move: Move, climate: Climate, ed
   }
 }
 
-fn Climate.accepts(self, more_bikes: Int, more_minutes: Int, edit rng: Rng) -> Bool {
-  loss = F64(more_minutes) - @bike_worth * F64(more_bikes)
+fn Climate.accepts(self, more_bikes: Int, more_driving: Int, edit rng: Rng) -> Bool {
+  loss = F64(more_driving) - @bike_worth * F64(more_bikes)
   loss <= 0.0 or (loss < 20.0 * @temperature and rng.chance((-loss / @temperature).exp()))
 }
 

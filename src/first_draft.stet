@@ -50,7 +50,7 @@ fn greedy_tour(problem: Problem, van_number: Size, edit excess: Excess) -> Tour 
   }
 
   way_back = problem.travel.between(now.place, van.base) else panic("each stop left a way back")
-  Tour.of(stops, now.driving + way_back, now.clock + way_back)
+  Tour.of(stops, now.driving + way_back)
 }
 
 spec fn can_get_back(problem: Problem, van: Van, now: Position) -> Bool {

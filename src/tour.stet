@@ -69,22 +69,17 @@ fn needed_part(
 
 // `moved` counts each bike that's picked up and each that's dropped. Every one of those brings a
 // station one bike nearer to its target.
-pub type Tour {
-  pub readonly stops: Route,
-  pub readonly moved: Size,
-  pub readonly driving: Minutes,
-  pub readonly minutes: Minutes,  // How long the van is out.
-}
+pub type Tour { pub readonly stops: Route, pub readonly moved: Size, pub readonly driving: Minutes }
 
 // With no more stops than this, a tour's count of bikes can't overflow.
 const max_stops = 1 << 24
 
-pub fn Tour.idle() -> Tour { Tour { stops: [], moved: 0, driving: 0, minutes: 0 } }
+pub fn Tour.idle() -> Tour { Tour { stops: [], moved: 0, driving: 0 } }
 
-pub fn Tour.of(take stops: Route, driving: Minutes, minutes: Minutes) -> Tour {
+pub fn Tour.of(take stops: Route, driving: Minutes) -> Tour {
   require stops.size <= max_stops
 
-  Tour { moved: stops.sum(stop => stop.change.abs()), stops, driving, minutes }
+  Tour { moved: stops.sum(stop => stop.change.abs()), stops, driving }
 }
 
 pub spec fn taken_by(tours: [Tour], station: Int) -> Int {
@@ -153,11 +148,9 @@ pub fn Tour.follow(
   }
 
   driving += problem.travel.between(place, van.base) else return false
-  minutes = driving + @stops.size * problem.stop_minutes
-  if minutes > van.shift { return false }
+  if driving + @stops.size * problem.stop_minutes > van.shift { return false }
   @moved = moved
   @driving = Int(driving)
-  @minutes = Int(minutes)
   true
 }
 

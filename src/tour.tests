@@ -5,7 +5,7 @@ test "a van moves all that helps, and skips a station where nothing does" {
   town = problem_file.parse(samples.town)
   var excess = starting_excess(town), tour = Tour.idle()
   expect tour.follow(town, 0, [2, 0, 1, 0], edit excess)
-  expect tour == Tour { stops: [pick(8, 0), drop(8, 1)], moved: 16, driving: 20, minutes: 24 }
+  expect tour == Tour { stops: [pick(8, 0), drop(8, 1)], moved: 16, driving: 20 }
   expect excess == [0, -1, -4]
 }
 
