@@ -250,9 +250,10 @@ test "in villages, the search does as well as trying everything" {
   expect outcome_of_search(town) == best_possible(town)
 }
 
+// These are the hardest of villages 0 to 1,499, which the search all solves.
 test "the bold searches solve villages where calm ones got stuck" {
   set_time_limit(120s)
-  town = village(each(70, 254, 539, 544, 784, 940, 1067, 1231, 1374, 1431, 1497))
+  town = village(each(70, 254, 539, 544, 784, 940, 967, 1067, 1231, 1374, 1431, 1497))
   expect outcome_of_search(town) == best_possible(town)
 }
 
@@ -261,10 +262,4 @@ test "slow stops are no reason to drive further, if there's time for them" {
   (left, driving) = outcome_of_search(problem_file.parse(samples.district(4, stop_minutes: 0)))
   slow = outcome_of_search(problem_file.parse(samples.district(4, stop_minutes: 60)))
   expect slow.0 == left and slow.1 * 100 <= driving * 105
-}
-
-// It's the only miss among villages 0 to 1,499.
-test "village 967 is balanced, though with more driving than it needs" {
-  expect best_possible(village(967)) == (0, 10)
-  expect outcome_of_search(village(967)) <= (0, 14)
 }
