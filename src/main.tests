@@ -99,6 +99,15 @@ test "replay leaves an unedited plan as it is" with scenarios {
   })
 }
 
+test "a comment ends with its line, even if that ends in a bare carriage return" with scenarios {
+  with_tool(() => {
+    write_file("mac", "# Monday\r" + samples.town.replace("\n", "\r"))
+    expect run_command("plan mac --effort 0") == run_command("plan town --effort 0")
+    expect run_command("check town -", input: "route Red # early\rpick 9 Hill\r")
+      == refusal(1, "-:2: at minute 6, Red can't pick 9 at Hill: the van has room for 8 bikes")
+  })
+}
+
 test "input that can't be read gets exit code 2" with scenarios {
   with_tool(() => {
     expect run_command("check nowhere plan") == refusal(2, "nowhere: no such file or folder")
