@@ -11,9 +11,14 @@ pub spec fn words_in(line: [u8]) -> [[u8]] {
   words[..words.find_where(word => word.starts_with("#")) else words.size]
 }
 
+// A line ends at LF, CR or both. Here both end it twice, which only adds a line with no words.
+pub spec fn with_line_feeds(text: [u8]) -> [u8] {
+  text.map(c => if c == '\r' { '\n' } else { c })
+}
+
 // The words of each line that has any.
 pub spec fn word_lines(text: [u8]) -> [[[u8]]] {
-  text.parts('\n').map(line => words_in(line)).filter(words => words.size > 0)
+  with_line_feeds(text).parts('\n').map(line => words_in(line)).filter(words => words.size > 0)
 }
 
 // A file may begin with a byte order mark.
