@@ -17,7 +17,7 @@ Build it with `stet release -o out/rebalance`, and then:
 
 PLAN may be `-`, for standard input. The exit code is 0 for a good plan, even if targets are missed,
 1 if a plan breaks a rule or its ledger is wrong, 2 for input that can't be read, and 3 if the
-output couldn't be written.
+output couldn't be written. Both files are UTF-8 text, whose lines may end in LF, CR LF or CR.
 
 ## The problem file
 Lines may come in any order. A name is one word, and a word that begins with `#` starts a comment.

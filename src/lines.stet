@@ -1,5 +1,7 @@
 // What problem files and plan files have in common: lines of words, with comments.
 
+part proofs/lines
+
 pub data Line { number: Int, words: List<Str> }
 
 // A line that can't be understood.
@@ -11,7 +13,7 @@ pub spec fn words_in(line: [u8]) -> [[u8]] {
   words[..words.find_where(word => word.starts_with("#")) else words.size]
 }
 
-// A line ends at LF, CR or both. Here both end it twice, which only adds a line with no words.
+// A line ends at LF, CR or CR LF. The last counts twice here, but only adds a line with no words.
 pub spec fn with_line_feeds(text: [u8]) -> [u8] {
   text.map(c => if c == '\r' { '\n' } else { c })
 }
@@ -69,7 +71,7 @@ pub Lines is Iterator {
     loop {
       invariant @left() == (old self).left()
 
-      (line, rest) = (try @rest).cut('\n')
+      (line, rest) = cut_line(try @rest)
       @rest = rest
       @number += 1
       var words = line.words().list()
@@ -77,6 +79,24 @@ pub Lines is Iterator {
       if not words.is_empty() { return Line { number: @number, words } }
     }
   }
+}
+
+const line_ends = ascii_set("\r\n")
+
+// Returns the first line, and what follows its ending if it has one.
+fn cut_line(text: Str) -> (Str, Str?) {
+  claim word_lines(text)
+    == line_if_any(result.0) + if result.1 is some(rest) { word_lines(rest) } else { [] }
+
+  end = text.bytes.find_in(line_ends) else {
+    proof is_one_line(text)
+    return (text, none)
+  }
+
+  proof first_line_ends(text, end)
+  if not text[end..].starts_with("\r\n") { return (text[..end], text[end + 1..]) }
+  proof first_line_ends(text[end + 1..], 0)
+  (text[..end], text[end + 2..])
 }
 
 pub fn Line.mistake(self, message: Str) -> Mistake { Mistake { line: @number, message } }

@@ -28,7 +28,7 @@ pub fn Page.add_line(edit self, words: [Text], indents: [Size] = []) {
 
   var line = ""
   for at, word in words {
-    invariant line.word_list() == words[..at] and not line.has('\n')
+    invariant line.word_list() == words[..at] and not line.has('\n') and not line.has('\r')
     invariant if at > 0 { line.size > 0 and line[0] < 128 } else { line.size == 0 }
 
     gap = " ".repeat((indents.get(at) else 0) + if at == 0 { 0 } else { 1 })

@@ -2,19 +2,24 @@ part of page
 
 proof fn one_more_line(text: [u8], line: [u8]) {
   require text.size == 0 or text[text.size - 1] == '\n'
-  require not line.has('\n'), every word in line.word_list() { is_word(word) }
+  require not line.has('\n'), not line.has('\r'), every word in line.word_list() { is_word(word) }
 
   claim word_lines(text + line + "\n")
     == word_lines(text) + if line.word_list().size > 0 { [line.word_list()] } else { [] }
 
   prove lines.words_in(line) == line.word_list()
 
+  prove lines.with_line_feeds(line) == line
+
   parts_join(line, '\n', [])
   if text.size > 0 {
-    before = text[..text.size - 1]
+    before = lines.with_line_feeds(text[..text.size - 1])
+    prove lines.with_line_feeds(text) == before + "\n"
     parts_join(before, '\n', [])
     parts_join(before, '\n', line + "\n")
-    prove text + line + "\n" == before + "\n" + (line + "\n")
+    prove lines.with_line_feeds(text + line + "\n") == before + "\n" + (line + "\n")
+  } else {
+    prove lines.with_line_feeds(text + line + "\n") == line + "\n"
   }
 }
 
