@@ -10,8 +10,6 @@ proof fn is_one_line(text: [u8]) {
   claim word_lines(text) == line_if_any(text)
 
   prove with_line_feeds(text) == text
-
-  parts_one(text, '\n')
 }
 
 proof fn first_line_ends(text: [u8], end: Int) {
