@@ -122,8 +122,10 @@ Routes with no stops would meet all of that, so how much a plan achieves is only
 - A plan file is read just if it's well formed, and each van gets just the stops under its name.
 - `check` passes a well-formed plan if, and only if, its routes keep the rules and any ledger that
   it has is right, word for word.
+- `replay` passes a well-formed plan if, and only if, its routes keep the rules.
 - A printed plan reads back as the same routes, and passes `check`.
 - A command that succeeds has printed the report on its own plan, for the problem that it read.
+  The problem, and a plan that's checked or replayed, come from the text just as it was read.
 
 **Only tested:**
 - That a good problem file is accepted, and a bad one refused, as when it gives a time twice.

@@ -83,7 +83,22 @@ pub fn replay(problem: Problem, text: Str) -> Ledger {
 
   claim if succeeds { is_replay_of(result, in_file(text), problem) }
 
-  check_routes(problem, plan_file.parse(problem, text))
+  // A well-formed plan whose routes keep the rules is never refused, whatever its old ledger says.
+  claim every routes: List<Route> {
+    if is_readable(in_file(text), problem)
+        and says_routes(routes_part(in_file(text)), routes, problem) {
+      if ledger.replay(problem, routes) returns _ { succeeds }
+    }
+  }
+
+  plan = plan_file.parse(problem, text)
+  prove every routes: List<Route> {
+    if says_routes(routes_part(in_file(text)), routes, problem) { routes == plan.routes }
+  } by {
+    has_one_meaning(problem, routes_part(in_file(text)), routes, plan.routes)
+  }
+
+  check_routes(problem, plan)
 }
 
 fn check_routes(problem: Problem, plan: PlanFile) -> Ledger {

@@ -7,6 +7,7 @@ import ./lines { Mistake }
 import ./planner
 import ./problem { Problem }
 import ./problem_file
+import ./problem_format
 import ./report
 
 // Plans van routes that rebalance shared bikes among docking stations, and checks such plans.
@@ -76,6 +77,10 @@ fn make_plan(problem: Problem, options: SearchOptions) -> Text {
 fn check_plan(problem: Problem, file: cli.FileOrDash) -> Text {
   proved require problem.has_good_names()
 
+  claim before checker.check(_, judged) {
+    any read_text(_, _) returned contents { judged == contents }
+  }
+
   text = read_text(file.path(), file.text())
   passed = checker.check(problem, text) catch e {
     fail match e {
@@ -97,6 +102,10 @@ fn verdict_text(problem: Problem, passed: checker.Passed) -> Text {
 fn replay_plan(problem: Problem, file: cli.FileOrDash) -> Text {
   proved require problem.has_good_names()
 
+  claim before checker.replay(_, judged) {
+    any read_text(_, _) returned contents { judged == contents }
+  }
+
   text = read_text(file.path(), file.text())
   replayed = checker.replay(problem, text) catch e {
     fail match e {
@@ -109,6 +118,13 @@ fn replay_plan(problem: Problem, file: cli.FileOrDash) -> Text {
 }
 
 fn read_problem(file: cli.File) -> Problem {
+  claim if succeeds { result.has_good_names() }
+  claim if succeeds {
+    any read_text(_, _) returned contents {
+      problem_format.says_problem(lines.in_file(contents), result)
+    }
+  }
+
   text = read_text(file.path(), file.text())
   problem_file.parse(text) catch e { fail bad_line(file.text(), e) }
 }
