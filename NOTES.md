@@ -9,6 +9,14 @@
   short.
 - **Where does a shift end?** Here each van has a base, and has to be back there within its shift.
   It may come back with bikes on board.
+- **May a van take a detour that's quicker than the time that was given?** Here it may not. With
+  `road Yard Far 100`, the planner counts 100 minutes even if two other roads get there in 2, and
+  may leave Far unbalanced. A plan by hand can go round with a `pick 0` on the way. The alternative
+  is always to take the quickest chain, which suits a file of streets, but overrules a table of
+  measured times.
+- **Is a problem with no stations a mistake?** Here it gets an empty plan, with 0 bikes off target
+  and exit code 0, so a file that was emptied by accident looks like a balanced town. The
+  alternative is to refuse it, as an empty plan file is.
 
 ## Rules that must always hold
 1. After every stop, no van and no station holds fewer than zero bikes or more than its capacity,
@@ -30,8 +38,10 @@
 - Among plans with the same balance and the same driving, the planner prefers fewer stops.
 - The planner never hands bikes from one van to another through a station. A plan that's edited by
   hand may, and may move a station away from its target. Vans can't wait, but `pick 0` is a stop.
+- `drop 0` is the same stop as `pick 0`, and a ledger always writes it as `pick 0`.
 - The check reports only the first fault. It looks at each van's roads and shift first, then at the
   stops in the order that they happen, and then at the file's ledger.
 - A plan file with neither a route nor a ledger is refused, so that an empty file can't pass.
 - Names are compared exactly, including their case. A van may have the same name as a place.
-- The first draft gives a van at most 10,000 stops. The search may add more, up to 16,777,216.
+- The first draft gives a van at most 10,000 stops. The search may add more, up to 16,777,216, but
+  in practice adds only a few.

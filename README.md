@@ -17,7 +17,8 @@ Build it with `stet release -o out/rebalance`, and then:
 
 PLAN may be `-`, for standard input. The exit code is 0 for a good plan, even if targets are missed,
 1 if a plan breaks a rule or its ledger is wrong, 2 for input that can't be read, and 3 if the
-output couldn't be written. Both files are UTF-8 text, whose lines may end in LF, CR LF or CR.
+output couldn't be written. A closed pipe, as after `| head`, ends it quietly with 141. Both files
+are UTF-8 text, whose lines may end in LF, CR LF or CR.
 
 ## The problem file
 Lines may come in any order. A name is one word, and a word that begins with `#` starts a comment.
@@ -134,6 +135,7 @@ Routes with no stops would meet all of that, so how much a plan achieves is only
 - The command line, getting the files' text, the exit codes, the messages and their line numbers,
   how `check` puts its verdict together, and how the columns line up.
 - How good the plans are, and that a seed repeats its plan. They're compared with an exhaustive
-  search on small problems, and with the greedy routes on problems of up to 2,000 stations.
+  search on small problems, and with the greedy routes on problems of up to 2,000 stations. Towns
+  whose vans have to share one station's bikes or docks have to meet every target.
 - That the claims mean what this page says. On small towns, the whole tool is compared with an
   auditor that shares no code with the program or its claims.
