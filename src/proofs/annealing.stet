@@ -76,6 +76,8 @@ proof fn can_release(problem: Problem, tours: [Tour], orders: [Order], excess: E
       .with_item_at(orders[0].van, Tour.idle())
       .with_item_at(orders[orders.size - 1].van, Tour.idle())
     goes_one_way(problem, others)
+
+    // What stays taken after the release is just what the other vans take.
     prove every at in 0..excess.size {
       taken_by(others, at) == taken_by(tours, at) - taken_by_vans(tours, orders, at)
     }
