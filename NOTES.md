@@ -1,22 +1,7 @@
 # Notes
 
 ## Open questions about the spec
-- **How much driving is a bike worth?** The spec asks for stations "close to their targets with
-  little driving". The planner puts balance first: it drives as far as a shift allows to fix one
-  more bike, and only then saves minutes.
-- **What is "close"?** Here it's the sum of each station's distance from its target, in bikes. So a
-  shortage isn't shared out fairly: one station that's 6 short counts the same as three that are 2
-  short.
-- **Where does a shift end?** Here each van has a base, and has to be back there within its shift.
-  It may come back with bikes on board.
-- **May a van take a detour that's quicker than the time that was given?** Here it may not. With
-  `road Yard Far 100`, the planner counts 100 minutes even if two other roads get there in 2, and
-  may leave Far unbalanced. A plan by hand can go round with a `pick 0` on the way. The alternative
-  is always to take the quickest chain, which suits a file of streets, but overrules a table of
-  measured times.
-- **Is a problem with no stations a mistake?** Here it gets an empty plan, with 0 bikes off target
-  and exit code 0, so a file that was emptied by accident looks like a balanced town. The
-  alternative is to refuse it, as an empty plan file is.
+None.
 
 ## Rules that must always hold
 1. After every stop, no van and no station holds fewer than zero bikes or more than its capacity,
@@ -29,8 +14,19 @@
 6. I get a plan even when the targets can't all be met, and it names each station that's left off
    its target.
 7. The planner never moves a station away from its target, or past it.
+8. No command succeeds on a problem that has no stations. One station is enough, even with no vans,
+   no roads or nothing to move.
+9. The search runs with the effort and the seed that I gave, or else with the defaults, which are
+   effort 100 and seed 1.
 
 ## Other rules that a user would notice
+- Balance comes first, at any cost in driving that fits the shifts.
+- A plan's distance from the targets is the sum of each station's bikes off target. So one station
+  that's 6 short counts the same as three that are 2 short.
+- A van is back at its base within its shift, and may come back loaded.
+- A time that the file gives is used as it is, even where a chain of other roads is quicker. It may
+  be a measured time, and a plan that undercut it could overrun a shift.
+- Which plan a seed gives isn't promised, only that seeds can differ and that each repeats its own.
 - A van that arrives at a station where it's already standing, or at its own base, drives 0 minutes,
   but still spends the time for a stop.
 - A van may fix a surplus by keeping the bikes on board. They're counted in the report, but not as
