@@ -36,6 +36,13 @@ Numbers are whole, from 0 to 4,294,967,295. [examples/harbor.txt](examples/harbo
 A time that you give is used as it is. For any other pair of places, a van takes the quickest chain
 of the roads that you gave.
 
+A problem needs at least one `station` line, though it may have no vans, no roads or nothing to
+move. Without one, all three commands refuse it before they look at any plan file. They print
+nothing on standard output, exit with 2, and write this on standard error, unless there's a mistake
+on one of the lines to report instead:
+
+    rebalance: FILE:1: the problem has no stations
+
 ## The plan file
 This is the example's plan. Hilltop is served by both vans, and Airfield is too far for either.
 

@@ -57,6 +57,14 @@ fn run(command: Command) {
     }
   }
 
+  // A file that has lost its stations never passes for a balanced town.
+  claim if succeeds {
+    every read_problem(_) returned problem { problem.stations.size > 0 }
+  }
+
+  // If the problem is refused, nothing else is read, and nothing is printed.
+  claim if read_problem failed _ { fails and read_text.calls.size == 1 and io.printed() == "" }
+
   output = match command {
     :plan(problem_name, options) => make_plan(read_problem(problem_name), options)
     :check(problem_name, plan_name) => check_plan(read_problem(problem_name), plan_name)

@@ -120,6 +120,99 @@ test "input that can't be read gets exit code 2" with scenarios {
   })
 }
 
+test "every command refuses a problem with no stations, whatever the plan is" with scenarios {
+  text = each(
+    "",
+    "\u{feff} \r\n",
+    "# Monday\n\n# station Hill capacity 9 stock 8 target 3\n",
+    "depot station\n",
+    "depot Yard\ndepot Shed\nroad Yard Shed 4\nvan Red capacity 5 load 2 shift 60 base Yard\nstop 3\n",
+  )
+  with_tool(() => {
+    write_file("bare", text)
+    write_file("idle", "route Red\n")
+    refused = refusal(2, "./bare:1: the problem has no stations")
+    expect run_command("plan ./bare") == refused
+    for command in ["check", "replay"] {
+      expect run_command("{command} ./bare idle") == refused
+      expect run_command("{command} ./bare -", input: "route Red\npick 5 Hill\n") == refused
+      expect run_command("{command} ./bare nowhere") == refused
+    }
+  })
+}
+
+test "a mistake on a line is reported ahead of having no stations" with scenarios {
+  with_tool(() => {
+    write_file("bad", "depot Yard\nstaton Hill capacity 5 stock 5 target 2\n")
+    keywords = "station, depot, van, road, oneway, stop"
+    expect run_command("plan bad")
+      == refusal(2, "bad:2: expected one of {keywords}, but found staton")
+
+    // Roads are read in a later pass than places.
+    write_file("bad", "depot Yard\nroad Yard Hill 4\n")
+    expect run_command("plan bad") == refusal(2, "bad:2: there's no station or depot called Hill")
+  })
+}
+
+test "one station is enough, even with no vans, no roads or nothing to move" with scenarios {
+  with_tool(() => {
+    write_file("lone", "station Hill capacity 5 stock 5 target 2\n")
+    stdout = """
+      ledger
+      minute  van  move  station  van load  station stock
+
+      unbalanced Hill  has 5  wants 2  3 over
+
+      bikes before: 5 docked + 0 in vans = 5
+      bikes after:  5 docked + 0 in vans = 5
+      off target:   3 bikes before, 3 after
+      driving:      0 min
+
+      """
+    expect run_command("plan lone") == CommandResult { stdout }
+    expect run_command("replay lone -", input: stdout) == CommandResult { stdout }
+    expect run_command("check lone -", input: stdout).exit_code == 0
+
+    write_file("lone", "station Hill capacity 0 stock 0 target 0\n")
+    planned = run_command("plan lone")
+    expect planned.exit_code == 0 and planned.stdout.contains("0 bikes before, 0 after")
+  })
+}
+
+test "a time that the file gives stands, even where other roads are quicker" with scenarios {
+  with_tool(() => {
+    write_file(
+      "slow",
+      """
+        depot Yard
+        station Mid capacity 10 stock 5 target 5
+        station Far capacity 10 stock 0 target 4
+        van Red capacity 4 load 4 shift 60 base Yard
+        road Yard Far 100
+        road Yard Mid 1
+        road Mid Far 1
+        """,
+    )
+    stdout = """
+      route Red
+
+      ledger
+      minute  van  move  station  van load  station stock
+
+      van Red  0 stops  drives 0 min  back at minute 0 of 60  with 4 bikes
+
+      unbalanced Far  has 0  wants 4  4 short
+
+      bikes before: 5 docked + 4 in vans = 9
+      bikes after:  5 docked + 4 in vans = 9
+      off target:   4 bikes before, 4 after
+      driving:      0 min
+
+      """
+    expect run_command("plan slow") == CommandResult { stdout }
+  })
+}
+
 test "a reader that goes away ends the tool with 141" with scenarios {
   with_tool(() => {
     process = start_command("replay town plan")

@@ -46,8 +46,13 @@ test "a van leaves the bikes that it can't deliver for one that can" {
 
 test "there's a plan even with no vans, or no stations" {
   expect plan_for("station Hill capacity 9 stock 7 target 0").stocks == [7]
-  expect plan_for("depot Yard\nvan Red capacity 4 load 2 shift 20 base Yard").loads == [2]
-  expect plan_for("").routes.is_empty()
+
+  // A file with no stations is refused, but the planner doesn't rely on that.
+  empty = Problem { stations: [], vans: [], travel: TravelTimes(0, []), stop_minutes: 0 }
+  red = Van { name: "Red", capacity: 4, load: 2, shift: 20, base: 0 }
+  yard = Problem { ..empty, vans: [red], travel: TravelTimes(1, []) }
+  expect plan(yard, effort: 1, seed: 1).loads == [2]
+  expect plan(empty, effort: 1, seed: 1).routes.is_empty()
 }
 
 type Few = Int where 0 <= it <= 9

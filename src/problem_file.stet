@@ -34,10 +34,17 @@ pub fn parse(text: Str) -> Problem {
     says_problem(in_file(text), result) and result.has_good_names()
   }
 
+  claim if lines_for("station", in_file(text)).size == 0 { fails }
+
   // Lines may come in any order, so the places are numbered first, with stations before depots.
   var draft = Draft {}
   draft.add_places(text)
   draft.add_the_rest(text)
+
+  // This comes last, so that a mistake on any line is reported first.
+  if draft.stations.is_empty() {
+    fail lines.Mistake { line: 1, message: "the problem has no stations" }
+  }
 
   Problem {
     travel: TravelTimes(draft.places.size, draft.roads),

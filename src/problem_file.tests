@@ -26,7 +26,9 @@ test "a file from Windows reads the same" {
   expect parse("\u{feff}" + sample.replace("\n", "\r\n")).stations == parse(sample).stations
 }
 
-test "a stop takes no time unless the file says so" { expect parse("depot A").stop_minutes == 0 }
+test "a stop takes no time unless the file says so" {
+  expect parse("station A capacity 0 stock 0 target 0").stop_minutes == 0
+}
 
 // Returns what's wrong with `line`, when it's added to the end of the sample.
 fn complaint(line: Str) -> Text {
