@@ -220,3 +220,97 @@ test "a reader that goes away ends the tool with 141" with scenarios {
     expect process.wait_for_exit(1m) == 141
   })
 }
+
+// Each van has time for one outlying station, and a short search often pairs them up wrongly.
+const hub: Str = """
+  station Hub capacity 30 stock 27 target 10
+  station North capacity 10 stock 0 target 5
+  station East capacity 10 stock 0 target 2
+  station South capacity 10 stock 0 target 4
+  station West capacity 10 stock 0 target 6
+  van Red capacity 20 load 0 shift 20 base Hub
+  van Blue capacity 20 load 0 shift 22 base Hub
+  van Green capacity 20 load 0 shift 24 base Hub
+  van Gold capacity 20 load 0 shift 26 base Hub
+  road Hub North 10
+  road Hub East 11
+  road Hub South 12
+  road Hub West 13
+  """
+
+const best_hub_plan: Str = """
+  route Red
+    pick 5 Hub
+    drop 5 North
+
+  route Blue
+    pick 2 Hub
+    drop 2 East
+
+  route Green
+    pick 4 Hub
+    drop 4 South
+
+  route Gold
+    pick 6 Hub
+    drop 6 West
+
+  ledger
+  minute  van    move    station  van load        station stock
+       0  Red    pick 5  Hub       0 ->  5 of 20  27 -> 22 of 30
+       0  Blue   pick 2  Hub       0 ->  2 of 20  22 -> 20 of 30
+       0  Green  pick 4  Hub       0 ->  4 of 20  20 -> 16 of 30
+       0  Gold   pick 6  Hub       0 ->  6 of 20  16 -> 10 of 30
+      10  Red    drop 5  North     5 ->  0 of 20   0 ->  5 of 10
+      11  Blue   drop 2  East      2 ->  0 of 20   0 ->  2 of 10
+      12  Green  drop 4  South     4 ->  0 of 20   0 ->  4 of 10
+      13  Gold   drop 6  West      6 ->  0 of 20   0 ->  6 of 10
+
+  van Red    2 stops  drives 20 min  back at minute 20 of 20  with 0 bikes
+  van Blue   2 stops  drives 22 min  back at minute 22 of 22  with 0 bikes
+  van Green  2 stops  drives 24 min  back at minute 24 of 24  with 0 bikes
+  van Gold   2 stops  drives 26 min  back at minute 26 of 26  with 0 bikes
+
+  bikes before: 27 docked + 0 in vans = 27
+  bikes after:  27 docked + 0 in vans = 27
+  off target:   34 bikes before, 0 after
+  driving:      92 min
+
+  """
+
+test "without --effort, the search is long enough to meet the hub's targets" with scenarios {
+  command = each("plan hub", "plan hub --seed 7")
+  with_tool(() => {
+    write_file("hub", hub)
+    expect run_command(command) == CommandResult { stdout: best_hub_plan }
+  })
+}
+
+test "seeds can give different plans, and each repeats its own" with scenarios {
+  with_tool(() => {
+    write_file("hub", hub)
+    var plans = Set<Text>()
+    for seed in 1..=20 {
+      planned = run_command("plan hub --effort 1 --seed {seed}")
+      expect planned.exit_code == 0
+      expect run_command("plan hub --effort 1 --seed {seed}") == planned
+      _ = plans.add(planned.stdout)
+    }
+
+    expect plans.size > 1
+  })
+}
+
+// The district is large enough that another effort or seed seldom ends in the same plan.
+test "plan searches with the options given, or else with effort 100 and seed 1" with scenarios {
+  set_time_limit(120s)
+  (options, effort, seed) =
+    each(("", 100, 1), ("--effort 0", 0, 1), ("--effort 2", 2, 1), ("--seed -7 --effort 3", 3, -7))
+  text = samples.district(4, stop_minutes: 0)
+  district = problem_file.parse(text)
+  stdout = report.plan_text(district, planner.plan(district, u32(effort), seed))
+  with_tool(() => {
+    write_file("district", text)
+    expect run_command("plan district {options}") == CommandResult { stdout }
+  })
+}
