@@ -93,9 +93,10 @@ Its stops only move a station toward its target, so the counts stay within capac
 vans run early or late.
 
 `--effort N` sets how long it searches: 100 is the default, and 0 gives the greedy routes. `--seed N`
-tries other random choices, and the same seed gives the same plan. On four cores, the default takes
-about 1 s for 100 stations, 20 s for 2,000 and a minute for 5,000, and cities that large gain from
-more. It keeps a time for every pair of places, which is 200 MB for 5,000.
+tries other random choices: 1 is the default, and the same seed gives the same plan. On four cores,
+the default effort takes about 1 s for 100 stations, 20 s for 2,000 and a minute for 5,000, and
+cities that large gain from more. It keeps a time for every pair of places, which is 200 MB for
+5,000.
 
 ## What's proved, and what's tested
 The proofs hold for any input, as long as memory lasts. Unless it says otherwise, each is about the
@@ -122,6 +123,11 @@ Routes with no stops would meet all of that, so how much a plan achieves is only
 - If a file is accepted, the problem has just its stations, vans, roads and time for a stop.
 - The time between two places is the one that the file gives, or else that of the quickest chain of
   its roads. It's missing only if there's no such chain.
+- A file with no `station` line is refused, so no command succeeds on one.
+- Once a problem is refused, no plan file is read, and nothing is printed on standard output.
+
+**Proved of the search's options,** once the command line has been read:
+- `plan` gives the planner just the effort and the seed in its options, whose defaults are 100 and 1.
 
 **Proved of printing and checking a plan:**
 - Every word of a printed plan is the one that [src/ledger_format.stet](src/ledger_format.stet)
@@ -136,11 +142,13 @@ Routes with no stops would meet all of that, so how much a plan achieves is only
   The problem, and a plan that's checked or replayed, come from the text just as it was read.
 
 **Only tested:**
-- That a good problem file is accepted, and a bad one refused, as when it gives a time twice.
+- That a good problem file is accepted, and one with a bad line refused, as when it gives a time
+  twice.
 - That reading the files, working out the travel times, printing and explaining a refusal don't
   crash.
 - The command line, getting the files' text, the exit codes, the messages and their line numbers,
   how `check` puts its verdict together, and how the columns line up.
+- That the planner makes use of the effort and the seed that it's given.
 - How good the plans are, and that a seed repeats its plan. They're compared with an exhaustive
   search on small problems, and with the greedy routes on problems of up to 2,000 stations. Towns
   whose vans have to share one station's bikes or docks have to meet every target.

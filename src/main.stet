@@ -21,6 +21,9 @@ data SearchOptions {
   seed: Int = 1,                         // another seed may find another plan
 }
 
+// These are the defaults that README.md promises.
+claim SearchOptions {} == SearchOptions { effort: 100, seed: 1 }
+
 Command is cli.Cli
 SearchOptions is cli.Cli
 
@@ -64,6 +67,11 @@ fn run(command: Command) {
 
   // If the problem is refused, nothing else is read, and nothing is printed.
   claim if read_problem failed _ { fails and read_text.calls.size == 1 and io.printed() == "" }
+
+  // The search gets the command's own effort and seed.
+  claim before planner.plan(_, effort, seed) {
+    command is :plan(_, options) and effort == options.effort and seed == options.seed
+  }
 
   output = match command {
     :plan(problem_name, options) => make_plan(read_problem(problem_name), options)
