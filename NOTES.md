@@ -13,14 +13,21 @@ None.
 5. The check passes every plan that keeps these rules, and no other, whoever wrote it.
 6. I get a plan even when the targets can't all be met, and it names each station that's left off
    its target.
-7. The planner never moves a station away from its target, or past it.
+7. The planner never moves a station that has no range away from its target, or past it. If no
+   station starts outside its range, that goes for every station.
 8. No command succeeds on a problem that has no stations. One station is enough, even with no vans,
    no roads or nothing to move.
 9. The search runs with the effort and the seed that I gave, or else with the defaults, which are
    effort 100 and seed 1.
+10. No pick of the planner's leaves a station below its range, and no drop leaves one above it,
+    however early or late each van runs.
+11. In any such timing, the planner's routes keep every van and station within capacity.
+12. Every station that ends outside its range is named, and no other, whoever wrote the plan. A
+    range is only an aim: missing one neither stops the planner nor fails the check.
 
 ## Other rules that a user would notice
-- Balance comes first, at any cost in driving that fits the shifts.
+- Ranges come first and targets second, at any cost in driving that fits the shifts. One bike out
+  of range outweighs any number off target.
 - A plan's distance from the targets is the sum of each station's bikes off target. So one station
   that's 6 short counts the same as three that are 2 short.
 - A van is back at its base within its shift, and may come back loaded.
@@ -31,9 +38,10 @@ None.
   but still spends the time for a stop.
 - A van may fix a surplus by keeping the bikes on board. They're counted in the report, but not as
   off target.
-- Among plans with the same balance and the same driving, the planner prefers fewer stops.
-- The planner never hands bikes from one van to another through a station. A plan that's edited by
-  hand may, and may move a station away from its target. Vans can't wait, but `pick 0` is a stop.
+- The planner may refill a station that lends, but no pick counts on a drop having been made, nor a
+  drop on a pick. A plan that's edited by hand may count on that, and may move any station away from
+  its target. Vans can't wait, but `pick 0` is a stop.
+- A `range` whose ends are the wrong way round is refused as one that leaves out its target.
 - `drop 0` is the same stop as `pick 0`, and a ledger always writes it as `pick 0`.
 - The check reports only the first fault. It looks at each van's roads and shift first, then at the
   stops in the order that they happen, and then at the file's ledger.
