@@ -144,13 +144,21 @@ test "every command refuses a problem with no stations, whatever the plan is" wi
 test "a mistake on a line is reported ahead of having no stations" with scenarios {
   with_tool(() => {
     write_file("bad", "depot Yard\nstaton Hill capacity 5 stock 5 target 2\n")
-    keywords = "station, depot, van, road, oneway, stop"
+    keywords = "station, depot, van, road, oneway, stop, range, keep"
     expect run_command("plan bad")
       == refusal(2, "bad:2: expected one of {keywords}, but found staton")
 
     // Roads are read in a later pass than places.
     write_file("bad", "depot Yard\nroad Yard Hill 4\n")
     expect run_command("plan bad") == refusal(2, "bad:2: there's no station or depot called Hill")
+  })
+}
+
+test "every command refuses a range that leaves out its target" with scenarios {
+  command = each("plan bad", "check bad plan", "replay bad plan")
+  with_tool(() => {
+    write_file("bad", "station Hill capacity 15 stock 4 target 8\nrange Hill 2 to 7\n")
+    expect run_command(command) == refusal(2, "bad:2: Hill's range leaves out its target")
   })
 }
 

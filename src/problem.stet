@@ -4,8 +4,19 @@ import ./travel { Minutes, TravelTimes }
 
 pub type Bikes = Int where 0 <= it <= 4_294_967_295  // The same range as Minutes.
 
-pub data Station { name: Text, capacity: Bikes, stock: Bikes, target: Bikes }
-  where stock <= capacity, target <= capacity
+// A station stays usable if it ends with `low` to `high` bikes, inclusive.
+pub data ServiceRange { low: Bikes, high: Bikes }
+
+pub data Station {
+  name: Text,
+  capacity: Bikes,
+  stock: Bikes,
+  target: Bikes,
+  range: ServiceRange? = none,
+}
+  where stock <= capacity,
+    target <= capacity,
+    (range?.low else 0) <= target <= (range?.high else capacity) <= capacity
 
 // A van leaves the place `base` at minute 0, and has to be back there by minute `shift`.
 pub data Van { name: Text, capacity: Bikes, load: Bikes, shift: Minutes, base: Size }

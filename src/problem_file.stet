@@ -1,6 +1,6 @@
 // Reads a problem file. README.md describes the format.
 import ./lines { Line, in_file }
-import ./problem { Problem, Station, Van, are_good_names }
+import ./problem { Bikes, Problem, ServiceRange, Station, Van, are_good_names }
 import ./problem_format {
   lines_for, names_in, places_in, says_problem, says_roads, says_stations, says_stop_minutes,
   says_vans,
@@ -14,7 +14,12 @@ table Keyword | form: Str {
   road        | "road PLACE PLACE MINUTES"
   oneway      | "oneway FROM TO MINUTES"
   stop        | "stop MINUTES"
+  range       | "range STATION N to N"
+  keep        | "keep bikes N docks N"
 }
+
+// The bikes and the free docks to keep at each station that has no range of its own.
+data Keep { bikes: Bikes, docks: Bikes }
 
 type Draft {
   places: Map<Text, Size> = Map(),
@@ -23,6 +28,8 @@ type Draft {
   roads: List<Road> = [],
   timed_pairs: Set<(Size, Size)> = Set(),
   stop_minutes: Minutes? = none,
+  ranges: Map<Text, ServiceRange> = Map(),
+  keep: Keep? = none,
 }
   // A place's number is its position.
   claim every at, entry in @places.entry_list() { entry.value == at }
@@ -48,7 +55,7 @@ pub fn parse(text: Str) -> Problem {
 
   Problem {
     travel: TravelTimes(draft.places.size, draft.roads),
-    stations: draft.stations,
+    stations: draft.stations.map(station => Station { ..station, range: draft.range_of(station) }),
     vans: draft.vans,
     stop_minutes: draft.stop_minutes else 0,
   }
@@ -78,7 +85,7 @@ fn Draft.add_places(edit self, text: Str) {
     match keyword_of(line) {
       :station => @add_station(line)
       :depot => depots.push(line)
-      :van | :road | :oneway | :stop => {}
+      :van | :road | :oneway | :stop | :range | :keep => {}
     }
 
     spec done += 1
@@ -121,6 +128,8 @@ fn Draft.add_the_rest(edit self, text: Str) {
       :road => @add_roads(line, both_ways: true)
       :oneway => @add_roads(line, both_ways: false)
       :stop => @set_stop_minutes(line)
+      :range => @add_range(line)
+      :keep => @set_keep(line)
     }
 
     spec done += 1
@@ -202,6 +211,37 @@ fn Draft.set_stop_minutes(edit self, line: Line) {
   [_, minutes] = line.words else fail wrong_form(line)
   if @stop_minutes is not none { fail line.mistake("the time for a stop is given twice") }
   @stop_minutes = line.count(minutes)
+}
+
+fn Draft.add_range(edit self, line: Line) {
+  [_, name, low_word, "to", high_word] = line.words else fail wrong_form(line)
+  place = @places.get(name) else fail line.mistake("there's no station called {name}")
+  station =
+    @stations.get(place) else fail line.mistake("{name} is a depot, so it can't have a range")
+  low = line.count(low_word)
+  high = line.count(high_word)
+  if @ranges.has(name) { fail line.mistake("{name}'s range is given twice") }
+  if not low <= station.target <= high { fail line.mistake("{name}'s range leaves out its target") }
+  if high > station.capacity { fail line.mistake("{name}'s range goes above its capacity") }
+  @ranges[name] = ServiceRange { low, high }
+}
+
+fn Draft.set_keep(edit self, line: Line) {
+  [_, "bikes", bikes, "docks", docks] = line.words else fail wrong_form(line)
+  if @keep is not none {
+    fail line.mistake("the bikes and docks to keep are given twice")
+  }
+
+  @keep = Keep { bikes: line.count(bikes), docks: line.count(docks) }
+}
+
+fn Draft.range_of(self, station: Station) -> ServiceRange? {
+  if @ranges.get(station.name) is some(own) { return own }
+  keep = try @keep
+  ServiceRange {
+    low: min(keep.bikes, station.target),
+    high: max(station.capacity - keep.docks, station.target),
+  }
 }
 
 fn Draft.place(self, line: Line, name: Str) -> Size {

@@ -30,10 +30,10 @@ test "a stop takes no time unless the file says so" {
   expect parse("station A capacity 0 stock 0 target 0").stop_minutes == 0
 }
 
-// Returns what's wrong with `line`, when it's added to the end of the sample.
-fn complaint(line: Str) -> Text {
-  _ = parse("{sample}\n{line}") catch mistake {
-    expect mistake.line == 10
+// Returns what's wrong with the last of these lines, when they're added to the end of the sample.
+fn complaint(added: Str) -> Text {
+  _ = parse("{sample}\n{added}") catch mistake {
+    expect mistake.line == 9 + added.lines().size
     return mistake.message
   }
 
@@ -66,7 +66,7 @@ test "a number has to be whole and in range" {
 
 test "other mistakes are named" {
   expect complaint("truck T")
-    == "expected one of station, depot, van, road, oneway, stop, but found truck"
+    == "expected one of station, depot, van, road, oneway, stop, range, keep, but found truck"
   expect complaint("station S 5 5 5") == "expected `station NAME capacity N stock N target N`"
   expect complaint("van V 5 0 60 Café")
     == "expected `van NAME capacity N load N shift MINUTES base PLACE`"
@@ -77,4 +77,41 @@ test "other mistakes are named" {
   expect complaint("road Garage Garage 5") == "a road has to join two different places"
   expect complaint("depot \u{1b}[2J") == "a name can't contain a control character"
   expect complaint("depot A\u{200e}") == "a name can't contain a control character"
+}
+
+// Returns the stations' ranges, when these lines come before the sample.
+fn ranges_with(added: Str) -> List<(Int, Int)?> {
+  parse("{added}\n{sample}").stations.map(s => s.range.map(r => (Int(r.low), Int(r.high))))
+}
+
+test "a station has its own range, or else the one from keep, or else none" {
+  expect ranges_with("") == [none, none]
+  expect ranges_with("range Café 4 to 12") == [none, (4, 12)]
+  expect ranges_with("keep bikes 3 docks 2") == [(3, 18), (3, 10)]
+  expect ranges_with("keep bikes 3 docks 2\nrange Café 0 to 12") == [(3, 18), (0, 12)]
+  expect ranges_with("range Café 6 to 6\nkeep bikes 0 docks 0") == [(0, 20), (6, 6)]
+}
+
+test "keep's range stretches to include the target" {
+  expect ranges_with("keep bikes 7 docks 7") == [(7, 13), (6, 6)]
+  expect ranges_with("keep bikes 4294967295 docks 4294967295") == [(10, 10), (6, 6)]
+}
+
+test "a range has to be a station's, include its target and fit its capacity" {
+  expect complaint("range Garage 0 to 0") == "Garage is a depot, so it can't have a range"
+  expect complaint("range Blue 0 to 0") == "there's no station called Blue"
+  expect complaint("range Café 0 to 13") == "Café's range goes above its capacity"
+  for ends in ["7 to 12", "0 to 5", "8 to 4"] {
+    expect complaint("range Café {ends}") == "Café's range leaves out its target"
+  }
+}
+
+test "range and keep have one form each, and can't be given twice" {
+  expect complaint("range Café 4 - 8") == "expected `range STATION N to N`"
+  expect complaint("keep docks 2 bikes 3") == "expected `keep bikes N docks N`"
+  expect complaint("range Café -1 to 8").starts_with("expected a whole number")
+  expect complaint("keep bikes 1 docks x").starts_with("expected a whole number")
+  expect complaint("range Café 4 to 8\nrange Café 4 to 8") == "Café's range is given twice"
+  expect complaint("keep bikes 0 docks 0\nkeep bikes 0 docks 0")
+    == "the bikes and docks to keep are given twice"
 }
