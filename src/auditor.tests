@@ -7,7 +7,14 @@ type Place = Int where 0 <= it < 4
 type StationNumber = Int where 0 <= it < 3
 type Shift = Int where 0 <= it <= 60
 type Change = Int where -2 <= it <= 2
-type StationSketch { stock: Few, target: Few, spare_docks: Few }
+
+type StationSketch {
+  stock: Few,
+  target: Few,
+  spare_docks: Few,
+  margins: (Few, Few)?,  // How far its own range reaches below and above its target.
+}
+
 type VanSketch { load: Few, room: Few, shift: Shift, base: Place }
 
 // Three stations, a depot and two vans. A road may be missing, one-way, instant or slower than a
@@ -17,6 +24,7 @@ pub type Town {
   vans: [VanSketch; 2],
   roads: [[Few?; 4]; 4],
   stop_minutes: Few,
+  keep: (Few, Few)?,
   line_order: Int,
 }
 
@@ -25,6 +33,18 @@ pub type Stops = List<(Int, Int)>
 pub type ShortRoute = List<(StationNumber, Change)> where it.size <= 3
 
 fn StationSketch.capacity(self) -> Int { max(@stock, @target) + @spare_docks }
+
+fn StationSketch.own_range(self) -> (Int, Int)? {
+  (below, above) = try @margins
+  (max(@target - below, 0), min(@target + above, @capacity()))
+}
+
+fn Town.range(self, at: Int) -> (Int, Int)? {
+  station = @stations[at]
+  if station.own_range() is some(own) { return own }
+  (bikes, docks) = try @keep
+  (min(bikes, station.target), max(station.capacity() - docks, station.target))
+}
 
 fn VanSketch.capacity(self) -> Int { @load + @room }
 
@@ -39,7 +59,10 @@ pub fn Town.text(self) -> Text {
 
   for at, s in @stations {
     lines.push("station P{at} capacity {s.capacity()} stock {s.stock} target {s.target}")
+    if s.own_range() is some((low, high)) { others.push("range P{at} {low} to {high}") }
   }
+
+  if @keep is some((bikes, docks)) { others.push("keep bikes {bikes} docks {docks}") }
 
   for from, row in @roads {
     for to, given in row {
@@ -134,6 +157,7 @@ pub fn Town.audit(self, routes: [Stops]) -> Text? {
   var loads = List.filled_by(2, at => Int(@vans[at].load))
   var stocks = List.filled_by(3, at => Int(@stations[at].stock))
   (bikes_before, off_before) = (census(stocks, loads), @off_target(stocks))
+  out_before = @out_of_range(stocks)
   var text = routes_text(routes) + "ledger\nminute van move station van load station stock\n"
   for (minute, van, at, change) in visits.sorted_by(visit => visit.0) {
     (load, stock) = (loads[van] + change, stocks[at] - change)
@@ -156,7 +180,19 @@ pub fn Town.audit(self, routes: [Stops]) -> Text? {
     text.add("unbalanced P{at} has {stock} wants {target} {gap}\n")
   }
 
+  for at, stock in stocks {
+    (low, high) = @range(at) else continue
+    start = "outside P{at} has {stock} range {low} to {high}"
+    if stock < low { text.add("{start} {low - stock} short\n") }
+    if stock > high { text.add("{start} {stock - high} over\n") }
+  }
+
   text.add("bikes before: {bikes_before}\nbikes after: {census(stocks, loads)}\n")
+  if @keep is not none or @stations.any(s => s.margins is not none) {
+    out_after = @out_of_range(stocks)
+    text.add("out of range: {out_before.with_noun("bike")} before, {out_after} after\n")
+  }
+
   text.add("off target: {off_before.with_noun("bike")} before, {@off_target(stocks)} after\n")
   text + "driving: {all_driving} min"
 }
@@ -168,5 +204,14 @@ fn census(stocks: [Int], loads: [Int]) -> Text {
 fn Town.off_target(self, stocks: [Int]) -> Int {
   var total = 0
   for at, stock in stocks { total += (stock - @stations[at].target).abs() }
+  total
+}
+
+fn Town.out_of_range(self, stocks: [Int]) -> Int {
+  var total = 0
+  for at, stock in stocks {
+    if @range(at) is some((low, high)) { total += max(0, max(low - stock, stock - high)) }
+  }
+
   total
 }

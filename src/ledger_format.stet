@@ -96,6 +96,49 @@ pub spec fn unbalanced_lines(problem: Problem, visits: [Visit]) -> [[[u8]]] {
     .map(at => unbalanced_line(problem, visits, at))
 }
 
+pub spec fn is_outside(problem: Problem, visits: [Visit], at: Int) -> Bool {
+  problem.stations.get(at) is some(station)
+    and station.range is some(range)
+    and not range.low <= stock_after(problem, visits, at) <= range.high
+}
+
+// How far a station is below or above its range.
+spec fn gap_after(problem: Problem, visits: [Visit], at: Int) -> Int {
+  station = problem.stations.get(at) else return 0
+  range = station.range else return 0
+  stock = stock_after(problem, visits, at)
+  max(range.low - stock, 0) + max(stock - range.high, 0)
+}
+
+pub spec fn outside_line(problem: Problem, visits: [Visit], at: Int) -> [[u8]] {
+  station = problem.stations.get(at) else return []
+  range = station.range else return []
+  stock = stock_after(problem, visits, at)
+  ["outside", station.name, "has", number(stock)]
+    + ["range", number(range.low), "to", number(range.high)]
+    + [number(gap_after(problem, visits, at)), if stock < range.low { "short" } else { "over" }]
+}
+
+// There's one for each station that ends outside its range, and for no other.
+pub spec fn outside_lines(problem: Problem, visits: [Visit]) -> [[[u8]]] {
+  range_list(0, problem.stations.size)
+    .filter(at => is_outside(problem, visits, at))
+    .map(at => outside_line(problem, visits, at))
+}
+
+pub spec fn out_of_range(problem: Problem, visits: [Visit]) -> Int {
+  range_list(0, problem.stations.size).sum(at => gap_after(problem, visits, at))
+}
+
+// There's one if any station has a range.
+pub spec fn range_total_lines(problem: Problem, visits: [Visit]) -> [[[u8]]] {
+  if every station in problem.stations { station.range is none } { return [] }
+  before = out_of_range(problem, [])
+  after = out_of_range(problem, visits)
+  bikes = noun(before, "bike", "bikes")
+  [["out", "of", "range:", number(before), bikes, "before,", number(after), "after"]]
+}
+
 pub spec fn docked(problem: Problem, visits: [Visit]) -> Int {
   range_list(0, problem.stations.size).sum(at => stock_after(problem, visits, at))
 }
@@ -123,21 +166,26 @@ pub spec fn total_lines(problem: Problem, routes: [Route], visits: [Visit]) -> [
   [
     ["bikes", "before:"] + census_words(problem, []),
     ["bikes", "after:"] + census_words(problem, visits),
-    [
-      "off",
-      "target:",
-      number(before),
-      noun(before, "bike", "bikes"),
-      "before,",
-      number(after),
-      "after",
-    ],
-    ["driving:", number(total_driving(problem, routes)), "min"],
   ]
+    + range_total_lines(problem, visits)
+    + [
+      [
+        "off",
+        "target:",
+        number(before),
+        noun(before, "bike", "bikes"),
+        "before,",
+        number(after),
+        "after",
+      ],
+      ["driving:", number(total_driving(problem, routes)), "min"],
+    ]
 }
 
 pub spec fn outcome_lines(problem: Problem, routes: [Route], visits: [Visit]) -> [[[u8]]] {
-  unbalanced_lines(problem, visits) + total_lines(problem, routes, visits)
+  unbalanced_lines(problem, visits)
+    + outside_lines(problem, visits)
+    + total_lines(problem, routes, visits)
 }
 
 pub spec fn ledger_lines(problem: Problem, routes: [Route], visits: [Visit]) -> [[[u8]]] {

@@ -322,3 +322,79 @@ test "plan searches with the options given, or else with effort 100 and seed 1" 
     expect run_command("plan district {options}") == CommandResult { stdout }
   })
 }
+
+const kept_town: Str = """
+  depot Yard
+  keep bikes 3 docks 4
+  station Harbor capacity 24 stock 10 target 10
+  station Kiosk capacity 3 stock 2 target 2
+  station Closed capacity 10 stock 0 target 0
+  station Mill capacity 16 stock 6 target 8
+  van Red capacity 10 load 0 shift 60 base Yard
+  road Yard Harbor 2
+  road Harbor Kiosk 3
+  road Kiosk Mill 4
+  road Mill Closed 1
+  """
+
+const careless_routes: Str = """
+  route Red
+    pick 9 Harbor
+    drop 1 Kiosk
+    drop 8 Mill
+
+
+  """
+
+const careless_visits: Str = """
+  ledger
+  minute  van  move    station  van load        station stock
+       2  Red  pick 9  Harbor    0 ->  9 of 10  10 ->  1 of 24
+       5  Red  drop 1  Kiosk     9 ->  8 of 10   2 ->  3 of 3
+       9  Red  drop 8  Mill      8 ->  0 of 10   6 -> 14 of 16
+
+  van Red  3 stops  drives 18 min  back at minute 18 of 60  with 0 bikes
+
+
+  """
+
+const careless_outcome: Str = """
+  unbalanced Harbor  has 1   wants 10  9 short
+  unbalanced Kiosk   has 3   wants 2   1 over
+  unbalanced Mill    has 14  wants 8   6 over
+
+  outside Harbor  has 1   range 3 to 20  2 short
+  outside Kiosk   has 3   range 2 to 2   1 over
+  outside Mill    has 14  range 3 to 12  2 over
+
+  bikes before: 18 docked + 0 in vans = 18
+  bikes after:  18 docked + 0 in vans = 18
+  out of range: 0 bikes before, 5 after
+  off target:   2 bikes before, 16 after
+  driving:      18 min
+
+  """
+
+test "a plan by hand may break ranges, and each station outside is named" with scenarios {
+  plan = careless_routes + careless_visits + careless_outcome
+  with_tool(() => {
+    write_file("kept", kept_town)
+    expect run_command("replay kept -", input: careless_routes) == CommandResult { stdout: plan }
+    expect run_command("check kept -", input: plan) == CommandResult {
+      stdout: "The plan keeps every rule. Its ledger is right.\n\n{careless_outcome}",
+    }
+  })
+}
+
+test "check refuses a ledger that leaves out the ranges" with scenarios {
+  (start, line, words) = each(
+    ("out", 22, "outside Harbor has 1 range 3 to 20 2 short"),
+    ("out of", 25, "out of range: 0 bikes before, 5 after"),
+  )
+  plan = careless_routes + careless_visits + careless_outcome.replace("\n{start}", "\n# {start}")
+  with_tool(() => {
+    write_file("kept", kept_town)
+    complaint = "the ledger should say `{words}` (`rebalance replay` writes a new one)"
+    expect run_command("check kept -", input: plan) == refusal(1, "-:{line}: {complaint}")
+  })
+}

@@ -31,7 +31,8 @@ pub fn ledger_text(problem: Problem, ledger: Ledger) -> Text {
   page.text
 }
 
-// Lists the stations that are left off their targets, and the plan's totals.
+// Lists the stations that are left off their targets or outside their ranges, and the plan's
+// totals.
 pub fn outcome_text(problem: Problem, ledger: Ledger) -> Text {
   proved require can_report(problem, ledger)
 
@@ -160,10 +161,18 @@ fn add_outcome(edit page: Page, problem: Problem, ledger: Ledger) {
   claim page.lines()
     == (old page).lines() + format.outcome_lines(problem, ledger.routes, ledger.timetable.visits)
 
-  rows = unbalanced_rows(problem, ledger)
+  add_paragraph(edit page, unbalanced_rows(problem, ledger))
+  add_paragraph(edit page, outside_rows(problem, ledger))
+  add_totals(edit page, problem, ledger)
+}
+
+fn add_paragraph(edit page: Page, rows: [List<Cell>]) {
+  proved require every row in rows { is_printable(words_in_row(row)) }
+
+  claim page.lines() == (old page).lines() + rows.map(row => words_in_row(row))
+
   page.add_table(rows, [])
   if not rows.is_empty() { page.add_blank_line() }
-  add_totals(edit page, problem, ledger)
 }
 
 fn unbalanced_rows(problem: Problem, ledger: Ledger) -> List<List<Cell>> {
@@ -196,6 +205,37 @@ fn unbalanced_row(problem: Problem, ledger: Ledger, at: Size) -> List<Cell> {
   ]
 }
 
+fn outside_rows(problem: Problem, ledger: Ledger) -> List<List<Cell>> {
+  proved require can_report(problem, ledger)
+
+  claim result.map(row => words_in_row(row))
+    == format.outside_lines(problem, ledger.timetable.visits)
+  claim every row in result { is_printable(words_in_row(row)) }
+
+  spec visits = ledger.timetable.visits
+  listed = outside(problem.stations, ledger.stocks)
+  prove listed
+    == range_list(0, problem.stations.size).filter(at => format.is_outside(problem, visits, at))
+  listed.map(at => outside_row(problem, ledger, at))
+}
+
+fn outside_row(problem: Problem, ledger: Ledger, at: Size) -> List<Cell> {
+  proved require can_report(problem, ledger) and at < problem.stations.size
+
+  claim words_in_row(result) == format.outside_line(problem, ledger.timetable.visits, at)
+  claim is_printable(words_in_row(result))
+
+  station = problem.stations[at]
+  stock = ledger.stocks[at]
+  range = station.range else panic("a station with no range is never outside one")
+  [
+    ["outside", station.name],
+    ["has", "{stock}"],
+    ["range", "{range.low}", "to", "{range.high}"],
+    ["{bikes_outside(station, stock)}", if stock > range.high { "over" } else { "short" }],
+  ]
+}
+
 fn add_totals(edit page: Page, problem: Problem, ledger: Ledger) {
   proved require can_report(problem, ledger)
 
@@ -219,11 +259,36 @@ fn add_totals(edit page: Page, problem: Problem, ledger: Ledger) {
 
   page.add_line(census_words("before:", docked_before, carried_before))
   page.add_line(census_words("after:", docked, carried), [0, 0, 1])
+  add_range_total(edit page, problem, ledger)
   page.add_line(
     ["off", "target:", "{off_before}", bikes_noun(off_before), "before,", "{off_after}", "after"],
     [0, 0, 2],
   )
   page.add_line(["driving:", "{driving}", "min"], [0, 5])
+}
+
+fn add_range_total(edit page: Page, problem: Problem, ledger: Ledger) {
+  proved require can_report(problem, ledger)
+
+  claim page.lines()
+    == (old page).lines() + format.range_total_lines(problem, ledger.timetable.visits)
+
+  if problem.stations.all(station => station.range is none) { return }
+  before = out_of_range(problem.stations, problem.stations.map(station => station.stock))
+  after = out_of_range(problem.stations, ledger.stocks)
+  prove before == format.out_of_range(problem, [])
+  prove after == format.out_of_range(problem, ledger.timetable.visits)
+
+  page.add_line([
+    "out",
+    "of",
+    "range:",
+    "{before}",
+    bikes_noun(before),
+    "before,",
+    "{after}",
+    "after",
+  ])
 }
 
 fn census_words(when: Str, docked: Int, carried: Int) -> List<Text> {
@@ -237,6 +302,20 @@ fn off_target(stations: [Station], stocks: [Bikes]) -> Int {
   var total = 0
   for at, station in stations { total += (stocks[at] - station.target).abs() }
   total
+}
+
+fn out_of_range(stations: [Station], stocks: [Bikes]) -> Int {
+  claim result
+    == range_list(0, stations.size).sum(at => bikes_outside(stations[at], stocks.get(at) else 0))
+
+  var total = 0
+  for at, station in stations { total += bikes_outside(station, stocks[at]) }
+  total
+}
+
+fn bikes_outside(station: Station, stock: Bikes) -> Bikes {
+  range = station.range else return 0
+  (stock - stock.clamp(range.low, range.high)).abs()
 }
 
 fn bikes_noun(bikes: Int) -> Text {
@@ -261,4 +340,18 @@ fn unbalanced(stations: [Station], stocks: [Bikes]) -> List<Size> {
   }
 
   off
+}
+
+fn outside(stations: [Station], stocks: [Bikes]) -> List<Size> {
+  require stocks.size == stations.size
+
+  claim result
+    == range_list(0, stations.size).filter(at => bikes_outside(stations[at], stocks[at]) > 0)
+
+  var listed = List<Size>()
+  for at, station in stations {
+    if bikes_outside(station, stocks[at]) > 0 { listed.push(at) }
+  }
+
+  listed
 }

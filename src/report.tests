@@ -28,3 +28,19 @@ test "a balanced town has only totals" {
 
     """
 }
+
+test "one range is enough for the total, even if nothing is outside it" {
+  town = problem_file.parse("""
+    station Hill capacity 5 stock 2 target 2
+    station Quay capacity 5 stock 0 target 0
+    range Hill 2 to 2
+    """)
+  expect outcome_text(town, replay(town, [])) == """
+    bikes before: 2 docked + 0 in vans = 2
+    bikes after:  2 docked + 0 in vans = 2
+    out of range: 0 bikes before, 0 after
+    off target:   0 bikes before, 0 after
+    driving:      0 min
+
+    """
+}
