@@ -1,10 +1,11 @@
 // Improves tours by simulated annealing: it keeps each move that helps, and at first some that
 // don't, so as to get out of dead ends.
 import random { Rng }
+import ./leeway { Leeway }
 import ./moves { Move, Neighbors, Order }
 import ./problem { Problem }
-import ./rules { is_safe_route, taken_from }
-import ./tour { Excess, Tour, is_excess_of, taken_by }
+import ./rules { dropped_at, is_safe_route, max_dropped, max_picked, picked_at }
+import ./tour { Tour, dropped_by, picked_by }
 
 part proofs/annealing
 
@@ -41,7 +42,7 @@ const work_per_move = 10
 
 type Search {
   tours: List<Tour>,
-  excess: Excess,
+  leeways: List<Leeway>,
   last_visitor: List<Size>,
   trials: [Tour; 2],  // The tours that the latest move leads to.
   score: Score,  // Of `tours`. It's kept up to date, so that a large fleet doesn't slow each move.
@@ -51,7 +52,7 @@ type Search {
 
 spec fn Search.is_safe(self, problem: Problem) -> Bool {
   @tours.size == problem.vans.size
-    and tour.leave(@tours, problem, @excess)
+    and tour.leave(@tours, problem, @leeways)
     and tour.are_safe(@best, problem)
     and moves.are_hints_for(@last_visitor, problem)
     and is_score_of(@score, @tours)
@@ -116,23 +117,23 @@ fn Search.new(problem: Problem, tours: [Tour]) -> Search {
   claim never panics
   claim result.is_safe(problem)
 
-  var excess = tour.starting_excess(problem)
+  var leeways = leeway.at_start(problem)
   var last_visitor = List<Size>.filled(problem.stations.size, 0)
   for van, planned in tours {
-    invariant excess.size == problem.stations.size and moves.are_hints_for(last_visitor, problem)
-    invariant every at, station in problem.stations {
-      excess[at] == station.stock - station.target - taken_by(tours[..van], at)
+    invariant leeways.size == problem.stations.size and moves.are_hints_for(last_visitor, problem)
+    invariant every at, left in leeways {
+      left.bikes == max_picked(problem, at) - picked_by(tours[..van], at)
+        and left.docks == max_dropped(problem, at) - dropped_by(tours[..van], at)
     }
 
     proof first_tours_fit(problem, tours, van + 1)
-    proof tour.ends_in_range(problem, excess, planned.stops, -1)
-    planned.reserve(edit excess)
+    planned.reserve(edit leeways)
     for stop in planned.stops { last_visitor[stop.station] = van }
   }
 
   Search {
     tours,
-    excess,
+    leeways,
     last_visitor,
     trials: [Tour.idle(), Tour.idle()],
     score: score(tours),
@@ -150,52 +151,47 @@ fn Search.try_move(edit self, problem: Problem, move: Move, climate: Climate, ed
   // The vans give their work back and try their new orders. If those aren't kept, it's all undone.
   orders = move.changes()
   for done, order in orders {
-    invariant is_released(@excess, old @excess, @tours, orders[..done], [])
+    invariant is_released(@leeways, old @leeways, @tours, orders[..done], [])
 
-    proof can_release(problem, @tours, orders[..done + 1], old @excess)
-    proof tour.ends_in_range(problem, @excess, @tours[order.van].stops, 1)
-    @tours[order.van].release(edit @excess)
+    proof can_release(problem, @tours, orders[..done + 1], old @leeways)
+    @tours[order.van].release(edit @leeways)
   }
 
-  proof can_release(problem, @tours, orders, old @excess)
+  proof can_release(problem, @tours, orders, old @leeways)
 
   var tried = 0, fits = true, more_bikes = 0, more_driving = 0
   while fits and tried < orders.size {
-    invariant 0 <= tried <= orders.size and is_excess_of(@excess, problem)
-    invariant every trial in @trials[..tried] { rules.only_helps(problem.stations, trial.stops) }
-    invariant is_released(@excess, old @excess, @tours, orders, @trials[..tried])
+    invariant 0 <= tried <= orders.size
+    invariant every trial in @trials[..tried] { rules.moves_bikes(problem.stations, trial.stops) }
+    invariant is_released(@leeways, old @leeways, @tours, orders, @trials[..tried])
     invariant if fits {
       every i in 0..tried { is_safe_route(problem, orders[i].van, @trials[i].stops) }
     }
 
     order = orders[tried]
     edit trial = @trials[tried]
-    fits = trial.follow(problem, order.van, order.stations, edit @excess, order.sharing)
+    fits = trial.follow(problem, order.van, order.stations, edit @leeways, order.sharing)
     more_bikes += trial.moved - @tours[order.van].moved
     more_driving += trial.driving - @tours[order.van].driving
     tried += 1
   }
 
   if fits and climate.accepts(more_bikes, more_driving, edit rng) {
-    proof trials_take_over(problem, @tours, orders, @trials, old @excess, @excess)
+    proof trials_take_over(problem, @tours, orders, @trials, old @leeways, @leeways)
     return @keep_trials(orders)
   }
 
   for done, trial in @trials[..tried] {
-    invariant is_released(@excess, old @excess, @tours, orders, @trials[done..tried])
+    invariant is_released(@leeways, old @leeways, @tours, orders, @trials[done..tried])
 
-    proof goes_one_way(problem, @trials[..done + 1])
-    proof goes_one_way(problem, @trials[done + 1..tried])
-    proof tour.ends_in_range(problem, @excess, trial.stops, 1)
-    trial.release(edit @excess)
+    trial.release(edit @leeways)
   }
 
   for done, order in orders {
-    invariant is_released(@excess, old @excess, @tours, orders[done..], [])
+    invariant is_released(@leeways, old @leeways, @tours, orders[done..], [])
 
-    proof can_release(problem, @tours, orders[done + 1..], old @excess)
-    proof tour.ends_in_range(problem, @excess, @tours[order.van].stops, -1)
-    @tours[order.van].reserve(edit @excess)
+    proof can_release(problem, @tours, orders[done + 1..], old @leeways)
+    @tours[order.van].reserve(edit @leeways)
   }
 }
 
@@ -216,7 +212,7 @@ fn Search.keep_trials(edit self, orders: [Order]) {
   claim @last_visitor.size == old @last_visitor.size
     and every van in @last_visitor { van < @tours.size }
   claim is_score_of(@score, @tours)
-  claim @excess == old @excess and (@best == old @best or @best == @tours)
+  claim @leeways == old @leeways and (@best == old @best or @best == @tours)
   claim @tours == replaced(old @tours, orders, old @trials)
 
   for at, order in orders {

@@ -11,7 +11,7 @@ test "the search's running totals stay in step with its tours" (seed: Int) {
     move.choose(town, neighbors, search.tours, search.last_visitor, edit rng)
     search.try_move(town, move, Climate { temperature: 10.0, bike_worth: 2.0 }, edit rng)
     recounted = Search(town, search.tours)
-    expect search.score == recounted.score and search.excess == recounted.excess
+    expect search.score == recounted.score and search.leeways == recounted.leeways
     expect search.best_score == score(search.best) and search.best_score <= search.score
   }
 }

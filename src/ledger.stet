@@ -1,7 +1,7 @@
 // Replays a plan stop by stop, and either gives its ledger or says which rule it breaks.
 // It knows nothing of how the plan was found.
 import ./problem { Bikes, Problem, Route }
-import ./rules { are_safe, is_between, taken_from }
+import ./rules { are_safe, dropped_at, picked_at }
 import ./timetable { Timetable, Visit, is_interleaving, stops_made }
 
 part proofs/ledger
@@ -198,7 +198,7 @@ pub proof fn safe_in_any_order(problem: Problem, routes: [Route], visits: [Visit
   claim always_nears_targets(problem, visits)
 
   prove every done in 0..=visits.size {
-    is_within_capacity(problem, visits[..done]) and is_short_of_targets(problem, visits[..done])
+    is_within_capacity(problem, visits[..done]) and is_within_limits(problem, visits[..done])
   } by {
     safe_so_far(problem, routes, visits[..done])
   }

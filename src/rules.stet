@@ -50,9 +50,27 @@ pub proof fn one_more_stop(problem: Problem, base: Size, route: [Stop], stop: St
     == driven(problem, base, route, route.size)
 }
 
-// The bikes that a route takes from a station. It's negative if the route leaves bikes there.
-pub spec fn taken_from(route: [Stop], station: Int) -> Int {
-  route.sum(stop => if stop.station == station { stop.change } else { 0 })
+pub spec fn picked_at(route: [Stop], station: Int) -> Int {
+  claim result >= 0
+
+  route.sum(stop => if stop.station == station { max(stop.change, 0) } else { 0 })
+}
+
+pub spec fn dropped_at(route: [Stop], station: Int) -> Int {
+  claim result >= 0
+
+  route.sum(stop => if stop.station == station { max(-stop.change, 0) } else { 0 })
+}
+
+// The most that all the vans together may pick up at a station.
+pub spec fn max_picked(problem: Problem, at: Int) -> Int {
+  station = problem.stations.get(at) else return 0
+  max(station.stock - station.target, 0)
+}
+
+pub spec fn max_dropped(problem: Problem, at: Int) -> Int {
+  station = problem.stations.get(at) else return 0
+  max(station.target - station.stock, 0)
 }
 
 pub spec fn fits_van(van: Van, route: [Stop]) -> Bool {
@@ -61,13 +79,9 @@ pub spec fn fits_van(van: Van, route: [Stop]) -> Bool {
   }
 }
 
-// Each stop picks up at a station that began with too many, or drops at one that had too few.
-pub spec fn only_helps(stations: [Station], route: [Stop]) -> Bool {
-  every stop in route {
-    stations.get(stop.station) is some(station)
-      and ((stop.change > 0 and station.stock > station.target)
-        or (stop.change < 0 and station.stock < station.target))
-  }
+// Each stop is at a station, and picks up or drops something.
+pub spec fn moves_bikes(stations: [Station], route: [Stop]) -> Bool {
+  every stop in route { stop.station < stations.size and stop.change != 0 }
 }
 
 pub spec fn is_between(value: Int, one_end: Int, other_end: Int) -> Bool {
@@ -78,7 +92,7 @@ pub spec fn is_safe_route(problem: Problem, van: Int, route: [Stop]) -> Bool {
   0 <= van < problem.vans.size
     and fits_shift(problem, van, route)
     and fits_van(problem.vans[van], route)
-    and only_helps(problem.stations, route)
+    and moves_bikes(problem.stations, route)
 }
 
 // Each route works by itself, and together they take no station past its target. Such routes keep
@@ -86,7 +100,8 @@ pub spec fn is_safe_route(problem: Problem, van: Int, route: [Stop]) -> Bool {
 pub spec fn are_safe(problem: Problem, routes: [Route]) -> Bool {
   routes.size == problem.vans.size
     and every van, route in routes { is_safe_route(problem, van, route) }
-    and every at, station in problem.stations {
-      is_between(routes.sum(route => taken_from(route, at)), 0, station.stock - station.target)
+    and every at in 0..problem.stations.size {
+      routes.sum(route => picked_at(route, at)) <= max_picked(problem, at)
+        and routes.sum(route => dropped_at(route, at)) <= max_dropped(problem, at)
     }
 }

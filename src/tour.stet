@@ -1,31 +1,10 @@
 // The planner's own view of a route. It chooses only the order of the stations, and the loads
 // follow from that order: at each one, the van moves as many bikes as help, unless it's sharing
 // that station with another van.
+import ./leeway { Leeway, is_taken_off }
 import ./problem { Bikes, Change, Problem, Route, Stop }
-import ./rules { fits_van, is_between, is_safe_route, only_helps, taken_from }
+import ./rules { dropped_at, fits_van, is_between, is_safe_route, moves_bikes, picked_at }
 import ./travel { Minutes }
-
-// For each station, the bikes above its target that no tour has dealt with yet. It's negative for
-// a shortage. All the tours draw on this one list, and each only brings it nearer to zero. So vans
-// can share a station in any order, and it stays between its starting stock and its target.
-pub type Excess = List<Change>
-
-// No station has been moved away from its target, or past it.
-pub spec fn is_excess_of(excess: [Change], problem: Problem) -> Bool {
-  excess.size == problem.stations.size and every at, station in problem.stations {
-    is_between(excess[at], 0, station.stock - station.target)
-  }
-}
-
-// The route's bikes are all the difference between the two lists.
-pub spec fn is_taken_off(after: [Change], before: [Change], route: [Stop]) -> Bool {
-  after.size == before.size
-    and every at, bikes in before { after[at] == bikes - taken_from(route, at) }
-}
-
-pub fn starting_excess(problem: Problem) -> Excess {
-  problem.stations.map(station => station.stock - station.target)
-}
 
 // Returns the most that a van can do for a station.
 pub fn best_change(excess: Change, load: Bikes, capacity: Bikes) -> Change {
@@ -48,15 +27,15 @@ fn needed_part(
   load: Bikes,
   capacity: Bikes,
   ahead: [Size],
-  excess: [Change],
+  leeways: [Leeway],
 ) -> Change {
-  proved require every station in ahead { station < excess.size }
+  proved require every station in ahead { station < leeways.size }
 
   claim is_between(result, 0, change)
 
   var needed: Bikes = 0
   for station in reverse ahead {
-    wanted = if change > 0 { -excess[station] } else { excess[station] }
+    wanted = if change > 0 { -leeways[station].net() } else { leeways[station].net() }
     needed = (needed + wanted).clamp(0, capacity)
   }
 
@@ -82,16 +61,25 @@ pub fn Tour.of(take stops: Route, driving: Minutes) -> Tour {
   Tour { moved: stops.sum(stop => stop.change.abs()), stops, driving }
 }
 
-pub spec fn taken_by(tours: [Tour], station: Int) -> Int {
-  tours.sum(tour => taken_from(tour.stops, station))
+pub spec fn picked_by(tours: [Tour], station: Int) -> Int {
+  claim result >= 0
+
+  tours.sum(tour => picked_at(tour.stops, station))
 }
 
-// The first vans can safely make these tours, and `excess` is the work that they leave.
-pub spec fn leave(tours: [Tour], problem: Problem, excess: [Change]) -> Bool {
-  is_excess_of(excess, problem)
+pub spec fn dropped_by(tours: [Tour], station: Int) -> Int {
+  claim result >= 0
+
+  tours.sum(tour => dropped_at(tour.stops, station))
+}
+
+// The first vans can safely make these tours, and `leeways` is what they leave.
+pub spec fn leave(tours: [Tour], problem: Problem, leeways: [Leeway]) -> Bool {
+  leeways.size == problem.stations.size
     and every van, tour in tours { is_safe_route(problem, van, tour.stops) }
-    and every at, station in problem.stations {
-      excess[at] == station.stock - station.target - taken_by(tours, at)
+    and every at, left in leeways {
+      left.bikes == rules.max_picked(problem, at) - picked_by(tours, at)
+        and left.docks == rules.max_dropped(problem, at) - dropped_by(tours, at)
     }
 }
 
@@ -100,22 +88,22 @@ pub spec fn are_safe(tours: [Tour], problem: Problem) -> Bool {
 }
 
 // Makes this the tour that visits `order`, leaving out the stations where the van could do nothing,
-// and takes its bikes off `excess`. Returns whether it fits the shift. If it doesn't, the tour is
+// and takes its bikes off `leeways`. Returns whether it fits the shift. If it doesn't, the tour is
 // good only for `release`. At the station `sharing`, the van does only what its later stops need.
 pub fn Tour.follow(
   edit self,
   problem: Problem,
   van_number: Size,
   order: [Size],
-  edit excess: Excess,
+  edit leeways: List<Leeway>,
   sharing: Size? = none,
 ) -> Bool {
-  proved require van_number < problem.vans.size and is_excess_of(excess, problem)
+  proved require van_number < problem.vans.size and leeways.size == problem.stations.size
   proved require every station in order { station < problem.stations.size }
 
   claim never panics
-  claim is_excess_of(excess, problem) and is_taken_off(excess, old excess, @stops)
-  claim only_helps(problem.stations, @stops)
+  claim is_taken_off(leeways, old leeways, @stops)
+  claim moves_bikes(problem.stations, @stops)
   claim if result { is_safe_route(problem, van_number, @stops) }
 
   van = problem.vans[van_number]
@@ -124,17 +112,17 @@ pub fn Tour.follow(
 
   var load = van.load, place = van.base, moved: Size = 0, driving: i128 = 0
   for done, station in order {
-    invariant is_excess_of(excess, problem) and is_taken_off(excess, old excess, @stops)
-    invariant only_helps(problem.stations, @stops) and fits_van(van, @stops)
+    invariant is_taken_off(leeways, old leeways, @stops)
+    invariant moves_bikes(problem.stations, @stops) and fits_van(van, @stops)
     invariant @stops.size <= done and moved <= done * (1 << 32) and 0 <= driving <= done * (1 << 56)
     invariant load == van.load + @stops.sum(stop => stop.change)
     invariant rules.has_reached(problem, van.base, @stops, place, driving)
 
-    var change = best_change(excess[station], load, van.capacity)
+    var change = best_change(leeways[station].net(), load, van.capacity)
     if sharing == station {
       ahead = order[done + 1..]
       until_back = ahead[..ahead.find(station) else ahead.size]
-      change = needed_part(change, load, van.capacity, until_back, excess)
+      change = needed_part(change, load, van.capacity, until_back, leeways)
     }
 
     if change == 0 { continue }
@@ -142,7 +130,7 @@ pub fn Tour.follow(
     place = station
     load += change
     moved += change.abs()
-    excess[station] -= change
+    leeways[station].use_up(change)
     proof rules.one_more_stop(problem, van.base, @stops, Stop { station, change })
     @stops.push(Stop { station, change })
   }
@@ -154,49 +142,37 @@ pub fn Tour.follow(
   true
 }
 
-// Each count stays in range while the route's bikes are given back (`times` is 1) or taken (-1).
-pub spec fn can_adjust(excess: [Change], route: [Stop], times: Int) -> Bool {
-  every stop in route { stop.station < excess.size } and every done in 0..=route.size {
-    every at, bikes in excess {
-      (bikes + times * taken_from(route[..done], at)).abs() <= 4_294_967_295
-    }
-  }
-}
-
 // Leaves this tour's work for other tours to do.
-pub fn Tour.release(self, edit excess: Excess) {
-  proved require can_adjust(excess, @stops, 1)
+pub fn Tour.release(self, edit leeways: List<Leeway>) {
+  proved require every stop in @stops { stop.station < leeways.size }
+  proved require every at, left in leeways {
+    left.bikes + picked_at(@stops, at) <= 4_294_967_295
+      and left.docks + dropped_at(@stops, at) <= 4_294_967_295
+  }
 
   claim never panics
-  claim is_taken_off(old excess, excess, @stops)
+  claim is_taken_off(old leeways, leeways, @stops)
 
-  for stop in @stops { excess[stop.station] += stop.change }
+  for done, stop in @stops {
+    invariant is_taken_off(old leeways, leeways, @stops[..done])
+
+    leeways[stop.station].give_back(stop.change)
+  }
 }
 
 // Undoes `release`.
-pub fn Tour.reserve(self, edit excess: Excess) {
-  proved require can_adjust(excess, @stops, -1)
-
-  claim never panics
-  claim is_taken_off(excess, old excess, @stops)
-
-  for stop in @stops { excess[stop.station] -= stop.change }
-}
-
-// A route moves each station only one way, so a count that ends in range is in range all along.
-pub proof fn ends_in_range(problem: Problem, excess: [Change], route: [Stop], times: Int) {
-  require only_helps(problem.stations, route),
-    excess.size == problem.stations.size,
-    times == 1 or times == -1
-  require every at, station in problem.stations {
-    is_between(excess[at] + times * taken_from(route, at), 0, station.stock - station.target)
+pub fn Tour.reserve(self, edit leeways: List<Leeway>) {
+  proved require every stop in @stops { stop.station < leeways.size }
+  proved require every at, left in leeways {
+    picked_at(@stops, at) <= left.bikes and dropped_at(@stops, at) <= left.docks
   }
 
-  claim can_adjust(excess, route, times)
+  claim never panics
+  claim is_taken_off(leeways, old leeways, @stops)
 
-  prove every done in 0..=route.size {
-    every at in 0..excess.size {
-      is_between(taken_from(route[..done], at), 0, taken_from(route, at))
-    }
+  for done, stop in @stops {
+    invariant is_taken_off(leeways, old leeways, @stops[..done])
+
+    leeways[stop.station].use_up(stop.change)
   }
 }

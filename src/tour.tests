@@ -1,25 +1,27 @@
 import ./problem_file
 import ./samples { drop, pick }
 
+fn nets(leeways: [Leeway]) -> List<Change> { leeways.map(left => left.net()) }
+
 test "a van moves all that helps, and skips a station where nothing does" {
   town = problem_file.parse(samples.town)
-  var excess = starting_excess(town), tour = Tour.idle()
-  expect tour.follow(town, 0, [2, 0, 1, 0], edit excess)
+  var leeways = leeway.at_start(town), tour = Tour.idle()
+  expect tour.follow(town, 0, [2, 0, 1, 0], edit leeways)
   expect tour == Tour { stops: [pick(8, 0), drop(8, 1)], moved: 16, driving: 20 }
-  expect excess == [0, -1, -4]
+  expect nets(leeways) == [0, -1, -4]
 }
 
 test "a second van gets only the work that's left" {
   town = problem_file.parse(samples.town)
-  var excess = starting_excess(town), red = Tour.idle(), blue = Tour.idle()
-  expect red.follow(town, 0, [0, 1], edit excess)
-  expect blue.follow(town, 1, [1, 2], edit excess)
+  var leeways = leeway.at_start(town), red = Tour.idle(), blue = Tour.idle()
+  expect red.follow(town, 0, [0, 1], edit leeways)
+  expect blue.follow(town, 1, [1, 2], edit leeways)
   expect blue.stops == [drop(1, 1), drop(2, 2)]
 
-  red.release(edit excess)
-  expect excess == [8, -8, -2]
-  red.reserve(edit excess)
-  expect excess == [0, 0, -2]
+  red.release(edit leeways)
+  expect nets(leeways) == [8, -8, -2]
+  red.reserve(edit leeways)
+  expect nets(leeways) == [0, 0, -2]
 }
 
 test "a van that's sharing a station moves only what its later stops need" {
@@ -39,15 +41,15 @@ test "a van that's sharing a station moves only what its later stops need" {
     (0, [0, 2, 0, 1], [pick(2, 2), pick(3, 0), drop(6, 1)]),
     (1, [1, 2], [drop(1, 1), pick(2, 2)]),
   )
-  var excess = starting_excess(town), tour = Tour.idle()
-  expect tour.follow(town, van, order, edit excess, sharing: order[0])
+  var leeways = leeway.at_start(town), tour = Tour.idle()
+  expect tour.follow(town, van, order, edit leeways, sharing: order[0])
   expect tour.stops == stops
 }
 
 test "a tour that doesn't fit the shift says so, and can be released" {
   town = problem_file.parse(samples.town)
-  var excess = starting_excess(town), tour = Tour.idle()
-  expect not tour.follow(town, 1, [0, 1], edit excess)
-  tour.release(edit excess)
-  expect excess == starting_excess(town)
+  var leeways = leeway.at_start(town), tour = Tour.idle()
+  expect not tour.follow(town, 1, [0, 1], edit leeways)
+  tour.release(edit leeways)
+  expect leeways == leeway.at_start(town)
 }

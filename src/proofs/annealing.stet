@@ -1,9 +1,17 @@
 part of annealing
 
-// What the vans in these orders take from a station on their present tours.
-spec fn taken_by_vans(tours: [Tour], orders: [Order], station: Int) -> Int {
+// What the vans in these orders pick up at a station on their present tours.
+spec fn picked_by_vans(tours: [Tour], orders: [Order], station: Int) -> Int {
+  claim result >= 0
+
+  orders.sum(order => if tours.get(order.van) is some(t) { picked_at(t.stops, station) } else { 0 })
+}
+
+spec fn dropped_by_vans(tours: [Tour], orders: [Order], station: Int) -> Int {
+  claim result >= 0
+
   orders.sum(order => if tours.get(order.van) is some(t) {
-    taken_from(t.stops, station)
+    dropped_at(t.stops, station)
   } else {
     0
   })
@@ -11,14 +19,15 @@ spec fn taken_by_vans(tours: [Tour], orders: [Order], station: Int) -> Int {
 
 // These orders' vans have given their work back, and the trials have taken theirs.
 spec fn is_released(
-  now: Excess,
-  before: Excess,
+  now: [Leeway],
+  before: [Leeway],
   tours: [Tour],
   orders: [Order],
   trials: [Tour],
 ) -> Bool {
-  now.size == before.size and every at, bikes in before {
-    now[at] == bikes + taken_by_vans(tours, orders, at) - taken_by(trials, at)
+  now.size == before.size and every at, left in before {
+    now[at].bikes == left.bikes + picked_by_vans(tours, orders, at) - picked_by(trials, at)
+      and now[at].docks == left.docks + dropped_by_vans(tours, orders, at) - dropped_by(trials, at)
   }
 }
 
@@ -37,49 +46,33 @@ spec fn replaced(tours: [Tour], orders: [Order], trials: [Tour]) -> [Tour] {
   earlier.with_item_at(last.van, trials[orders.size - 1])
 }
 
-proof fn goes_one_way(problem: Problem, tours: [Tour]) {
-  require every t in tours { rules.only_helps(problem.stations, t.stops) }
-
-  claim every at, station in problem.stations {
-    if station.stock > station.target { taken_by(tours, at) >= 0 } else { taken_by(tours, at) <= 0 }
-  }
-
-  claim every at, station in problem.stations {
-    station.stock != station.target or taken_by(tours, at) == 0
-  }
-}
-
 proof fn first_tours_fit(problem: Problem, tours: [Tour], count: Int) {
   require tour.are_safe(tours, problem), 0 <= count <= tours.size
 
-  claim every at, station in problem.stations {
-    rules.is_between(taken_by(tours[..count], at), 0, station.stock - station.target)
+  claim every at in 0..problem.stations.size {
+    picked_by(tours[..count], at) <= max_picked(problem, at)
+      and dropped_by(tours[..count], at) <= max_dropped(problem, at)
   }
-
-  goes_one_way(problem, tours[count..])
 }
 
-// All the tours move a station the same way, so some of them do no more than all of them.
-proof fn can_release(problem: Problem, tours: [Tour], orders: [Order], excess: Excess) {
-  require tour.leave(tours, problem, excess), are_for_different_vans(orders, tours)
+// Some of the tours do no more than all of them.
+proof fn can_release(problem: Problem, tours: [Tour], orders: [Order], leeways: [Leeway]) {
+  require tour.leave(tours, problem, leeways), are_for_different_vans(orders, tours)
 
-  claim every at, station in problem.stations {
-    rules.is_between(
-      excess[at] + taken_by_vans(tours, orders, at),
-      0,
-      station.stock - station.target,
-    )
+  claim every at, left in leeways {
+    left.bikes + picked_by_vans(tours, orders, at) <= max_picked(problem, at)
+      and left.docks + dropped_by_vans(tours, orders, at) <= max_dropped(problem, at)
   }
 
   if orders.size > 0 {
     others = tours
       .with_item_at(orders[0].van, Tour.idle())
       .with_item_at(orders[orders.size - 1].van, Tour.idle())
-    goes_one_way(problem, others)
 
     // What stays taken after the release is just what the other vans take.
-    prove every at in 0..excess.size {
-      taken_by(others, at) == taken_by(tours, at) - taken_by_vans(tours, orders, at)
+    prove every at in 0..leeways.size {
+      picked_by(others, at) == picked_by(tours, at) - picked_by_vans(tours, orders, at)
+        and dropped_by(others, at) == dropped_by(tours, at) - dropped_by_vans(tours, orders, at)
     }
   }
 }
@@ -89,12 +82,12 @@ proof fn trials_take_over(
   tours: [Tour],
   orders: [Order],
   trials: [Tour],
-  before: Excess,
-  now: Excess,
+  before: [Leeway],
+  now: [Leeway],
 ) {
   require tours.size == problem.vans.size, tour.leave(tours, problem, before)
   require are_for_different_vans(orders, tours), orders.size <= trials.size
-  require is_released(now, before, tours, orders, trials[..orders.size]), is_excess_of(now, problem)
+  require is_released(now, before, tours, orders, trials[..orders.size])
   require every i, order in orders { is_safe_route(problem, order.van, trials[i].stops) }
 
   claim tour.leave(replaced(tours, orders, trials), problem, now)

@@ -26,16 +26,20 @@ proof fn visits_conserve_bikes(problem: Problem, visits: [Visit]) {
   }
 }
 
-spec fn is_short_of_targets(problem: Problem, visits: [Visit]) -> Bool {
+// A station has lost no more than all the vans may pick up, and gained no more than they may drop.
+spec fn is_within_limits(problem: Problem, visits: [Visit]) -> Bool {
   every at, station in problem.stations {
-    is_between(stock_after(problem, visits, at), station.stock, station.target)
+    -rules.max_picked(problem, at)
+      <= stock_after(problem, visits, at) - station.stock
+      <= rules.max_dropped(problem, at)
   }
 }
 
 // What one van has taken from a station so far.
 spec fn taken_so_far(routes: [Route], visits: [Visit], van: Int, station: Int) -> Int {
   route = routes.get(van) else return 0
-  taken_from(route[..min(stops_made(visits, van), route.size)], station)
+  made = route[..min(stops_made(visits, van), route.size)]
+  picked_at(made, station) - dropped_at(made, station)
 }
 
 // A van's load depends only on how far along its own route it is.
@@ -71,41 +75,32 @@ proof fn stock_follows_routes(problem: Problem, routes: [Route], visits: [Visit]
   }
 }
 
-// All the stops at a station go the same way, so part of the work is less than the whole of it.
 proof fn safe_so_far(problem: Problem, routes: [Route], visits: [Visit]) {
   require are_safe(problem, routes), is_interleaving(visits, routes)
 
-  claim is_within_capacity(problem, visits) and is_short_of_targets(problem, visits)
+  claim is_within_capacity(problem, visits) and is_within_limits(problem, visits)
 
   prove every i, van in problem.vans { 0 <= load_after(problem, visits, i) <= van.capacity } by {
     load_follows_route(problem, routes, visits, i)
   }
 
   prove every at, station in problem.stations {
-    is_between(stock_after(problem, visits, at), station.stock, station.target)
+    -rules.max_picked(problem, at)
+      <= stock_after(problem, visits, at) - station.stock
+      <= rules.max_dropped(problem, at)
   } by {
     stock_follows_routes(problem, routes, visits, at)
-    part_of_the_work(problem, routes, visits, at)
+    part_of_the_work(routes, visits, at)
   }
 }
 
-proof fn part_of_the_work(problem: Problem, routes: [Route], visits: [Visit], at: Int) {
-  require every route in routes { rules.only_helps(problem.stations, route) }
-  require 0 <= at < problem.stations.size
+// At worst, all of a station's picks have been made and none of its drops, or the other way round.
+proof fn part_of_the_work(routes: [Route], visits: [Visit], at: Int) {
+  claim -routes.sum(route => dropped_at(route, at))
+    <= range_list(0, routes.size).sum(van => taken_so_far(routes, visits, van, at))
+    <= routes.sum(route => picked_at(route, at))
 
-  claim is_between(
-    range_list(0, routes.size).sum(van => taken_so_far(routes, visits, van, at)),
-    0,
-    routes.sum(route => taken_from(route, at)),
-  )
-
-  station = problem.stations[at]
   prove every van, route in routes {
-    so_far = taken_so_far(routes, visits, van, at)
-    if station.stock > station.target {
-      0 <= so_far <= taken_from(route, at)
-    } else {
-      taken_from(route, at) <= so_far <= 0
-    }
+    -dropped_at(route, at) <= taken_so_far(routes, visits, van, at) <= picked_at(route, at)
   }
 }

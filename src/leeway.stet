@@ -1,0 +1,43 @@
+// What the tours may still do at each station. They all draw on one list, in which a drop never
+// makes room for a pick, nor a pick for a drop. So vans can share a station in any order.
+import ./problem { Bikes, Change, Problem, Stop }
+import ./rules { dropped_at, max_dropped, max_picked, picked_at }
+
+// The bikes that may still be picked up, and the docks that may still be filled.
+pub data Leeway { bikes: Bikes, docks: Bikes }
+
+pub fn at_start(problem: Problem) -> List<Leeway> {
+  claim result.size == problem.stations.size and every at, left in result {
+    left.bikes == max_picked(problem, at) and left.docks == max_dropped(problem, at)
+  }
+
+  problem.stations.map(station => {
+    excess = station.stock - station.target
+    Leeway { bikes: max(excess, 0), docks: max(-excess, 0) }
+  })
+}
+
+// For a station that doesn't lend, this is the bikes above its target, or below it if negative.
+pub fn Leeway.net(self) -> Change { @bikes - @docks }
+
+pub spec fn Leeway.allows(self, change: Int) -> Bool { -@docks <= change <= @bikes }
+
+pub fn Leeway.use_up(edit self, change: Change) {
+  proved require @allows(change)
+
+  @bikes -= max(change, 0)
+  @docks -= max(-change, 0)
+}
+
+pub fn Leeway.give_back(edit self, change: Change) {
+  @bikes += max(change, 0)
+  @docks += max(-change, 0)
+}
+
+// The route's bikes are all the difference between the two lists.
+pub spec fn is_taken_off(after: [Leeway], before: [Leeway], route: [Stop]) -> Bool {
+  after.size == before.size and every at, left in before {
+    after[at].bikes == left.bikes - picked_at(route, at)
+      and after[at].docks == left.docks - dropped_at(route, at)
+  }
+}
