@@ -5,33 +5,51 @@ import ./leeway { Leeway }
 import ./moves { Move, Neighbors, Order }
 import ./problem { Problem }
 import ./rules { dropped_at, is_safe_route, max_dropped, max_picked, picked_at }
+import ./tally { Tally }
 import ./tour { Tour, dropped_by, picked_by }
 
 part proofs/annealing
 
-// Lower is better. Balance comes first, then driving, and then the number of stops.
-pub type Score = (i128, i128, i128)
+// What the tours take: the minutes of driving, the stops, and the bikes picked and dropped.
+type Labor = (i128, i128, i128)
 
-spec fn is_score_of(total: Score, tours: [Tour]) -> Bool {
-  total.0 == -tours.sum(t => t.moved)
-    and total.1 == tours.sum(t => t.driving)
-    and total.2 == tours.sum(t => t.stops.size)
+// Lower is better. The bikes out of range come first, then those off target, and then the labor.
+pub type Score = (i128, i128, Labor)
+
+spec fn is_labor_of(total: Labor, tours: [Tour]) -> Bool {
+  total.0 == tours.sum(t => t.driving)
+    and total.1 == tours.sum(t => t.stops.size)
+    and total.2 == tours.sum(t => t.moved)
 }
 
-pub fn score(tours: [Tour]) -> Score {
-  claim is_score_of(result, tours)
+fn labor_of(tours: [Tour]) -> Labor {
+  claim is_labor_of(result, tours)
   claim never panics
 
   (
-    -tours.sum(t => i128(t.moved)),
     tours.sum(t => i128(t.driving)),
     tours.sum(t => i128(t.stops.size)),
+    tours.sum(t => i128(t.moved)),
   )
 }
 
-// Both are in minutes of driving. A move that wastes `temperature` minutes is kept about one time
-// in three.
-data Climate { temperature: F64, bike_worth: F64 }
+fn score_of(counts: Tally, labor: Labor) -> Score {
+  (counts.out_of_range, counts.off_target, labor)
+}
+
+pub fn score(problem: Problem, tours: [Tour]) -> Score {
+  proved require tour.are_safe(tours, problem) and tours.size > 0
+
+  claim is_labor_of(result.2, tours)
+  claim never panics
+
+  search = Search(problem, tours)
+  score_of(search.tally, search.labor)
+}
+
+// All are in minutes of driving. A move that wastes `temperature` minutes is kept about one time
+// in three. A bike is worth `bike_worth` toward a target, and `range_worth` more toward a range.
+data Climate { temperature: F64, bike_worth: F64, range_worth: F64 }
 
 const stages = 100
 const first_strict_stage = 85     // From here on, no bike is given up to save time.
@@ -41,11 +59,13 @@ const first_polishing_stage = 97  // Here the search goes back to the best tours
 const work_per_move = 10
 
 type Search {
+  is_lending: Bool,
   tours: List<Tour>,
   leeways: List<Leeway>,
+  tally: Tally,
   last_visitor: List<Size>,
   trials: [Tour; 2],  // The tours that the latest move leads to.
-  score: Score,  // Of `tours`. It's kept up to date, so that a large fleet doesn't slow each move.
+  labor: Labor,  // Of `tours`. It's kept up to date, so that a large fleet doesn't slow each move.
   best: List<Tour>,
   best_score: Score,
 }
@@ -55,7 +75,10 @@ spec fn Search.is_safe(self, problem: Problem) -> Bool {
     and tour.leave(@tours, problem, @leeways)
     and tour.are_safe(@best, problem)
     and moves.are_hints_for(@last_visitor, problem)
-    and is_score_of(@score, @tours)
+    and is_labor_of(@labor, @tours)
+    and @tally.goals == leeway.goals(problem)
+    and @tally.counted == @leeways
+    and @tally.saved() == @leeways
 }
 
 // Returns the best tours that it sees, which are never worse than `start`. A `boldness` above 1
@@ -98,13 +121,20 @@ fn driving_per_stop(tours: [Tour]) -> F64 {
 }
 
 // Bikes are cheap at first, so that a tour can give some up on its way to a better shape. By the
-// end, one bike is worth more than any shift. The factors were tuned on random towns of 60 to 400
-// stations, with both short and long shifts.
+// end, one bike is worth more than any shift, and one toward a range more than any number toward
+// targets. The factors were tuned on random towns of 60 to 400 stations, with both short and long
+// shifts.
 fn climate_at(stage: Int, pace: F64) -> Climate {
   progress = F64(stage) / F64(stages)
+  temperature = pace * glide(0.6, 0.03, progress)
+  if stage >= first_strict_stage {
+    return Climate { temperature, bike_worth: 1e12, range_worth: 1e32 }
+  }
+
   Climate {
-    temperature: pace * glide(0.6, 0.03, progress),
-    bike_worth: if stage < first_strict_stage { pace * glide(0.18, 4.0, progress) } else { 1e12 },
+    temperature,
+    bike_worth: pace * glide(0.18, 4.0, progress),
+    range_worth: pace * glide(2.0, 100.0, progress),
   }
 }
 
@@ -131,14 +161,19 @@ fn Search.new(problem: Problem, tours: [Tour]) -> Search {
     for stop in planned.stops { last_visitor[stop.station] = van }
   }
 
+  counts = Tally(leeway.goals(problem), leeways)
+  labor = labor_of(tours)
+  best_score = score_of(counts, labor)
   Search {
+    is_lending: leeway.is_lending(problem),
     tours,
     leeways,
+    tally: counts,
     last_visitor,
     trials: [Tour.idle(), Tour.idle()],
-    score: score(tours),
+    labor,
     best: tours,
-    best_score: score(tours),
+    best_score,
   }
 }
 
@@ -159,7 +194,7 @@ fn Search.try_move(edit self, problem: Problem, move: Move, climate: Climate, ed
 
   proof can_release(problem, @tours, orders, old @leeways)
 
-  var tried = 0, fits = true, more_bikes = 0, more_driving = 0
+  var tried = 0, fits = true, more_moved = 0, more_driving = 0
   while fits and tried < orders.size {
     invariant 0 <= tried <= orders.size
     invariant every trial in @trials[..tried] { rules.moves_bikes(problem.stations, trial.stops) }
@@ -171,37 +206,50 @@ fn Search.try_move(edit self, problem: Problem, move: Move, climate: Climate, ed
     order = orders[tried]
     edit trial = @trials[tried]
     fits = trial.follow(problem, order.van, order.stations, edit @leeways, order.sharing)
-    more_bikes += trial.moved - @tours[order.van].moved
+    more_moved += trial.moved - @tours[order.van].moved
     more_driving += trial.driving - @tours[order.van].driving
     tried += 1
   }
 
-  if fits and climate.accepts(more_bikes, more_driving, edit rng) {
-    proof trials_take_over(problem, @tours, orders, @trials, old @leeways, @leeways)
-    return @keep_trials(orders)
+  // Unless stations lend, each bike that's moved is one fewer off target. So the move can be judged
+  // without a recount, which is much quicker.
+  if not fits
+      or (not @is_lending and not climate.accepts(0.0, F64(-more_moved), more_driving, edit rng)) {
+    for order in orders { @tally.restore(edit @leeways, @tours[order.van].stops) }
+    for trial in @trials[..tried] { @tally.restore(edit @leeways, trial.stops) }
+    return
   }
 
-  for done, trial in @trials[..tried] {
-    invariant is_released(@leeways, old @leeways, @tours, orders, @trials[done..tried])
+  (out_of_range, off_target) = (@tally.out_of_range, @tally.off_target)
+  for order in orders { @tally.recount(@leeways, @tours[order.van].stops) }
+  for trial in @trials[..tried] { @tally.recount(@leeways, trial.stops) }
 
-    trial.release(edit @leeways)
+  if @is_lending {
+    more_outside = F64(@tally.out_of_range - out_of_range)
+    more_off_target = F64(@tally.off_target - off_target)
+    if not climate.accepts(more_outside, more_off_target, more_driving, edit rng) {
+      return @tally.undo(edit @leeways)
+    }
   }
 
-  for done, order in orders {
-    invariant is_released(@leeways, old @leeways, @tours, orders[done..], [])
-
-    proof can_release(problem, @tours, orders[done + 1..], old @leeways)
-    @tours[order.van].reserve(edit @leeways)
-  }
+  proof trials_take_over(problem, @tours, orders, @trials, old @leeways, @leeways)
+  @tally.save()
+  @keep_trials(orders)
 }
 
-fn Climate.accepts(self, more_bikes: Int, more_driving: Int, edit rng: Rng) -> Bool {
-  loss = F64(more_driving) - @bike_worth * F64(more_bikes)
+fn Climate.accepts(
+  self,
+  more_outside: F64,
+  more_off_target: F64,
+  more_driving: Int,
+  edit rng: Rng,
+) -> Bool {
+  loss = F64(more_driving) + @bike_worth * more_off_target + @range_worth * more_outside
   loss <= 0.0 or (loss < 20.0 * @temperature and rng.chance((-loss / @temperature).exp()))
 }
 
 fn Search.keep_trials(edit self, orders: [Order]) {
-  proved require are_for_different_vans(orders, @tours) and is_score_of(@score, @tours)
+  proved require are_for_different_vans(orders, @tours) and is_labor_of(@labor, @tours)
   proved require every trial in @trials[..orders.size] {
     every stop in trial.stops { stop.station < @last_visitor.size }
   }
@@ -211,27 +259,28 @@ fn Search.keep_trials(edit self, orders: [Order]) {
   claim never panics
   claim @last_visitor.size == old @last_visitor.size
     and every van in @last_visitor { van < @tours.size }
-  claim is_score_of(@score, @tours)
+  claim is_labor_of(@labor, @tours)
   claim @leeways == old @leeways and (@best == old @best or @best == @tours)
   claim @tours == replaced(old @tours, orders, old @trials)
 
   for at, order in orders {
     invariant @tours == replaced(old @tours, orders[..at], old @trials)
-    invariant is_score_of(@score, @tours)
+    invariant is_labor_of(@labor, @tours)
     invariant @trials[at..] == (old @trials)[at..]
 
-    proof score_is_small(@score, @tours)
+    proof labor_is_small(@labor, @tours)
     edit kept = @tours[order.van]
     edit trial = @trials[at]
-    @score.0 -= trial.moved - kept.moved
-    @score.1 += trial.driving - kept.driving
-    @score.2 += trial.stops.size - kept.stops.size
+    @labor.0 += trial.driving - kept.driving
+    @labor.1 += trial.stops.size - kept.stops.size
+    @labor.2 += trial.moved - kept.moved
     swap(edit kept, edit trial)
     for stop in kept.stops { @last_visitor[stop.station] = order.van }
   }
 
-  if @score < @best_score {
+  reached = score_of(@tally, @labor)
+  if reached < @best_score {
     @best = @tours
-    @best_score = @score
+    @best_score = reached
   }
 }

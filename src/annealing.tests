@@ -4,15 +4,21 @@ import ./problem_file
 import ./samples
 
 test "the search's running totals stay in step with its tours" (seed: Int) {
-  town = problem_file.parse(samples.town)
+  town = problem_file.parse(samples.town + each("", "keep bikes 3 docks 4"))
   neighbors = Neighbors.of(town) else panic("it's off target")
   var search = Search(town, first_draft.tours(town)), move = Move(), rng = random.new(seed)
   for _ in 0..100 {
     move.choose(town, neighbors, search.tours, search.last_visitor, edit rng)
-    search.try_move(town, move, Climate { temperature: 10.0, bike_worth: 2.0 }, edit rng)
+    search.try_move(
+      town,
+      move,
+      Climate { temperature: 10.0, bike_worth: 2.0, range_worth: 4.0 },
+      edit rng,
+    )
+    reached = score_of(search.tally, search.labor)
     recounted = Search(town, search.tours)
-    expect search.score == recounted.score and search.leeways == recounted.leeways
-    expect search.best_score == score(search.best) and search.best_score <= search.score
+    expect reached == score(town, search.tours) and search.leeways == recounted.leeways
+    expect search.best_score == score(town, search.best) and search.best_score <= reached
   }
 }
 

@@ -6,6 +6,13 @@ import ./rules { dropped_at, max_dropped, max_picked, picked_at }
 // The bikes that may still be picked up, and the docks that may still be filled.
 pub data Leeway { bikes: Bikes, docks: Bikes }
 
+// Stations with ranges lend only if some station starts outside its own.
+pub fn is_lending(problem: Problem) -> Bool {
+  problem.stations.any(station => {
+    station.range is some(range) and not range.low <= station.stock <= range.high
+  })
+}
+
 pub fn at_start(problem: Problem) -> List<Leeway> {
   claim result.size == problem.stations.size and every at, left in result {
     left.bikes == max_picked(problem, at) and left.docks == max_dropped(problem, at)
@@ -40,4 +47,31 @@ pub spec fn is_taken_off(after: [Leeway], before: [Leeway], route: [Stop]) -> Bo
     after[at].bikes == left.bikes - picked_at(route, at)
       and after[at].docks == left.docks - dropped_at(route, at)
   }
+}
+
+// What a station should end with. One with no range may end with anything up to its capacity.
+pub data Goal {
+  low: Bikes,
+  target: Bikes,
+  high: Bikes,
+  when_used_up: Bikes,  // What it ends with if the tours use all of its leeway.
+}
+
+pub fn goals(problem: Problem) -> List<Goal> {
+  problem.stations.map(station => Goal {
+    low: station.range?.low else 0,
+    target: station.target,
+    high: station.range?.high else station.capacity,
+    when_used_up: station.target,
+  })
+}
+
+fn Goal.ending(self, left: Leeway) -> Int { @when_used_up + left.net() }
+
+// The bikes that the station ends with above its target. It's negative for a shortage.
+pub fn Goal.excess(self, left: Leeway) -> Int { @ending(left) - @target }
+
+// Likewise, above or below its range.
+pub fn Goal.outside(self, left: Leeway) -> Int {
+  @ending(left) - max(@low, min(@ending(left), @high))
 }

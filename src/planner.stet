@@ -45,5 +45,6 @@ fn find_tours(problem: Problem, effort: u32, seed: Int) -> List<Tour> {
     annealing.improve(problem, neighbors, draft, work, boldnesses[index], edit rng)
   })
 
-  results.min_by(tours => annealing.score(tours)) else panic("there's more than one search")
+  results.min_by(tours => annealing.score(problem, tours))
+    else panic("there's more than one search")
 }

@@ -133,13 +133,26 @@ test "a far station is served even for one bike, if the shift allows" {
     == [2, 1]
 }
 
+test "one bike toward a range outweighs billions toward a target" {
+  expect plan_for("""
+    depot Yard
+    station Near capacity 4294967295 stock 0 target 4294967295
+    station Far capacity 1 stock 0 target 1
+    range Far 1 to 1
+    van Red capacity 4294967295 load 4294967295 shift 20 base Yard
+    road Yard Near 3
+    road Yard Far 10
+    """).routes
+    == [[drop(1, 1)]]
+}
+
 test "the search is never worse than the draft, and a seed repeats its plan" (
   sketch: TownSketch,
   seed: Int,
 ) {
   town = sketch.problem()
   tours = find_tours(town, 1, seed)
-  expect annealing.score(tours) <= annealing.score(find_tours(town, 0, seed))
+  expect annealing.score(town, tours) <= annealing.score(town, find_tours(town, 0, seed))
   expect tours == find_tours(town, 1, seed)
 }
 

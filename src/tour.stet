@@ -1,6 +1,7 @@
 // The planner's own view of a route. It chooses only the order of the stations, and the loads
 // follow from that order: at each one, the van moves as many bikes as help, unless it's sharing
 // that station with another van.
+import hint
 import ./leeway { Leeway, is_taken_off }
 import ./problem { Bikes, Change, Problem, Route, Stop }
 import ./rules { dropped_at, fits_van, is_between, is_safe_route, moves_bikes, picked_at }
@@ -46,8 +47,7 @@ fn needed_part(
   }
 }
 
-// `moved` counts each bike that's picked up and each that's dropped. Every one of those brings a
-// station one bike nearer to its target.
+// `moved` counts each bike that's picked up and each that's dropped.
 pub type Tour { pub readonly stops: Route, pub readonly moved: Size, pub readonly driving: Minutes }
 
 // With no more stops than this, a tour's count of bikes can't overflow.
@@ -89,7 +89,8 @@ pub spec fn are_safe(tours: [Tour], problem: Problem) -> Bool {
 
 // Makes this the tour that visits `order`, leaving out the stations where the van could do nothing,
 // and takes its bikes off `leeways`. Returns whether it fits the shift. If it doesn't, the tour is
-// good only for `release`. At the station `sharing`, the van does only what its later stops need.
+// good only for saying what it took. At the station `sharing`, the van does only what its later
+// stops need.
 pub fn Tour.follow(
   edit self,
   problem: Problem,
@@ -106,15 +107,16 @@ pub fn Tour.follow(
   claim moves_bikes(problem.stations, @stops)
   claim if result { is_safe_route(problem, van_number, @stops) }
 
+  hint.no_inline()
   van = problem.vans[van_number]
   @stops.clear()
   if order.size > max_stops { return false }
 
-  var load = van.load, place = van.base, moved: Size = 0, driving: i128 = 0
+  var load = van.load, place = van.base, moved: Size = 0, driving = 0
   for done, station in order {
     invariant is_taken_off(leeways, old leeways, @stops)
     invariant moves_bikes(problem.stations, @stops) and fits_van(van, @stops)
-    invariant @stops.size <= done and moved <= done * (1 << 32) and 0 <= driving <= done * (1 << 56)
+    invariant @stops.size <= done and moved <= done * (1 << 32) and 0 <= driving <= van.shift
     invariant load == van.load + @stops.sum(stop => stop.change)
     invariant rules.has_reached(problem, van.base, @stops, place, driving)
 
@@ -127,6 +129,7 @@ pub fn Tour.follow(
 
     if change == 0 { continue }
     driving += problem.travel.between(place, station) else return false
+    if driving > van.shift { return false }
     place = station
     load += change
     moved += change.abs()
@@ -138,7 +141,7 @@ pub fn Tour.follow(
   driving += problem.travel.between(place, van.base) else return false
   if driving + @stops.size * problem.stop_minutes > van.shift { return false }
   @moved = moved
-  @driving = Int(driving)
+  @driving = driving
   true
 }
 
@@ -160,7 +163,7 @@ pub fn Tour.release(self, edit leeways: List<Leeway>) {
   }
 }
 
-// Undoes `release`.
+// Takes this tour's work away from the others.
 pub fn Tour.reserve(self, edit leeways: List<Leeway>) {
   proved require every stop in @stops { stop.station < leeways.size }
   proved require every at, left in leeways {
