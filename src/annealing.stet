@@ -3,6 +3,7 @@
 import random { Rng }
 import ./leeway { Leeway }
 import ./moves { Move, Neighbors, Order }
+import ./outlook { Outlook }
 import ./problem { Problem }
 import ./rules { dropped_at, is_safe_route, max_dropped, max_picked, picked_at }
 import ./tally { Tally }
@@ -59,7 +60,7 @@ const first_polishing_stage = 97  // Here the search goes back to the best tours
 const work_per_move = 10
 
 type Search {
-  is_lending: Bool,
+  lending: Outlook?,  // It's none if no station lends.
   tours: List<Tour>,
   leeways: List<Leeway>,
   tally: Tally,
@@ -165,7 +166,7 @@ fn Search.new(problem: Problem, tours: [Tour]) -> Search {
   labor = labor_of(tours)
   best_score = score_of(counts, labor)
   Search {
-    is_lending: leeway.is_lending(problem),
+    lending: if leeway.is_lending(problem) { Outlook(problem.stations.size) } else { none },
     tours,
     leeways,
     tally: counts,
@@ -205,7 +206,15 @@ fn Search.try_move(edit self, problem: Problem, move: Move, climate: Climate, ed
 
     order = orders[tried]
     edit trial = @trials[tried]
-    fits = trial.follow(problem, order.van, order.stations, edit @leeways, order.sharing)
+    fits = trial.follow(
+      problem,
+      order.van,
+      order.stations,
+      @tally.goals,
+      edit @leeways,
+      edit @lending,
+      order.sharing,
+    )
     more_moved += trial.moved - @tours[order.van].moved
     more_driving += trial.driving - @tours[order.van].driving
     tried += 1
@@ -214,7 +223,7 @@ fn Search.try_move(edit self, problem: Problem, move: Move, climate: Climate, ed
   // Unless stations lend, each bike that's moved is one fewer off target. So the move can be judged
   // without a recount, which is much quicker.
   if not fits
-      or (not @is_lending and not climate.accepts(0.0, F64(-more_moved), more_driving, edit rng)) {
+      or (@lending is none and not climate.accepts(0.0, F64(-more_moved), more_driving, edit rng)) {
     for order in orders { @tally.restore(edit @leeways, @tours[order.van].stops) }
     for trial in @trials[..tried] { @tally.restore(edit @leeways, trial.stops) }
     return
@@ -224,7 +233,7 @@ fn Search.try_move(edit self, problem: Problem, move: Move, climate: Climate, ed
   for order in orders { @tally.recount(@leeways, @tours[order.van].stops) }
   for trial in @trials[..tried] { @tally.recount(@leeways, trial.stops) }
 
-  if @is_lending {
+  if @lending is not none {
     more_outside = F64(@tally.out_of_range - out_of_range)
     more_off_target = F64(@tally.off_target - off_target)
     if not climate.accepts(more_outside, more_off_target, more_driving, edit rng) {

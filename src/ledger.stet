@@ -46,13 +46,26 @@ spec fn is_always_within_capacity(problem: Problem, visits: [Visit]) -> Bool {
   every done in 0..=visits.size { is_within_capacity(problem, visits[..done]) }
 }
 
-// Each visit leaves its station nearer to its target than it found it, and not past it.
+// Each visit leaves its station nearer to its target than it found it, and not past it, unless the
+// station has a range and some station starts outside its own.
 pub spec fn always_nears_targets(problem: Problem, visits: [Visit]) -> Bool {
   every at, visit in visits {
     before = stock_after(problem, visits[..at], visit.stop.station)
     after = stock_after(problem, visits[..at + 1], visit.stop.station)
     problem.stations.get(visit.stop.station) is some(station)
-      and (before < after <= station.target or station.target <= after < before)
+      and (before < after <= station.target
+        or station.target <= after < before
+        or (station.range is not none and rules.starts_out_of_range(problem)))
+  }
+}
+
+// No pick leaves a station below its range, and no drop leaves one above it.
+pub spec fn never_breaks_ranges(problem: Problem, visits: [Visit]) -> Bool {
+  every at, visit in visits {
+    after = stock_after(problem, visits[..at + 1], visit.stop.station)
+    if problem.stations.get(visit.stop.station) is some(station) and station.range is some(range) {
+      if visit.stop.change < 0 { after <= range.high } else { after >= range.low }
+    }
   }
 }
 
@@ -136,12 +149,16 @@ pub fn replay(problem: Problem, routes: [Route]) -> Ledger {
 
   // Routes of the kind that the planner makes always pass.
   claim if are_safe(problem, routes) {
-    succeeds and always_nears_targets(problem, result.timetable.visits)
+    succeeds
+      and always_nears_targets(problem, result.timetable.visits)
+      and never_breaks_ranges(problem, result.timetable.visits)
   }
 
   timed = timetable.of(problem, routes)
   prove if are_safe(problem, routes) {
-    is_always_within_capacity(problem, timed.visits) and always_nears_targets(problem, timed.visits)
+    is_always_within_capacity(problem, timed.visits)
+      and always_nears_targets(problem, timed.visits)
+      and never_breaks_ranges(problem, timed.visits)
   } by {
     safe_in_any_order(problem, routes, timed.visits)
   }
@@ -189,13 +206,14 @@ fn exchange(problem: Problem, visit: Visit, load: Bikes, stock: Bikes) -> Entry 
   fail Breach { visit, limit, load, stock }
 }
 
-// Safe routes stay within every capacity, and only bring stations nearer to their targets, however
-// early or late each van runs.
+// Safe routes stay within every capacity, break no range, and only bring a station that doesn't
+// lend nearer to its target, however early or late each van runs.
 pub proof fn safe_in_any_order(problem: Problem, routes: [Route], visits: [Visit]) {
   require are_safe(problem, routes), is_interleaving(visits, routes)
 
   claim is_always_within_capacity(problem, visits)
   claim always_nears_targets(problem, visits)
+  claim never_breaks_ranges(problem, visits)
 
   prove every done in 0..=visits.size {
     is_within_capacity(problem, visits[..done]) and is_within_limits(problem, visits[..done])

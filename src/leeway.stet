@@ -1,6 +1,6 @@
 // What the tours may still do at each station. They all draw on one list, in which a drop never
 // makes room for a pick, nor a pick for a drop. So vans can share a station in any order.
-import ./problem { Bikes, Change, Problem, Stop }
+import ./problem { Bikes, Change, Problem, Station, Stop }
 import ./rules { dropped_at, max_dropped, max_picked, picked_at }
 
 // The bikes that may still be picked up, and the docks that may still be filled.
@@ -8,6 +8,8 @@ pub data Leeway { bikes: Bikes, docks: Bikes }
 
 // Stations with ranges lend only if some station starts outside its own.
 pub fn is_lending(problem: Problem) -> Bool {
+  claim result == rules.starts_out_of_range(problem)
+
   problem.stations.any(station => {
     station.range is some(range) and not range.low <= station.stock <= range.high
   })
@@ -18,16 +20,27 @@ pub fn at_start(problem: Problem) -> List<Leeway> {
     left.bikes == max_picked(problem, at) and left.docks == max_dropped(problem, at)
   }
 
-  problem.stations.map(station => {
-    excess = station.stock - station.target
-    Leeway { bikes: max(excess, 0), docks: max(-excess, 0) }
-  })
+  may_lend = is_lending(problem)
+  problem.stations.map(station => Leeway.of(station, may_lend))
+}
+
+fn Leeway.of(station: Station, may_lend: Bool) -> Leeway {
+  (low, high) = if may_lend and station.range is some(range) {
+    (range.low, range.high)
+  } else {
+    (station.target, station.target)
+  }
+
+  Leeway { bikes: max(station.stock - low, 0), docks: max(high - station.stock, 0) }
 }
 
 // For a station that doesn't lend, this is the bikes above its target, or below it if negative.
 pub fn Leeway.net(self) -> Change { @bikes - @docks }
 
 pub spec fn Leeway.allows(self, change: Int) -> Bool { -@docks <= change <= @bikes }
+
+// Cuts a pick or a drop down to what's allowed.
+pub fn Leeway.limit(self, change: Int) -> Change { change.clamp(-@docks, @bikes) }
 
 pub fn Leeway.use_up(edit self, change: Change) {
   proved require @allows(change)
@@ -58,11 +71,12 @@ pub data Goal {
 }
 
 pub fn goals(problem: Problem) -> List<Goal> {
+  may_lend = is_lending(problem)
   problem.stations.map(station => Goal {
     low: station.range?.low else 0,
     target: station.target,
     high: station.range?.high else station.capacity,
-    when_used_up: station.target,
+    when_used_up: station.stock - Leeway.of(station, may_lend).net(),
   })
 }
 
@@ -74,4 +88,10 @@ pub fn Goal.excess(self, left: Leeway) -> Int { @ending(left) - @target }
 // Likewise, above or below its range.
 pub fn Goal.outside(self, left: Leeway) -> Int {
   @ending(left) - max(@low, min(@ending(left), @high))
+}
+
+// The part of a leeway that doesn't lend.
+pub fn Goal.toward_target(self, left: Leeway) -> Leeway {
+  change = left.limit(@excess(left))
+  Leeway { bikes: max(change, 0), docks: max(-change, 0) }
 }

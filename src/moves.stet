@@ -2,6 +2,7 @@
 // drivable or useful, since the search tries each suggestion before it keeps it.
 import parallel
 import random { Rng }
+import ./leeway
 import ./problem { Problem, Stop }
 import ./tour { Tour }
 
@@ -9,7 +10,7 @@ const neighbors_per_place = 40
 
 // Says which stations are worth trying next to a place.
 pub type Neighbors {
-  off_target: List<Size>,
+  with_leeway: List<Size>,
   nearest: List<List<Size>>,  // For each station and base, with the nearest first.
 }
 
@@ -18,26 +19,26 @@ pub spec fn are_stations(places: [Size], problem: Problem) -> Bool {
 }
 
 pub spec fn Neighbors.is_for(self, problem: Problem) -> Bool {
-  @off_target.size > 0
-    and are_stations(@off_target, problem)
+  @with_leeway.size > 0
+    and are_stations(@with_leeway, problem)
     and @nearest.size >= problem.stations.size
     and every van in problem.vans { van.base < @nearest.size }
     and every close in @nearest { are_stations(close, problem) }
 }
 
-// Returns none if every station is on its target.
+// Returns none if there's no station where a van may do anything.
 pub fn Neighbors.of(problem: Problem) -> Neighbors? {
   claim if result is some(neighbors) { neighbors.is_for(problem) }
 
-  var off_target = List<Size>()
-  for at, station in problem.stations {
-    if station.stock != station.target { off_target.push(at) }
+  var with_leeway = List<Size>()
+  for at, left in leeway.at_start(problem) {
+    if left.bikes > 0 or left.docks > 0 { with_leeway.push(at) }
   }
 
-  if off_target.is_empty() { return none }
+  if with_leeway.is_empty() { return none }
   places = max(problem.stations.size, problem.vans.map(van => van.base + 1).max() else 0)
-  nearest = parallel.filled_by(places, place => nearest_to(problem, place, off_target))
-  Neighbors { off_target, nearest }
+  nearest = parallel.filled_by(places, place => nearest_to(problem, place, with_leeway))
+  Neighbors { with_leeway, nearest }
 }
 
 fn nearest_to(problem: Problem, place: Size, stations: [Size]) -> List<Size> {
@@ -55,7 +56,7 @@ fn nearest_to(problem: Problem, place: Size, stations: [Size]) -> List<Size> {
 // Usually picks a close station, but may pick any, so that none is out of the search's reach.
 fn Neighbors.pick(self, place: Size, edit rng: Rng) -> Size {
   close = @nearest[place]
-  if close.is_empty() or rng.below(10) == 0 { return @off_target[rng.below(@off_target.size)] }
+  if close.is_empty() or rng.below(10) == 0 { return @with_leeway[rng.below(@with_leeway.size)] }
   close[rng.below(1 + rng.below(close.size))]
 }
 

@@ -24,10 +24,11 @@ pub fn plan(problem: Problem, effort: u32, seed: Int) -> Ledger {
   claim terminates
   claim result.keeps_rules(problem)
 
-  // No station is moved away from its target, or past it, even if the vans run early or late
-  // (see `ledger.safe_in_any_order`).
+  // Only a lender is moved away from its target, or past it, and never beyond its range, even if
+  // the vans run early or late (see `ledger.safe_in_any_order`).
   claim rules.are_safe(problem, result.routes)
   claim ledger.always_nears_targets(problem, result.timetable.visits)
+  claim ledger.never_breaks_ranges(problem, result.timetable.visits)
 
   routes = find_tours(problem, effort, seed).map(tour => tour.stops)
   ledger.replay(problem, routes) catch _ { panic("the search proposed a plan that breaks a rule") }

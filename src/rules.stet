@@ -62,15 +62,37 @@ pub spec fn dropped_at(route: [Stop], station: Int) -> Int {
   route.sum(stop => if stop.station == station { max(-stop.change, 0) } else { 0 })
 }
 
+pub spec fn starts_out_of_range(problem: Problem) -> Bool {
+  any station in problem.stations {
+    station.range is some(range) and (station.stock < range.low or station.stock > range.high)
+  }
+}
+
 // The most that all the vans together may pick up at a station.
 pub spec fn max_picked(problem: Problem, at: Int) -> Int {
+  claim 0 <= result <= 4_294_967_295
+
   station = problem.stations.get(at) else return 0
-  max(station.stock - station.target, 0)
+  lowest = if starts_out_of_range(problem) and station.range is some(range) {
+    range.low
+  } else {
+    station.target
+  }
+
+  max(station.stock - lowest, 0)
 }
 
 pub spec fn max_dropped(problem: Problem, at: Int) -> Int {
+  claim 0 <= result <= 4_294_967_295
+
   station = problem.stations.get(at) else return 0
-  max(station.target - station.stock, 0)
+  highest = if starts_out_of_range(problem) and station.range is some(range) {
+    range.high
+  } else {
+    station.target
+  }
+
+  max(highest - station.stock, 0)
 }
 
 pub spec fn fits_van(van: Van, route: [Stop]) -> Bool {
@@ -95,7 +117,7 @@ pub spec fn is_safe_route(problem: Problem, van: Int, route: [Stop]) -> Bool {
     and moves_bikes(problem.stations, route)
 }
 
-// Each route works by itself, and together they take no station past its target. Such routes keep
+// Each route works by itself, and together they keep to each station's limits. Such routes keep
 // every rule, in whatever order the vans arrive.
 pub spec fn are_safe(problem: Problem, routes: [Route]) -> Bool {
   routes.size == problem.vans.size

@@ -1,24 +1,25 @@
 // The planner's own view of a route. It chooses only the order of the stations, and the loads
 // follow from that order: at each one, the van moves as many bikes as help, unless it's sharing
-// that station with another van.
+// that station with another van, or a station further on is outside its range.
 import hint
-import ./leeway { Leeway, is_taken_off }
+import ./leeway { Goal, Leeway, is_taken_off }
+import ./outlook { Outlook }
 import ./problem { Bikes, Change, Problem, Route, Stop }
 import ./rules { dropped_at, fits_van, is_between, is_safe_route, moves_bikes, picked_at }
 import ./travel { Minutes }
 
-// Returns the most that a van can do for a station.
-pub fn best_change(excess: Change, load: Bikes, capacity: Bikes) -> Change {
+// Returns as much of a pick or a drop as the van can make.
+pub fn best_change(wish: Change, load: Bikes, capacity: Bikes) -> Change {
   require load <= capacity
 
-  // The van can take it, and the station goes toward its target but not past it.
+  // The van can take it, and it's no more than was wished for.
   claim 0 <= load + result <= capacity
-  claim min(excess, 0) <= result <= max(excess, 0)
+  claim min(wish, 0) <= result <= max(wish, 0)
 
   // It stops short only because the van is full or empty.
-  claim result == excess or load + result == if excess > 0 { capacity } else { 0 }
+  claim result == wish or load + result == if wish > 0 { capacity } else { 0 }
 
-  excess.clamp(-load, capacity - load)
+  wish.clamp(-load, capacity - load)
 }
 
 // Cuts a pick down to the bikes that the van can drop at the stations `ahead`, or a drop down to
@@ -28,15 +29,17 @@ fn needed_part(
   load: Bikes,
   capacity: Bikes,
   ahead: [Size],
+  goals: [Goal],
   leeways: [Leeway],
 ) -> Change {
-  proved require every station in ahead { station < leeways.size }
+  proved require goals.size == leeways.size and every station in ahead { station < leeways.size }
 
   claim is_between(result, 0, change)
 
   var needed: Bikes = 0
   for station in reverse ahead {
-    wanted = if change > 0 { -leeways[station].net() } else { leeways[station].net() }
+    excess = goals[station].toward_target(leeways[station]).net()
+    wanted = if change > 0 { -excess } else { excess }
     needed = (needed + wanted).clamp(0, capacity)
   }
 
@@ -45,6 +48,29 @@ fn needed_part(
   } else {
     (capacity - load - needed).clamp(change, 0)
   }
+}
+
+// What a van has to do at a station for the sake of those `ahead`, and no more.
+fn least_share(
+  station: Size,
+  load: Bikes,
+  capacity: Bikes,
+  ahead: [Size],
+  goals: [Goal],
+  leeways: [Leeway],
+) -> Change {
+  proved require goals.size == leeways.size and station < goals.size
+  proved require every later in ahead { later < goals.size }
+
+  claim never panics
+  claim leeways[station].allows(result)
+
+  hint.no_inline()
+  left = leeways[station]
+  for_targets =
+    needed_part(goals[station].toward_target(left).net(), load, capacity, ahead, goals, leeways)
+  needs = outlook.bare_needs(ahead, goals, leeways, capacity)
+  left.limit(needs.bend(for_targets, outside: 0, load, capacity))
 }
 
 // `moved` counts each bike that's picked up and each that's dropped.
@@ -96,9 +122,13 @@ pub fn Tour.follow(
   problem: Problem,
   van_number: Size,
   order: [Size],
+  goals: [Goal],
   edit leeways: List<Leeway>,
+  edit lending: Outlook?,  // It's none if no station lends.
   sharing: Size? = none,
 ) -> Bool {
+  proved require goals.size == leeways.size
+  proved require if lending is some(view) { view.station_count() == goals.size }
   proved require van_number < problem.vans.size and leeways.size == problem.stations.size
   proved require every station in order { station < problem.stations.size }
 
@@ -111,6 +141,7 @@ pub fn Tour.follow(
   van = problem.vans[van_number]
   @stops.clear()
   if order.size > max_stops { return false }
+  if edit lending is some(view) { view.survey(order, goals, leeways, van.capacity) }
 
   var load = van.load, place = van.base, moved: Size = 0, driving = 0
   for done, station in order {
@@ -120,13 +151,20 @@ pub fn Tour.follow(
     invariant load == van.load + @stops.sum(stop => stop.change)
     invariant rules.has_reached(problem, van.base, @stops, place, driving)
 
-    var change = best_change(leeways[station].net(), load, van.capacity)
-    if sharing == station {
+    left = leeways[station]
+    wish = if sharing == station {
       ahead = order[done + 1..]
       until_back = ahead[..ahead.find(station) else ahead.size]
-      change = needed_part(change, load, van.capacity, until_back, leeways)
+      least_share(station, load, van.capacity, until_back, goals, leeways)
+    } else if lending is some(view) {
+      goal = goals[station]
+      needs = view.needs_after(done)
+      left.limit(needs.bend(goal.excess(left), goal.outside(left), load, van.capacity))
+    } else {
+      left.net()
     }
 
+    change = best_change(wish, load, van.capacity)
     if change == 0 { continue }
     driving += problem.travel.between(place, station) else return false
     if driving > van.shift { return false }
@@ -134,6 +172,7 @@ pub fn Tour.follow(
     load += change
     moved += change.abs()
     leeways[station].use_up(change)
+    if edit lending is some(view) { view.revise(done, order, goals, leeways, van.capacity) }
     proof rules.one_more_stop(problem, van.base, @stops, Stop { station, change })
     @stops.push(Stop { station, change })
   }

@@ -3,10 +3,22 @@ import ./samples { drop, pick }
 
 fn nets(leeways: [Leeway]) -> List<Change> { leeways.map(left => left.net()) }
 
+fn Tour.try_order(
+  edit self,
+  town: Problem,
+  van: Size,
+  order: [Size],
+  edit leeways: List<Leeway>,
+  sharing: Size? = none,
+) -> Bool {
+  var lending: Outlook? = if leeway.is_lending(town) { Outlook(town.stations.size) } else { none }
+  @follow(town, van, order, leeway.goals(town), edit leeways, edit lending, sharing)
+}
+
 test "a van moves all that helps, and skips a station where nothing does" {
   town = problem_file.parse(samples.town)
   var leeways = leeway.at_start(town), tour = Tour.idle()
-  expect tour.follow(town, 0, [2, 0, 1, 0], edit leeways)
+  expect tour.try_order(town, 0, [2, 0, 1, 0], edit leeways)
   expect tour == Tour { stops: [pick(8, 0), drop(8, 1)], moved: 16, driving: 20 }
   expect nets(leeways) == [0, -1, -4]
 }
@@ -14,8 +26,8 @@ test "a van moves all that helps, and skips a station where nothing does" {
 test "a second van gets only the work that's left" {
   town = problem_file.parse(samples.town)
   var leeways = leeway.at_start(town), red = Tour.idle(), blue = Tour.idle()
-  expect red.follow(town, 0, [0, 1], edit leeways)
-  expect blue.follow(town, 1, [1, 2], edit leeways)
+  expect red.try_order(town, 0, [0, 1], edit leeways)
+  expect blue.try_order(town, 1, [1, 2], edit leeways)
   expect blue.stops == [drop(1, 1), drop(2, 2)]
 
   red.release(edit leeways)
@@ -42,14 +54,44 @@ test "a van that's sharing a station moves only what its later stops need" {
     (1, [1, 2], [drop(1, 1), pick(2, 2)]),
   )
   var leeways = leeway.at_start(town), tour = Tour.idle()
-  expect tour.follow(town, van, order, edit leeways, sharing: order[0])
+  expect tour.try_order(town, van, order, edit leeways, sharing: order[0])
   expect tour.stops == stops
 }
 
 test "a tour that doesn't fit the shift says so, and can be released" {
   town = problem_file.parse(samples.town)
   var leeways = leeway.at_start(town), tour = Tour.idle()
-  expect not tour.follow(town, 1, [0, 1], edit leeways)
+  expect not tour.try_order(town, 1, [0, 1], edit leeways)
   tour.release(edit leeways)
   expect leeways == leeway.at_start(town)
+}
+
+test "stations lend, or take in, just what the ranges further on need" {
+  town = problem_file.parse("""
+    keep bikes 6 docks 2
+    station Even capacity 30 stock 15 target 15
+    station Empty capacity 30 stock 0 target 15
+    station Low capacity 30 stock 6 target 15
+    station High capacity 30 stock 16 target 15
+    station Full capacity 30 stock 30 target 15
+    van Red capacity 10 load 0 shift 0 base Even
+    van Blue capacity 10 load 10 shift 0 base Even
+    van Small capacity 4 load 0 shift 0 base Even
+    road Even Empty 0
+    road Even Low 0
+    road Even High 0
+    road Even Full 0
+    """)
+  (van, order, stops): (Size, List<Size>, Route) = each(
+    (0, [0, 2], []),
+    (0, [0, 2, 1], [pick(6, 0), drop(6, 1)]),
+    (0, [0, 3, 1], [pick(5, 0), pick(1, 3), drop(6, 1)]),
+    (0, [0, 1, 4, 0], [pick(6, 0), drop(6, 1), pick(10, 4), drop(6, 0)]),
+    (1, [2, 1], [drop(4, 2), drop(6, 1)]),
+    (1, [0, 3, 4], [drop(2, 0), pick(2, 4)]),
+    (2, [0, 1, 0, 1], [pick(4, 0), drop(4, 1), pick(2, 0), drop(2, 1)]),
+  )
+  var leeways = leeway.at_start(town), tour = Tour.idle()
+  expect tour.try_order(town, van, order, edit leeways)
+  expect tour.stops == stops
 }
