@@ -113,6 +113,24 @@ pub fn improve(
     }
   }
 
+  if search.lending is none { search.best } else { trim_loans(problem, search.best, edit rng) }
+}
+
+// A van may have borrowed bikes that it doesn't need, now that the other tours are settled.
+fn trim_loans(problem: Problem, tours: [Tour], edit rng: Rng) -> List<Tour> {
+  proved require tour.are_safe(tours, problem) and tours.size > 0
+
+  claim never panics
+  claim tour.are_safe(result, problem)
+
+  var search = Search(problem, tours), move = Move()
+  for van in 0..tours.size {
+    invariant search.is_safe(problem)
+
+    move.repeat(search.tours, van)
+    search.try_move(problem, move, Climate.strict(temperature: 0.0), edit rng)
+  }
+
   search.best
 }
 
@@ -121,22 +139,24 @@ fn driving_per_stop(tours: [Tour]) -> F64 {
   (1.0 + tours.sum(t => F64(t.driving))) / (1.0 + tours.sum(t => F64(t.stops.size)))
 }
 
-// Bikes are cheap at first, so that a tour can give some up on its way to a better shape. By the
-// end, one bike is worth more than any shift, and one toward a range more than any number toward
-// targets. The factors were tuned on random towns of 60 to 400 stations, with both short and long
-// shifts.
+// Bikes are cheap at first, so that a tour can give some up on its way to a better shape. The
+// factors were tuned on random towns of 60 to 400 stations, with both short and long shifts.
 fn climate_at(stage: Int, pace: F64) -> Climate {
   progress = F64(stage) / F64(stages)
   temperature = pace * glide(0.6, 0.03, progress)
-  if stage >= first_strict_stage {
-    return Climate { temperature, bike_worth: 1e12, range_worth: 1e32 }
-  }
+  if stage >= first_strict_stage { return Climate.strict(temperature) }
 
   Climate {
     temperature,
     bike_worth: pace * glide(0.18, 4.0, progress),
     range_worth: pace * glide(2.0, 100.0, progress),
   }
+}
+
+// One bike is worth more than any shift, and one toward a range more than any number toward
+// targets.
+fn Climate.strict(temperature: F64) -> Climate {
+  Climate { temperature, bike_worth: 1e12, range_worth: 1e32 }
 }
 
 // Goes from `start` to `end` by equal ratios, as `progress` goes from 0 to 1.

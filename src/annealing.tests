@@ -37,3 +37,18 @@ test "the time for a stop matters to the search only when a shift runs out" (
   start = first_draft.tours(slow)
   expect improved(slow, start, seed) == improved(quick, start, seed)
 }
+
+test "a loan that no range needs is trimmed, even with no search" {
+  town = problem_file.parse("""
+    keep bikes 3 docks 0
+    station Park capacity 20 stock 10 target 10
+    station Hill capacity 15 stock 0 target 8
+    van Red capacity 10 load 0 shift 10 base Park
+    road Park Hill 5
+    """)
+  neighbors = Neighbors.of(town) else panic("it's off target")
+  generous = Tour.of([samples.pick(7, 0), samples.drop(7, 1)], driving: 10)
+  var rng = random.new(1)
+  expect improve(town, neighbors, [generous], work: 0, boldness: 1.0, edit rng)[0].stops
+    == [samples.pick(3, 0), samples.drop(3, 1)]
+}

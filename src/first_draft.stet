@@ -1,6 +1,7 @@
 // Builds tours quickly, by always driving to the station with the most bikes to move per minute.
-import ./leeway { Leeway, is_taken_off }
-import ./problem { Bikes, Problem, Route, Stop, Van }
+// Each van first does what it can for the stations that are outside their ranges.
+import ./leeway { Goal, Leeway, is_taken_off }
+import ./problem { Bikes, Change, Problem, Route, Stop, Van }
 import ./rules { fits_van, is_safe_route, moves_bikes }
 import ./tour { Tour }
 import ./travel { Minutes }
@@ -13,11 +14,12 @@ pub fn tours(problem: Problem) -> List<Tour> {
   claim tour.are_safe(result, problem)
   claim never panics
 
+  goals = leeway.goals(problem)
   var leeways = leeway.at_start(problem), drafted = List<Tour>()
   for van in 0..problem.vans.size {
     invariant drafted.size == van and tour.leave(drafted, problem, leeways)
 
-    drafted.push(greedy_tour(problem, van, edit leeways))
+    drafted.push(greedy_tour(problem, van, goals, edit leeways))
   }
 
   drafted
@@ -26,7 +28,13 @@ pub fn tours(problem: Problem) -> List<Tour> {
 type Position { place: Size, load: Bikes, driving: Minutes, clock: Minutes }
 
 // Takes the tour's bikes off `leeways`.
-fn greedy_tour(problem: Problem, van_number: Size, edit leeways: List<Leeway>) -> Tour {
+fn greedy_tour(
+  problem: Problem,
+  van_number: Size,
+  goals: [Goal],
+  edit leeways: List<Leeway>,
+) -> Tour {
+  proved require goals.size == leeways.size
   proved require van_number < problem.vans.size and leeways.size == problem.stations.size
 
   claim is_taken_off(leeways, old leeways, result.stops)
@@ -34,6 +42,7 @@ fn greedy_tour(problem: Problem, van_number: Size, edit leeways: List<Leeway>) -
 
   van = problem.vans[van_number]
   var stops = Route(), now = Position { place: van.base, load: van.load, driving: 0, clock: 0 }
+  var is_serving_ranges = true
   while stops.size < max_stops_per_van {
     invariant is_taken_off(leeways, old leeways, stops)
     invariant moves_bikes(problem.stations, stops) and fits_van(van, stops)
@@ -42,7 +51,14 @@ fn greedy_tour(problem: Problem, van_number: Size, edit leeways: List<Leeway>) -
     invariant now.clock == now.driving + stops.size * problem.stop_minutes
     invariant can_get_back(problem, van, now) and now.driving <= now.clock
 
-    next = best_next_stop(problem, van, leeways, now) else break
+    for_range = if is_serving_ranges {
+      next_for_range(problem, van, goals, leeways, now)
+    } else {
+      none
+    }
+
+    is_serving_ranges = for_range is not none
+    next = (for_range else next_for_target(problem, van, goals, leeways, now)) else break
     stop = Stop { station: next.place, change: next.load - now.load }
     leeways[stop.station].use_up(stop.change)
     proof rules.one_more_stop(problem, van.base, stops, stop)
@@ -77,31 +93,140 @@ spec fn is_next(
     and can_get_back(problem, van, next)
 }
 
-// Returns where the van stands after the best stop that still lets it get back in time.
-fn best_next_stop(problem: Problem, van: Van, leeways: [Leeway], now: Position) -> Position? {
-  proved require now.load <= van.capacity and now.driving <= now.clock
+fn next_for_target(
+  problem: Problem,
+  van: Van,
+  goals: [Goal],
+  leeways: [Leeway],
+  now: Position,
+) -> Position? {
+  proved require now.load <= van.capacity
+    and now.driving <= now.clock
+    and goals.size == leeways.size
 
   claim if result is some(next) { is_next(next, now, problem, van, leeways) }
 
+  best_next_stop(problem, van, leeways, now, at => goals[at].excess(leeways[at]), _ => true)
+}
+
+fn next_outside(
+  problem: Problem,
+  van: Van,
+  goals: [Goal],
+  leeways: [Leeway],
+  now: Position,
+) -> Position? {
+  proved require now.load <= van.capacity
+    and now.driving <= now.clock
+    and goals.size == leeways.size
+
+  claim if result is some(next) { is_next(next, now, problem, van, leeways) }
+
+  best_next_stop(problem, van, leeways, now, at => goals[at].outside(leeways[at]), _ => true)
+}
+
+// Goes to a station that's outside its range, or else to one that has the bikes or the docks for
+// that.
+fn next_for_range(
+  problem: Problem,
+  van: Van,
+  goals: [Goal],
+  leeways: [Leeway],
+  now: Position,
+) -> Position? {
+  proved require now.load <= van.capacity
+    and now.driving <= now.clock
+    and goals.size == leeways.size
+
+  claim if result is some(next) { is_next(next, now, problem, van, leeways) }
+
+  var wanted = List<Stop>(), short: Bikes = 0, over: Bikes = 0
+  for station, left in leeways {
+    change = left.limit(goals[station].outside(left))
+    if change == 0 { continue }
+    wanted.push(Stop { station, change })
+    short = min(short + max(-change, 0), van.capacity)
+    over = min(over + max(change, 0), van.capacity)
+  }
+
+  direct = next_outside(problem, van, goals, leeways, now)
+  if direct is not none { return direct }
+  supplied = try best_next_stop(
+    problem,
+    van,
+    leeways,
+    now,
+    _ => if now.load == 0 { short } else { -over },
+    next => wanted.any(stop => next.after(stop, problem, van) is not none),
+  )
+
+  change = usable_part(supplied.load - now.load, problem, van, goals, leeways, supplied)
+  now.after(Stop { station: supplied.place, change }, problem, van)
+}
+
+// Cuts the pick or drop that led to `start` down to what the van has time to use for ranges.
+fn usable_part(
+  change: Change,
+  problem: Problem,
+  van: Van,
+  goals: [Goal],
+  take leeways: List<Leeway>,
+  start: Position,
+) -> Change {
+  proved require start.load <= van.capacity
+    and start.driving <= start.clock
+    and goals.size == leeways.size
+
+  claim rules.is_between(result, 0, change)
+
+  var now = start, least = start.load, most = start.load
+  for _ in 0..max_stops_per_van {
+    invariant now.load <= van.capacity and now.driving <= now.clock and least <= start.load <= most
+
+    next = next_outside(problem, van, goals, leeways, now) else break
+    leeways[next.place].use_up(next.load - now.load)
+    (least, most) = (min(least, next.load), max(most, next.load))
+    now = next
+  }
+
+  change.clamp(start.load - most, start.load - least)
+}
+
+// Returns where the van stands after the best of the stops that `is_useful` passes. `wish` says
+// what to pick up or drop at each station.
+inline fn best_next_stop(
+  problem: Problem,
+  van: Van,
+  leeways: [Leeway],
+  now: Position,
+  wish: fn(Size) -> Int,
+  is_useful: fn(Position) -> Bool,
+) -> Position? {
   var best: Position? = none, best_rate = 0.0
   for station, left in leeways {
-    change = tour.best_change(left.net(), now.load, van.capacity)
+    invariant if best is some(found) { is_next(found, now, problem, van, leeways) }
+
+    change = tour.best_change(left.limit(wish(station)), now.load, van.capacity)
     if change == 0 { continue }
     driving = problem.travel.between(now.place, station) else continue
     minutes = problem.stop_minutes + driving
     rate = F64(change.abs()) / F64(minutes + 1)  // A stop may take no time at all.
     if rate <= best_rate { continue }
-    way_back = problem.travel.between(station, van.base) else continue
-    if now.clock + minutes + way_back > van.shift { continue }
-    best = Position {
-      place: station,
-      load: now.load + change,
-      driving: now.driving + driving,
-      clock: now.clock + minutes,
-    }
-
-    best_rate = rate
+    next = now.after(Stop { station, change }, problem, van) else continue
+    if is_useful(next) { (best, best_rate) = (next, rate) }
   }
 
   best
+}
+
+// Makes as much of the stop as the van can. Returns none if that's nothing, or if the van couldn't
+// then get back in time.
+fn Position.after(self, stop: Stop, problem: Problem, van: Van) -> Position? {
+  change = tour.best_change(stop.change, @load, van.capacity)
+  if change == 0 { return none }
+  driving = try problem.travel.between(@place, stop.station)
+  clock = @clock + driving + problem.stop_minutes
+  way_back = try problem.travel.between(stop.station, van.base)
+  if clock + way_back > van.shift { return none }
+  Position { place: stop.station, load: @load + change, driving: @driving + driving, clock }
 }

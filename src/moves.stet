@@ -153,6 +153,20 @@ pub fn Move.choose(
   if @count == 2 and rng.below(2) == 0 { @share_a_station(edit rng) }
 }
 
+// Suggests a van's present order, so that its loads are worked out afresh.
+pub fn Move.repeat(edit self, tours: [Tour], van: Size) {
+  proved require van < tours.size
+
+  claim every problem: Problem {
+    if are_tours_of(tours, problem) { @is_for(problem) }
+  }
+
+  claim never panics
+
+  @count = 0
+  @replace_run(tours[van].stops, Gap { van, index: 0 }, 0, [])
+}
+
 // Without this, the first van could take all of a station's bikes and leave the second with none
 // to deliver.
 fn Move.share_a_station(edit self, edit rng: Rng) {

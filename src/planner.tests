@@ -146,6 +146,20 @@ test "one bike toward a range outweighs billions toward a target" {
     == [[drop(1, 1)]]
 }
 
+test "even the first draft puts ranges first, and borrows only what it can deliver" {
+  town = problem_file.parse("""
+    keep bikes 5 docks 0
+    station Park capacity 30 stock 20 target 20
+    station Near capacity 30 stock 30 target 5
+    station Hill capacity 9 stock 0 target 9
+    station Island capacity 9 stock 0 target 9
+    van Red capacity 3 load 0 shift 20 base Park
+    road Park Hill 5
+    road Park Near 6
+    """)
+  expect plan(town, effort: 0, seed: 1).routes == [[pick(3, 0), drop(3, 2), pick(2, 0), drop(2, 2)]]
+}
+
 test "the search is never worse than the draft, and a seed repeats its plan" (
   sketch: TownSketch,
   seed: Int,
