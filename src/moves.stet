@@ -4,12 +4,13 @@ import parallel
 import random { Rng }
 import ./leeway
 import ./problem { Problem, Stop }
-import ./tour { Tour }
+import ./tour { Sharing, Tour }
 
 const neighbors_per_place = 40
 
 // Says which stations are worth trying next to a place.
 pub type Neighbors {
+  is_lending: Bool,
   with_leeway: List<Size>,
   nearest: List<List<Size>>,  // For each station and base, with the nearest first.
 }
@@ -38,7 +39,7 @@ pub fn Neighbors.of(problem: Problem) -> Neighbors? {
   if with_leeway.is_empty() { return none }
   places = max(problem.stations.size, problem.vans.map(van => van.base + 1).max() else 0)
   nearest = parallel.filled_by(places, place => nearest_to(problem, place, with_leeway))
-  Neighbors { with_leeway, nearest }
+  Neighbors { is_lending: leeway.is_lending(problem), with_leeway, nearest }
 }
 
 fn nearest_to(problem: Problem, place: Size, stations: [Size]) -> List<Size> {
@@ -60,11 +61,7 @@ fn Neighbors.pick(self, place: Size, edit rng: Rng) -> Size {
   close[rng.below(1 + rng.below(close.size))]
 }
 
-pub data Order {
-  van: Size = 0,
-  stations: List<Size> = [],
-  sharing: Size? = none,  // A station where this van leaves what it doesn't need for the next.
-}
+pub data Order { van: Size = 0, stations: List<Size> = [], sharing: Sharing? = none }
 
 // New orders for one van, or for two different ones. The first gets first pick of the bikes.
 // One Move is used over and over, so that the search doesn't allocate.
@@ -144,13 +141,22 @@ pub fn Move.choose(
     removed = if rng.below(2) == 0 { 0 } else { run_length(stops.size - gap.index, edit rng) }
     @replace_run(stops, gap, removed, added[..1 + rng.below(2)])
 
-    // If another van serves that station, it makes do with what this one leaves.
-    if visit is some(other) and other.van != van {
+    if neighbors.is_lending and rng.below(3) == 0 {
+      // Other vans' stops stand, so this one can refill a station that lent to them. Or else one of
+      // them is sent to do that for this one.
+      partner = rng.below(tours.size)
+      if partner != van and rng.below(4) == 0 {
+        theirs = tours[partner].stops
+        @replace_run(theirs, Gap { van: partner, index: rng.below(theirs.size + 1) }, 0, [station])
+      }
+    } else if visit is some(other) and other.van != van {
+      // If another van serves that station, it makes do with what this one leaves.
       @replace_run(tours[other.van].stops, other, 0, [])
     }
   }
 
-  if @count == 2 and rng.below(2) == 0 { @share_a_station(edit rng) }
+  if @count == 2 and rng.below(2) == 0 { @share_a_station(neighbors.is_lending, edit rng) }
+  if neighbors.is_lending and @count == 1 and rng.below(4) == 0 { @share_a_visit(edit rng) }
 }
 
 // Suggests a van's present order, so that its loads are worked out afresh.
@@ -169,9 +175,19 @@ pub fn Move.repeat(edit self, tours: [Tour], van: Size) {
 
 // Without this, the first van could take all of a station's bikes and leave the second with none
 // to deliver.
-fn Move.share_a_station(edit self, edit rng: Rng) {
+fn Move.share_a_station(edit self, is_lending: Bool, edit rng: Rng) {
   station = rng.choice(@orders[0].stations) else return
-  if @orders[1].stations.has(station) { @orders[0].sharing = station }
+  if @orders[1].stations.has(station) {
+    @orders[0].sharing = Sharing { station, is_relay: is_lending and rng.below(2) == 0 }
+  }
+}
+
+// Without this, a van would always borrow all that it needs from the first lender on its way.
+fn Move.share_a_visit(edit self, edit rng: Rng) {
+  edit order = @orders[0]
+  if order.stations.is_empty() { return }
+  at = rng.below(order.stations.size)
+  order.sharing = Sharing { station: order.stations[at], only_at: at }
 }
 
 // Finds one of the van's stops at this station, if it has any.

@@ -201,6 +201,40 @@ test "vans share a station's bikes, or its docks, so that every target is met" (
   expect plan(town, default_effort, seed).stocks == town.stations.map(station => station.target)
 }
 
+test "one van refills the station that lends to another" {
+  town = problem_file.parse("""
+    keep bikes 2 docks 0
+    station Hub capacity 20 stock 10 target 10
+    station Hill capacity 9 stock 0 target 8
+    van Red capacity 9 load 0 shift 20 base Hub
+    van Blue capacity 9 load 6 shift 0 base Hub
+    road Hub Hill 10
+    """)
+  expect plan(town, effort: 10, seed: each(1..=5)).routes
+    == [[pick(6, 0), drop(6, 1)], [drop(6, 0)]]
+}
+
+// Each van passes a small lender of its own, and needs half of Hub's bikes besides.
+test "a van borrows from a shared lender only what it can't get further on" {
+  town = problem_file.parse("""
+    keep bikes 4 docks 0
+    station Hub capacity 9 stock 8 target 8
+    station A capacity 9 stock 6 target 6
+    station B capacity 9 stock 6 target 6
+    station East capacity 9 stock 0 target 9
+    station West capacity 9 stock 0 target 9
+    van Red capacity 9 load 0 shift 15 base Hub
+    van Blue capacity 9 load 0 shift 15 base Hub
+    oneway Hub A 5
+    oneway A East 5
+    oneway East Hub 5
+    oneway Hub B 5
+    oneway B West 5
+    oneway West Hub 5
+    """)
+  expect plan(town, effort: 10, seed: each(1..=5)).stocks == [4, 4, 4, 4, 4]
+}
+
 // A point in the exhaustive search below, which runs the vans one after another.
 data Progress { van: Int, place: Int, load: Int, clock: Int, stocks: List<Int>, driving: Int }
 

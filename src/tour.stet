@@ -36,6 +36,7 @@ fn needed_part(
 
   claim is_between(result, 0, change)
 
+  if change == 0 { return 0 }
   var needed: Bikes = 0
   for station in reverse ahead {
     excess = goals[station].toward_target(leeways[station]).net()
@@ -50,25 +51,36 @@ fn needed_part(
   }
 }
 
-// What a van has to do at a station for the sake of those `ahead`, and no more.
-fn least_share(
+// A station where a van leaves what it doesn't need, for another van or for its own next visit.
+pub data Sharing {
   station: Size,
+  only_at: Size? = none,  // A position in the order, if it's for just one of the van's visits.
+
+  // Whether it borrows even for the targets ahead, in the hope that the next van will make that
+  // good.
+  is_relay: Bool = false,
+}
+
+// What the van has to do there for the sake of the stations `ahead`, and no more.
+fn Sharing.change(
+  self,
   load: Bikes,
   capacity: Bikes,
   ahead: [Size],
   goals: [Goal],
   leeways: [Leeway],
 ) -> Change {
-  proved require goals.size == leeways.size and station < goals.size
+  proved require goals.size == leeways.size and @station < goals.size
   proved require every later in ahead { later < goals.size }
 
   claim never panics
-  claim leeways[station].allows(result)
+  claim leeways[@station].allows(result)
 
   hint.no_inline()
-  left = leeways[station]
-  for_targets =
-    needed_part(goals[station].toward_target(left).net(), load, capacity, ahead, goals, leeways)
+  left = leeways[@station]
+  offer = if @is_relay { left } else { goals[@station].toward_target(left) }
+  for_targets = needed_part(offer.bikes, load, capacity, ahead, goals, leeways)
+    + needed_part(-offer.docks, load, capacity, ahead, goals, leeways)
   needs = outlook.bare_needs(ahead, goals, leeways, capacity)
   left.limit(needs.bend(for_targets, outside: 0, load, capacity))
 }
@@ -125,7 +137,7 @@ pub fn Tour.follow(
   goals: [Goal],
   edit leeways: List<Leeway>,
   edit lending: Outlook?,  // It's none if no station lends.
-  sharing: Size? = none,
+  sharing: Sharing? = none,
 ) -> Bool {
   proved require goals.size == leeways.size
   proved require if lending is some(view) { view.station_count() == goals.size }
@@ -152,10 +164,12 @@ pub fn Tour.follow(
     invariant rules.has_reached(problem, van.base, @stops, place, driving)
 
     left = leeways[station]
-    wish = if sharing == station {
+    wish = if sharing is some(share)
+        and share.station == station
+        and (share.only_at else done) == done {
       ahead = order[done + 1..]
       until_back = ahead[..ahead.find(station) else ahead.size]
-      least_share(station, load, van.capacity, until_back, goals, leeways)
+      share.change(load, van.capacity, until_back, goals, leeways)
     } else if lending is some(view) {
       goal = goals[station]
       needs = view.needs_after(done)

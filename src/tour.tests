@@ -9,7 +9,7 @@ fn Tour.try_order(
   van: Size,
   order: [Size],
   edit leeways: List<Leeway>,
-  sharing: Size? = none,
+  sharing: Sharing? = none,
 ) -> Bool {
   var lending: Outlook? = if leeway.is_lending(town) { Outlook(town.stations.size) } else { none }
   @follow(town, van, order, leeway.goals(town), edit leeways, edit lending, sharing)
@@ -54,7 +54,7 @@ test "a van that's sharing a station moves only what its later stops need" {
     (1, [1, 2], [drop(1, 1), pick(2, 2)]),
   )
   var leeways = leeway.at_start(town), tour = Tour.idle()
-  expect tour.try_order(town, van, order, edit leeways, sharing: order[0])
+  expect tour.try_order(town, van, order, edit leeways, sharing: Sharing { station: order[0] })
   expect tour.stops == stops
 }
 
