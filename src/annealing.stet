@@ -226,15 +226,22 @@ fn Search.try_move(edit self, problem: Problem, move: Move, climate: Climate, ed
 
     order = orders[tried]
     edit trial = @trials[tried]
-    fits = trial.follow(
-      problem,
-      order.van,
-      order.stations,
-      @tally.goals,
-      edit @leeways,
-      edit @lending,
-      order.sharing,
-    )
+    fits = if @lending is none and order.sharing is none {
+      // The commonest case gets its own copy of the loop, with no tests for the others.
+      var no_lending: Outlook? = none
+      trial.follow(problem, order.van, order.stations, @tally.goals, edit @leeways, edit no_lending)
+    } else {
+      trial.follow(
+        problem,
+        order.van,
+        order.stations,
+        @tally.goals,
+        edit @leeways,
+        edit @lending,
+        order.sharing,
+      )
+    }
+
     more_moved += trial.moved - @tours[order.van].moved
     more_driving += trial.driving - @tours[order.van].driving
     tried += 1

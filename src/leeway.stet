@@ -43,15 +43,18 @@ pub spec fn Leeway.allows(self, change: Int) -> Bool { -@docks <= change <= @bik
 pub fn Leeway.limit(self, change: Int) -> Change { change.clamp(-@docks, @bikes) }
 
 pub fn Leeway.use_up(edit self, change: Change) {
-  proved require @allows(change)
+  require -@docks <= change <= @bikes
 
-  @bikes -= max(change, 0)
-  @docks -= max(-change, 0)
+  picked = max(change, 0)
+  @bikes -= picked
+  @docks -= picked - change
 }
 
 pub fn Leeway.give_back(edit self, change: Change) {
-  @bikes += max(change, 0)
-  @docks += max(-change, 0)
+  picked: Bikes = max(change, 0)
+  dropped: Bikes = picked - change
+  @bikes += picked
+  @docks += dropped
 }
 
 // The route's bikes are all the difference between the two lists.

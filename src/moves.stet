@@ -1,5 +1,6 @@
 // Suggests small random changes to the order of the vans' stations. Nothing here has to be
 // drivable or useful, since the search tries each suggestion before it keeps it.
+import hint
 import parallel
 import random { Rng }
 import ./leeway
@@ -142,13 +143,8 @@ pub fn Move.choose(
     @replace_run(stops, gap, removed, added[..1 + rng.below(2)])
 
     if neighbors.is_lending and rng.below(3) == 0 {
-      // Other vans' stops stand, so this one can refill a station that lent to them. Or else one of
-      // them is sent to do that for this one.
-      partner = rng.below(tours.size)
-      if partner != van and rng.below(4) == 0 {
-        theirs = tours[partner].stops
-        @replace_run(theirs, Gap { van: partner, index: rng.below(theirs.size + 1) }, 0, [station])
-      }
+      // Other vans' stops stand, so that this one can refill a station that lent to them.
+      if rng.below(4) == 0 { @send_another_van(tours, station, edit rng) }
     } else if visit is some(other) and other.van != van {
       // If another van serves that station, it makes do with what this one leaves.
       @replace_run(tours[other.van].stops, other, 0, [])
@@ -157,6 +153,15 @@ pub fn Move.choose(
 
   if @count == 2 and rng.below(2) == 0 { @share_a_station(neighbors.is_lending, edit rng) }
   if neighbors.is_lending and @count == 1 and rng.below(4) == 0 { @share_a_visit(edit rng) }
+}
+
+// The other van may refill the station, if it lends to the first.
+fn Move.send_another_van(edit self, tours: [Tour], station: Size, edit rng: Rng) {
+  hint.no_inline()
+  van = rng.below(tours.size)
+  if van == @orders[0].van { return }
+  stops = tours[van].stops
+  @replace_run(stops, Gap { van, index: rng.below(stops.size + 1) }, 0, [station])
 }
 
 // Suggests a van's present order, so that its loads are worked out afresh.
@@ -281,7 +286,7 @@ fn Move.trade_runs(edit self, tours: [Tour], gap: Gap, other: Gap, edit rng: Rng
   second.add(theirs[their_end..])
 }
 
-fn Move.replace_run(edit self, stops: [Stop], gap: Gap, removed: Size, added: [Size]) {
+inline fn Move.replace_run(edit self, stops: [Stop], gap: Gap, removed: Size, added: [Size]) {
   edit order = @start(gap.van)
   order.add(stops[..gap.index])
   order.stations.extend(added)

@@ -4,6 +4,7 @@ import random
 import ./annealing
 import ./first_draft
 import ./ledger { Ledger }
+import ./leeway
 import ./moves { Neighbors }
 import ./problem { Problem }
 import ./rules
@@ -16,7 +17,8 @@ const boldnesses: [F64; 4] = [0.8, 1.2, 3.0, 10.0]
 
 // Effort counts work and not seconds, for the same reason.
 pub const default_effort: u32 = 100
-const work_per_station = 5_000  // For each unit of effort.
+const work_per_station = 5_000          // For each unit of effort.
+const work_per_lending_station = 3_400  // A stop takes about twice as long to try if stations lend.
 
 pub fn plan(problem: Problem, effort: u32, seed: Int) -> Ledger {
   // There's always a plan.
@@ -40,7 +42,8 @@ fn find_tours(problem: Problem, effort: u32, seed: Int) -> List<Tour> {
   draft = first_draft.tours(problem)
   if problem.vans.is_empty() { return draft }
   neighbors = Neighbors.of(problem) else return draft
-  work = work_per_station * i128(effort) * problem.stations.size
+  per_station = if leeway.is_lending(problem) { work_per_lending_station } else { work_per_station }
+  work = per_station * i128(effort) * problem.stations.size
   results = parallel.filled_by(boldnesses.size, index => {
     var rng = random.stream(seed, index)
     annealing.improve(problem, neighbors, draft, work, boldnesses[index], edit rng)

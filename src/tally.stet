@@ -14,6 +14,7 @@ pub type Tally {
   journal: List<Earlier>,  // What has been replaced in `counted` since the last save.
 }
   claim @goals.size == @counted.size
+  claim every earlier in @journal { earlier.station < @counted.size }
   claim @out_of_range == total_outside(@goals, @counted)
   claim @off_target == total_off_target(@goals, @counted)
 
@@ -79,7 +80,7 @@ pub fn Tally.recount(edit self, leeways: [Leeway], route: [Stop]) {
 }
 
 // The reverse of `recount`: takes `leeways` back to what was counted, at this route's stations.
-pub fn Tally.restore(self, edit leeways: List<Leeway>, route: [Stop]) {
+pub fn Tally.restore(self, edit leeways: [Leeway], route: [Stop]) {
   require leeways.size == @counted.size
   proved require every stop in route { stop.station < leeways.size }
 

@@ -4,7 +4,7 @@
 import hint
 import ./leeway { Goal, Leeway, is_taken_off }
 import ./outlook { Outlook }
-import ./problem { Bikes, Change, Problem, Route, Stop }
+import ./problem { Bikes, Change, Problem, Route, Stop, Van }
 import ./rules { dropped_at, fits_van, is_between, is_safe_route, moves_bikes, picked_at }
 import ./travel { Minutes }
 
@@ -129,13 +129,13 @@ pub spec fn are_safe(tours: [Tour], problem: Problem) -> Bool {
 // and takes its bikes off `leeways`. Returns whether it fits the shift. If it doesn't, the tour is
 // good only for saying what it took. At the station `sharing`, the van does only what its later
 // stops need.
-pub fn Tour.follow(
+pub inline fn Tour.follow(
   edit self,
   problem: Problem,
   van_number: Size,
   order: [Size],
   goals: [Goal],
-  edit leeways: List<Leeway>,
+  edit leeways: [Leeway],
   edit lending: Outlook?,  // It's none if no station lends.
   sharing: Sharing? = none,
 ) -> Bool {
@@ -149,12 +149,12 @@ pub fn Tour.follow(
   claim moves_bikes(problem.stations, @stops)
   claim if result { is_safe_route(problem, van_number, @stops) }
 
-  hint.no_inline()
   van = problem.vans[van_number]
   @stops.clear()
   if order.size > max_stops { return false }
   if edit lending is some(view) { view.survey(order, goals, leeways, van.capacity) }
 
+  Van { capacity, shift, .. } = van
   var load = van.load, place = van.base, moved: Size = 0, driving = 0
   for done, station in order {
     invariant is_taken_off(leeways, old leeways, @stops)
@@ -178,10 +178,10 @@ pub fn Tour.follow(
       left.net()
     }
 
-    change = best_change(wish, load, van.capacity)
+    change = best_change(wish, load, capacity)
     if change == 0 { continue }
     driving += problem.travel.between(place, station) else return false
-    if driving > van.shift { return false }
+    if driving > shift { return false }
     place = station
     load += change
     moved += change.abs()
@@ -199,7 +199,7 @@ pub fn Tour.follow(
 }
 
 // Leaves this tour's work for other tours to do.
-pub fn Tour.release(self, edit leeways: List<Leeway>) {
+pub fn Tour.release(self, edit leeways: [Leeway]) {
   proved require every stop in @stops { stop.station < leeways.size }
   proved require every at, left in leeways {
     left.bikes + picked_at(@stops, at) <= 4_294_967_295
@@ -217,7 +217,7 @@ pub fn Tour.release(self, edit leeways: List<Leeway>) {
 }
 
 // Takes this tour's work away from the others.
-pub fn Tour.reserve(self, edit leeways: List<Leeway>) {
+pub fn Tour.reserve(self, edit leeways: [Leeway]) {
   proved require every stop in @stops { stop.station < leeways.size }
   proved require every at, left in leeways {
     picked_at(@stops, at) <= left.bikes and dropped_at(@stops, at) <= left.docks
