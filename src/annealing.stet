@@ -78,6 +78,7 @@ spec fn Search.is_safe(self, problem: Problem) -> Bool {
     and moves.are_hints_for(@last_visitor, problem)
     and is_labor_of(@labor, @tours)
     and @tally.goals == leeway.goals(problem)
+    and (@lending?.station_count() else @leeways.size) == @leeways.size
     and @tally.counted == @leeways
     and @tally.saved() == @leeways
 }
@@ -218,6 +219,7 @@ fn Search.try_move(edit self, problem: Problem, move: Move, climate: Climate, ed
   var tried = 0, fits = true, more_moved = 0, more_driving = 0
   while fits and tried < orders.size {
     invariant 0 <= tried <= orders.size
+    invariant (@lending?.station_count() else @leeways.size) == @leeways.size
     invariant every trial in @trials[..tried] { rules.moves_bikes(problem.stations, trial.stops) }
     invariant is_released(@leeways, old @leeways, @tours, orders, @trials[..tried])
     invariant if fits {

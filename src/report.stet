@@ -232,7 +232,7 @@ fn outside_row(problem: Problem, ledger: Ledger, at: Size) -> List<Cell> {
     ["outside", station.name],
     ["has", "{stock}"],
     ["range", "{range.low}", "to", "{range.high}"],
-    ["{bikes_outside(station, stock)}", if stock > range.high { "over" } else { "short" }],
+    ["{bikes_outside(station, stock)}", if stock < range.low { "short" } else { "over" }],
   ]
 }
 

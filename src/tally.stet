@@ -19,10 +19,14 @@ pub type Tally {
   claim @off_target == total_off_target(@goals, @counted)
 
 pub spec fn total_outside(goals: [Goal], leeways: [Leeway]) -> Int {
+  claim 0 <= result <= goals.size * (1 << 34)
+
   range_list(0, min(goals.size, leeways.size)).sum(at => goals[at].outside(leeways[at]).abs())
 }
 
 pub spec fn total_off_target(goals: [Goal], leeways: [Leeway]) -> Int {
+  claim 0 <= result <= goals.size * (1 << 34)
+
   range_list(0, min(goals.size, leeways.size)).sum(at => goals[at].excess(leeways[at]).abs())
 }
 
@@ -111,6 +115,12 @@ pub fn Tally.undo(edit self, edit leeways: List<Leeway>) {
 }
 
 fn Tally.set(edit self, at: Size, left: Leeway) {
+  proved require at < @counted.size
+
+  claim never panics
+  claim @counted == (old @counted).with_item_at(at, left)
+
+  prove 0 <= @out_of_range <= 1 << 90 and 0 <= @off_target <= 1 << 90
   goal = @goals[at]
   @out_of_range += goal.outside(left).abs() - goal.outside(@counted[at]).abs()
   @off_target += goal.excess(left).abs() - goal.excess(@counted[at]).abs()

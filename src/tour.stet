@@ -147,6 +147,7 @@ pub inline fn Tour.follow(
   claim never panics
   claim is_taken_off(leeways, old leeways, @stops)
   claim moves_bikes(problem.stations, @stops)
+  claim if lending is some(view) { view.station_count() == goals.size }
   claim if result { is_safe_route(problem, van_number, @stops) }
 
   van = problem.vans[van_number]
