@@ -84,7 +84,8 @@ spec fn Search.is_safe(self, problem: Problem) -> Bool {
 }
 
 // Returns the best tours that it sees, which are never worse than `start`. A `boldness` above 1
-// makes it try longer detours.
+// makes it try longer detours. A single-minded search all but ignores the targets while any
+// station is outside its range, so that they don't take up the shifts.
 pub fn improve(
   problem: Problem,
   neighbors: Neighbors,
@@ -92,6 +93,7 @@ pub fn improve(
   work: i128,
   boldness: F64,
   edit rng: Rng,
+  is_single_minded: Bool = false,
 ) -> List<Tour> {
   proved require tour.are_safe(start, problem) and start.size > 0 and neighbors.is_for(problem)
 
@@ -105,7 +107,11 @@ pub fn improve(
     invariant search.is_safe(problem)
 
     if stage == first_polishing_stage { search = Search(problem, search.best) }
-    climate = climate_at(stage, pace)
+    var climate = climate_at(stage, pace)
+    if is_single_minded and stage < first_strict_stage and search.tally.out_of_range > 0 {
+      climate.bike_worth /= 50.0
+    }
+
     var work_left = work / stages
     while work_left > 0 {
       move.choose(problem, neighbors, search.tours, search.last_visitor, edit rng)
@@ -150,7 +156,7 @@ fn climate_at(stage: Int, pace: F64) -> Climate {
   Climate {
     temperature,
     bike_worth: pace * glide(0.18, 4.0, progress),
-    range_worth: pace * glide(2.0, 100.0, progress),
+    range_worth: pace * glide(0.8, 40.0, progress),
   }
 }
 

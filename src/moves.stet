@@ -151,8 +151,11 @@ pub fn Move.choose(
     }
   }
 
-  if @count == 2 and rng.below(2) == 0 { @share_a_station(neighbors.is_lending, edit rng) }
-  if neighbors.is_lending and @count == 1 and rng.below(4) == 0 { @share_a_visit(edit rng) }
+  if neighbors.is_lending {
+    @share_a_lender(station, edit rng)
+  } else if @count == 2 and rng.below(2) == 0 {
+    @share_a_station(edit rng)
+  }
 }
 
 // The other van may refill the station, if it lends to the first.
@@ -180,10 +183,20 @@ pub fn Move.repeat(edit self, tours: [Tour], van: Size) {
 
 // Without this, the first van could take all of a station's bikes and leave the second with none
 // to deliver.
-fn Move.share_a_station(edit self, is_lending: Bool, edit rng: Rng) {
+fn Move.share_a_station(edit self, edit rng: Rng) {
   station = rng.choice(@orders[0].stations) else return
-  if @orders[1].stations.has(station) {
-    @orders[0].sharing = Sharing { station, is_relay: is_lending and rng.below(2) == 0 }
+  if @orders[1].stations.has(station) { @orders[0].sharing = Sharing { station } }
+}
+
+// If two vans compete for a lender, it's most likely the `station` that the move is about.
+fn Move.share_a_lender(edit self, station: Size, edit rng: Rng) {
+  hint.no_inline()
+  if @count == 1 {
+    if rng.below(4) == 0 { @share_a_visit(edit rng) }
+  } else if @orders[1].stations.has(station) and rng.below(3) > 0 {
+    @orders[0].sharing = Sharing { station, is_relay: rng.below(3) == 0 }
+  } else if rng.below(2) == 0 {
+    @share_a_station(edit rng)
   }
 }
 

@@ -15,10 +15,12 @@ import ./tour { Tour }
 // so that a seed gives the same plan however many there are.
 const boldnesses: [F64; 4] = [0.8, 1.2, 3.0, 10.0]
 
+// This one does best where the shifts are barely long enough to meet the ranges.
+const single_minded_search = 1
+
 // Effort counts work and not seconds, for the same reason.
 pub const default_effort: u32 = 100
-const work_per_station = 5_000          // For each unit of effort.
-const work_per_lending_station = 3_400  // A stop takes about twice as long to try if stations lend.
+const work_per_station = 5_000  // For each unit of effort.
 
 pub fn plan(problem: Problem, effort: u32, seed: Int) -> Ledger {
   // There's always a plan.
@@ -42,11 +44,19 @@ fn find_tours(problem: Problem, effort: u32, seed: Int) -> List<Tour> {
   draft = first_draft.tours(problem)
   if problem.vans.is_empty() { return draft }
   neighbors = Neighbors.of(problem) else return draft
-  per_station = if leeway.is_lending(problem) { work_per_lending_station } else { work_per_station }
-  work = per_station * i128(effort) * problem.stations.size
+  var work = work_per_station * i128(effort) * problem.stations.size
+  if leeway.is_lending(problem) { work /= 2 }  // Each stop then takes over twice as long to try.
   results = parallel.filled_by(boldnesses.size, index => {
     var rng = random.stream(seed, index)
-    annealing.improve(problem, neighbors, draft, work, boldnesses[index], edit rng)
+    annealing.improve(
+      problem,
+      neighbors,
+      draft,
+      work,
+      boldnesses[index],
+      edit rng,
+      is_single_minded: index == single_minded_search,
+    )
   })
 
   results.min_by(tours => annealing.score(problem, tours))

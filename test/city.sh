@@ -58,6 +58,25 @@ draft_left=$left
 plan_and_check table --effort 20
 [ "$left" -lt "$draft_left" ]
 
+# A city of 400 stations is short of bikes. Without ranges dozens are left empty, and with them none
+# is left empty or full. That holds even on roads so slow that the shifts can't serve the targets too.
+city 20 20 6 streets | awk '/^station/ && NR % 5 == 0 { $6 = 0 } { print }' > short
+plan_and_check short
+[ "$(grep -c '^unbalanced .* has 0 ' verdict)" -ge 24 ]
+plain_left=$left
+echo 'keep bikes 2 docks 2' >> short
+plan_and_check short
+grep -q '^out of range: .* 0 after' verdict
+[ "$left" -eq "$plain_left" ]
+awk '/^road/ { $4 *= 4 } { print }' short > slow
+plan_and_check slow
+grep -q '^out of range: .* 0 after' verdict
+
+echo 'keep bikes 2 docks 2' >> grid
+plan_and_check grid --effort 20
+grep -q '^out of range: .* 0 after' verdict
+[ "$left" -eq "$no_room_for" ]
+
 # Every number is as large as it may be.
 most=4294967295
 cat > huge <<END
@@ -71,6 +90,9 @@ road Empty Remote $most
 END
 plan_and_check huge
 [ "$left" -eq "$most" ]
+echo "keep bikes $most docks $most" >> huge
+plan_and_check huge
+grep -q "^out of range: .* $most after" verdict
 
 # A route by hand that takes more than 2^63 minutes is refused like any other that's too long.
 awk -v most=$most 'BEGIN {
