@@ -1,4 +1,4 @@
-import ./problem { Station, Van }
+import ./problem { ServiceRange, Station, Van }
 import ./problem_file
 import ./samples { drop, pick }
 import ./travel { Road, TravelTimes }
@@ -105,6 +105,56 @@ test "any town gets a plan, whose every stop brings a station nearer its target"
   }
 }
 
+// How far each station's range, if it has one, reaches below and above its target.
+type Margins = [(Few, Few)?; 5]
+
+fn with_ranges(take town: Problem, margins: [(Few, Few)?]) -> Problem {
+  town.stations = List.filled_by(town.stations.size, at => {
+    s = town.stations[at]
+    (below, above) = margins[at] else return s
+    low = max(s.target - below, 0)
+    Station { ..s, range: ServiceRange { low, high: min(s.target + above, s.capacity) } }
+  })
+
+  town
+}
+
+test "however the vans' stops are timed, none breaks a range or a capacity" (
+  sketch: TownSketch,
+  margins: Margins,
+  seed: Int,
+) {
+  town = with_ranges(sketch.problem(), margins)
+  routes = plan(town, effort: each(0, 1), seed).routes
+  var rng = random.new(seed), turns = List<Int>()
+  for van, route in routes { turns.grow_by(route.size, van) }
+  for _ in 0..20 {
+    rng.shuffle(edit turns)
+    var stocks = town.stations.map(station => Int(station.stock))
+    var loads = town.vans.map(van => Int(van.load)), made = [0; 3]
+    for van in turns {
+      stop = routes[van][made[van]]
+      station = town.stations[stop.station]
+      made[van] += 1
+      loads[van] += stop.change
+      stocks[stop.station] -= stop.change
+      stock = stocks[stop.station]
+      expect 0 <= loads[van] <= town.vans[van].capacity and 0 <= stock <= station.capacity
+      if stop.change > 0 {
+        expect stock >= (station.range?.low else station.target)
+      } else {
+        expect stop.change < 0 and stock <= (station.range?.high else station.target)
+      }
+    }
+  }
+}
+
+test "ranges change nothing if every station starts inside its own" (sketch: TownSketch) {
+  town = sketch.problem()
+  roomy = with_ranges(town, List<(Few, Few)?>.filled(5, (9, 9)))
+  expect find_tours(roomy, 1, 1) == find_tours(town, 1, 1)
+}
+
 test "the search finds the short way round, where the greedy draft zigzags" {
   town = problem_file.parse("""
     station A capacity 9 stock 0 target 1
@@ -201,6 +251,23 @@ test "vans share a station's bikes, or its docks, so that every target is met" (
   expect plan(town, default_effort, seed).stocks == town.stations.map(station => station.target)
 }
 
+test "vans share a station that's on its target, so that every range is met" (
+  shares: Shares,
+  spare_room: Few,
+  is_hub_full: Bool,
+  seed: Int,
+) {
+  var town = hub_and_spokes(shares, spare_room, is_hub_full)
+  wanted = town.stations.map(station => station.target)
+  town.stations = town.stations.map(s => if s.name == "Hub" {
+    Station { ..s, target: s.stock, range: ServiceRange { low: 0, high: s.capacity } }
+  } else {
+    Station { ..s, range: ServiceRange { low: s.target, high: s.target } }
+  })
+
+  expect plan(town, effort: 1, seed).stocks == wanted
+}
+
 test "one van refills the station that lends to another" {
   town = problem_file.parse("""
     keep bikes 2 docks 0
@@ -235,36 +302,54 @@ test "a van borrows from a shared lender only what it can't get further on" {
   expect plan(town, effort: 10, seed: each(1..=5)).stocks == [4, 4, 4, 4, 4]
 }
 
-// A point in the exhaustive search below, which runs the vans one after another.
-data Progress { van: Int, place: Int, load: Int, clock: Int, stocks: List<Int>, driving: Int }
+// The bikes out of range and off target, the driving, the stops, and the bikes picked and dropped.
+type Aims = (Int, Int, Int, Int, Int)
 
-// Tries every order of stops, and every number of bikes that goes toward a target. Returns the
-// fewest bikes that can be left off target, and the least driving that does it.
-fn best_possible(town: Problem) -> (Int, Int) {
+// A point in the exhaustive search below, which runs the vans one after another. Each station has
+// a stock for the timing where its picks all come first, and one for where its drops do.
+data Progress {
+  van: Int = 0,
+  place: Int = 0,
+  load: Int = 0,
+  clock: Int = 0,
+  lowest: List<Int>,
+  highest: List<Int>,
+  driving: Int = 0,
+}
+
+// Tries every order of stops, and every number of bikes that goes toward a target, or that a range
+// lets a station lend or take in.
+fn best_aims(town: Problem) -> Aims {
   stocks = town.stations.map(station => Int(station.stock))
-  var waiting: List<Progress> = [setting_out(town, 0, stocks, 0)], seen = Set<Progress>()
-  var best = (bikes_off_target(town, stocks), 0)
-  while waiting.pop() is some(now) {
+  may_lend = bikes_out_of_range(town, stocks) > 0
+  start = Progress { lowest: stocks, highest: stocks }
+
+  // This goes breadth first, so that each point is first reached by its fewest stops.
+  var waiting = Deque<(Progress, Int)>(), seen = Set<Progress>(), best = start.aims(town, 0)
+  waiting.push_back((start.setting_out(town, 0), 0))
+  while waiting.pop_front() is some((now, stops)) {
     if not seen.add(now) { continue }
     van = town.vans[now.van]
     if town.travel.between(now.place, van.base) is some(back) and now.clock + back <= van.shift {
-      outcome = (bikes_off_target(town, now.stocks), now.driving + back)
-      if outcome < best { best = outcome }
+      home = Progress { ..now, driving: now.driving + back }
+      if home.aims(town, stops) < best { best = home.aims(town, stops) }
       if now.van + 1 < town.vans.size {
-        waiting.push(setting_out(town, now.van + 1, now.stocks, now.driving + back))
+        waiting.push_front((home.setting_out(town, now.van + 1), stops))
       }
     }
 
     for at, station in town.stations {
       minutes = town.travel.between(now.place, at) else continue
       clock = now.clock + minutes + town.stop_minutes
-      over = now.stocks[at] - station.target
-      for change in min(over, 0)..=max(over, 0) {
+      range = if may_lend { station.range } else { none }
+      most = max(now.lowest[at] - (range?.low else station.target), 0)
+      least = min(now.highest[at] - (range?.high else station.target), 0)
+      for change in least..=most {
         load = now.load + change
         if change == 0 or clock > van.shift or not 0 <= load <= van.capacity { continue }
         var next = Progress { ..now, place: at, load, clock, driving: now.driving + minutes }
-        next.stocks[at] -= change
-        waiting.push(next)
+        if change > 0 { next.lowest[at] -= change } else { next.highest[at] -= change }
+        waiting.push_back((next, stops + 1))
       }
     }
   }
@@ -272,8 +357,30 @@ fn best_possible(town: Problem) -> (Int, Int) {
   best
 }
 
-fn setting_out(town: Problem, van: Int, stocks: [Int], driving: Int) -> Progress {
-  Progress { van, place: town.vans[van].base, load: town.vans[van].load, clock: 0, stocks, driving }
+// The fewest bikes that can be left off target, and the least driving that does it.
+fn best_possible(town: Problem) -> (Int, Int) {
+  best = best_aims(town)
+  (best.1, best.2)
+}
+
+fn Progress.setting_out(self, town: Problem, van: Int) -> Progress {
+  Progress { ..self, van, place: town.vans[van].base, load: town.vans[van].load, clock: 0 }
+}
+
+fn Progress.aims(self, town: Problem, stops: Int) -> Aims {
+  stocks = List.filled_by(@lowest.size, at => @lowest[at] + @highest[at] - town.stations[at].stock)
+  moved = @highest.sum() - @lowest.sum()
+  (bikes_out_of_range(town, stocks), bikes_off_target(town, stocks), @driving, stops, moved)
+}
+
+fn bikes_out_of_range(town: Problem, stocks: [Int]) -> Int {
+  var total = 0
+  for at, station in town.stations {
+    range = station.range else continue
+    total += max(range.low - stocks[at], 0) + max(stocks[at] - range.high, 0)
+  }
+
+  total
 }
 
 fn bikes_off_target(town: Problem, stocks: [Int]) -> Int {
@@ -321,6 +428,28 @@ test "the bold searches solve villages where calm ones got stuck" {
   set_time_limit(120s)
   town = village(each(70, 254, 539, 544, 784, 940, 967, 1067, 1231, 1374, 1431, 1497))
   expect outcome_of_search(town) == best_possible(town)
+}
+
+test "in villages with ranges, the search meets all five aims as well as trying everything" {
+  set_time_limit(120s)
+  seed = each(0..30)
+  var rng = random.stream(seed, 1), margins = List<(Few, Few)?>()
+  for _ in 0..4 {
+    if rng.below(5) == 0 { margins.push(none) } else { margins.push((rng.below(3), rng.below(3))) }
+  }
+
+  town = with_ranges(village(seed), margins)
+  planned = plan(town, default_effort, seed: 1)
+  stocks = planned.stocks.map(stock => Int(stock))
+  visits = planned.timetable.visits
+  expect best_aims(town)
+    == (
+      bikes_out_of_range(town, stocks),
+      bikes_off_target(town, stocks),
+      planned.timetable.trips.sum(trip => trip.driving),
+      visits.size,
+      visits.sum(visit => visit.stop.change.abs()),
+    )
 }
 
 test "slow stops are no reason to drive further, if there's time for them" {
