@@ -36,6 +36,17 @@ type Draft {
 
 spec fn Draft.place_names(self) -> [[u8]] { @places.entry_list().map(entry => entry.key) }
 
+spec fn Draft.has_ranges_of(self, file: [[[u8]]]) -> Bool {
+  every name: Text { problem_format.says_own_range(file, name, @ranges.get(name)) }
+    and if @keep is some(keep) {
+      problem_format.kept_in(file) is some((bikes, docks))
+        and bikes == keep.bikes
+        and docks == keep.docks
+    } else {
+      lines_for("keep", file).size == 0
+    }
+}
+
 pub fn parse(text: Str) -> Problem {
   claim if succeeds {
     says_problem(in_file(text), result) and result.has_good_names()
@@ -101,11 +112,13 @@ fn Draft.add_places(edit self, text: Str) {
 
 fn Draft.add_the_rest(edit self, text: Str) {
   proved require @vans.is_empty() and @roads.is_empty() and @stop_minutes is none
+  proved require @ranges.is_empty() and @keep is none
 
   claim if succeeds {
     says_vans(in_file(text), @vans, @place_names())
       and says_roads(in_file(text), @roads, @place_names())
       and says_stop_minutes(in_file(text), @stop_minutes else 0)
+      and @has_ranges_of(in_file(text))
   }
 
   claim are_good_names(@vans.map(van => van.name))
@@ -117,6 +130,7 @@ fn Draft.add_the_rest(edit self, text: Str) {
     invariant 0 <= done <= file.size and _rest.left() == file[done..]
     invariant says_vans(file[..done], @vans, @place_names())
       and are_good_names(@vans.map(van => van.name))
+    invariant @has_ranges_of(file[..done])
     invariant says_roads(file[..done], @roads, @place_names())
     invariant says_stop_minutes(file[..done], @stop_minutes else 0)
     invariant (@stop_minutes is none) == (lines_for("stop", file[..done]).size == 0)

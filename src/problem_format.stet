@@ -1,7 +1,7 @@
 // What a problem file means, as README.md describes it. Only claims use this. A file is given as
 // the words of each of its lines.
 import ./lines { count_in }
-import ./problem { Problem, Station, Van }
+import ./problem { Problem, ServiceRange, Station, Van }
 import ./travel { Road }
 
 pub spec fn lines_for(keyword: [u8], file: [[[u8]]]) -> [[[u8]]] {
@@ -65,10 +65,43 @@ pub spec fn says_stop_minutes(file: [[[u8]]], minutes: Int) -> Bool {
   }
 }
 
-// The problem has the file's stations and vans, and the travel times of just the file's roads.
+// The station has one `range` line with these ends, or it has neither.
+pub spec fn says_own_range(file: [[[u8]]], name: [u8], own: ServiceRange?) -> Bool {
+  match range_lines(name, file) {
+    [] => own is none
+    [[_, _, low, "to", high]] =>
+      own is some(range) and count_in(low) == range.low and count_in(high) == range.high
+    else => false
+  }
+}
+
+spec fn range_lines(name: [u8], file: [[[u8]]]) -> [[[u8]]] {
+  file.filter(words => words.size > 1 and words[0] == "range" and words[1] == name)
+}
+
+// A station's range comes from its own line, or else from `keep`, stretched to include its target.
+spec fn says_range(file: [[[u8]]], station: Station) -> Bool {
+  if range_lines(station.name, file).size > 0 or lines_for("keep", file).size == 0 {
+    return says_own_range(file, station.name, station.range)
+  }
+
+  kept_in(file) is some((bikes, docks))
+    and station.range is some(range)
+    and range.low == min(bikes, station.target)
+    and range.high == max(station.capacity - docks, station.target)
+}
+
+// The bikes and the docks of the file's one `keep` line.
+pub spec fn kept_in(file: [[[u8]]]) -> (Int, Int)? {
+  [[_, "bikes", bikes, "docks", docks]] = lines_for("keep", file) else return none
+  (try count_in(bikes), try count_in(docks))
+}
+
+// The problem has the file's stations, ranges and vans, and the travel times of just its roads.
 pub spec fn says_problem(file: [[[u8]]], problem: Problem) -> Bool {
   places = places_in(file)
   says_stations(file, problem.stations)
+    and every station in problem.stations { says_range(file, station) }
     and says_vans(file, problem.vans, places)
     and says_stop_minutes(file, problem.stop_minutes)
     and problem.travel.place_count() == places.size
