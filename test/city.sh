@@ -2,44 +2,7 @@
 # Plans and checks large problems with the built program, $PROGRAM. It runs in an empty folder.
 set -e
 
-# Prints a problem with ROWS x COLUMNS stations and VANS vans. With `all`, it gives a time for every
-# pair of stations, and otherwise only for the streets of the grid.
-city() {
-  awk -v rows="$1" -v columns="$2" -v vans="$3" -v pairs="$4" '
-    function draw(n) { seed = (seed * 16807) % 2147483647; return seed % n }
-    function apart(a, b) { return a < b ? b - a : a - b }
-    BEGIN {
-      seed = 1
-      count = rows * columns
-      print "stop 3"
-      for (i = 0; i < count; i++) {
-        half = 6 + draw(15)
-        print "station S" i, "capacity", 2 * half, "stock", draw(2 * half + 1), "target", half
-        if (pairs == "all") {
-          for (j = 0; j < i; j++) {
-            blocks = apart(i % columns, j % columns) + apart(int(i / columns), int(j / columns))
-            print "road S" i, "S" j, 2 * blocks
-          }
-        } else {
-          if (i % columns > 0) print "road S" i, "S" i - 1, 1 + draw(3)
-          if (i >= columns) print "road S" i, "S" i - columns, 1 + draw(3)
-        }
-      }
-      for (i = 0; i < vans; i++) {
-        print "van V" i, "capacity 25 load 12 shift 480 base S" draw(count)
-      }
-    }'
-}
-
-# Plans the problem, checks the plan, and sets `left` and `driving` from the check's report.
-plan_and_check() {
-  "$PROGRAM" plan "$@" > plan
-  "$PROGRAM" check "$1" plan > verdict
-  grep -q 'Its ledger is right' verdict
-  left=$(awk '/^off target:/ { print $6 }' verdict)
-  driving=$(awk '/^driving:/ { print $2 }' verdict)
-  echo "$*: $left bikes off target, $driving minutes of driving"
-}
+. "$(dirname "$0")/cities.sh"
 
 # In a city of 2,000 stations, all that's left is the surplus that the vans have no room for. That
 # takes much less driving than the first draft does.
@@ -57,25 +20,6 @@ plan_and_check table --effort 0
 draft_left=$left
 plan_and_check table --effort 20
 [ "$left" -lt "$draft_left" ]
-
-# A city of 400 stations is short of bikes. Without ranges dozens are left empty, and with them none
-# is left empty or full. That holds even on roads so slow that the shifts can't serve the targets too.
-city 20 20 6 streets | awk '/^station/ && NR % 5 == 0 { $6 = 0 } { print }' > short
-plan_and_check short
-[ "$(grep -c '^unbalanced .* has 0 ' verdict)" -ge 24 ]
-plain_left=$left
-echo 'keep bikes 2 docks 2' >> short
-plan_and_check short
-grep -q '^out of range: .* 0 after' verdict
-[ "$left" -eq "$plain_left" ]
-awk '/^road/ { $4 *= 4 } { print }' short > slow
-plan_and_check slow
-grep -q '^out of range: .* 0 after' verdict
-
-echo 'keep bikes 2 docks 2' >> grid
-plan_and_check grid --effort 20
-grep -q '^out of range: .* 0 after' verdict
-[ "$left" -eq "$no_room_for" ]
 
 # Every number is as large as it may be.
 most=4294967295

@@ -1,0 +1,40 @@
+# Helpers for the scripts that plan large problems.
+
+# Prints a problem with ROWS x COLUMNS stations and VANS vans. With `all`, it gives a time for every
+# pair of stations, and otherwise only for the streets of the grid.
+city() {
+  awk -v rows="$1" -v columns="$2" -v vans="$3" -v pairs="$4" '
+    function draw(n) { seed = (seed * 16807) % 2147483647; return seed % n }
+    function apart(a, b) { return a < b ? b - a : a - b }
+    BEGIN {
+      seed = 1
+      count = rows * columns
+      print "stop 3"
+      for (i = 0; i < count; i++) {
+        half = 6 + draw(15)
+        print "station S" i, "capacity", 2 * half, "stock", draw(2 * half + 1), "target", half
+        if (pairs == "all") {
+          for (j = 0; j < i; j++) {
+            blocks = apart(i % columns, j % columns) + apart(int(i / columns), int(j / columns))
+            print "road S" i, "S" j, 2 * blocks
+          }
+        } else {
+          if (i % columns > 0) print "road S" i, "S" i - 1, 1 + draw(3)
+          if (i >= columns) print "road S" i, "S" i - columns, 1 + draw(3)
+        }
+      }
+      for (i = 0; i < vans; i++) {
+        print "van V" i, "capacity 25 load 12 shift 480 base S" draw(count)
+      }
+    }'
+}
+
+# Plans the problem, checks the plan, and sets `left` and `driving` from the check's report.
+plan_and_check() {
+  "$PROGRAM" plan "$@" > plan
+  "$PROGRAM" check "$1" plan > verdict
+  grep -q 'Its ledger is right' verdict
+  left=$(awk '/^off target:/ { print $6 }' verdict)
+  driving=$(awk '/^driving:/ { print $2 }' verdict)
+  echo "$*: $left bikes off target, $driving minutes of driving"
+}
