@@ -1,7 +1,9 @@
 # Notes
 
 ## Open questions about the spec
-None.
+- May a station lend for the sake of targets too, once some station starts outside its range? The
+  planner takes it that it may, since the aims put fewer bikes off target ahead of less driving. So
+  one van may borrow bikes that another brings back, which it never used to do.
 
 ## Rules that must always hold
 1. After every stop, no van and no station holds fewer than zero bikes or more than its capacity,
@@ -41,6 +43,8 @@ None.
 - The planner may refill a station that lends, but no pick counts on a drop having been made, nor a
   drop on a pick. A plan that's edited by hand may count on that, and may move any station away from
   its target. Vans can't wait, but `pick 0` is a stop.
+- Bikes out of range are summed too, so one station that's 2 below its range counts the same as two
+  that are 1 below, even if the first is empty.
 - A `range` whose ends are the wrong way round is refused as one that leaves out its target.
 - `drop 0` is the same stop as `pick 0`, and a ledger always writes it as `pick 0`.
 - The check reports only the first fault. It looks at each van's roads and shift first, then at the

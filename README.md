@@ -1,8 +1,9 @@
 # rebalance
 
 Plans van routes that bring bike-share docking stations close to their targets with little driving.
-Each plan comes with a stop-by-stop ledger, and a separate command replays any plan, including one
-that you've edited by hand.
+Given [ranges](#ranges), it first keeps stations from ending empty or full. Each plan comes with a
+stop-by-stop ledger, and a separate command replays any plan, including one that you've edited by
+hand.
 
 Build it with `stet release -o out/rebalance`, and then:
 
@@ -15,10 +16,10 @@ Build it with `stet release -o out/rebalance`, and then:
 | `check PROBLEM PLAN` | Replays the routes. If the plan has a ledger, it has to match the replay |
 | `replay PROBLEM PLAN` | Replays the routes, and prints the plan again with a new ledger |
 
-PLAN may be `-`, for standard input. The exit code is 0 for a good plan, even if targets are missed,
-1 if a plan breaks a rule or its ledger is wrong, 2 for input that can't be read, and 3 if the
-output couldn't be written. A closed pipe, as after `| head`, ends it quietly with 141. Both files
-are UTF-8 text, whose lines may end in LF, CR LF or CR.
+PLAN may be `-`, for standard input. The exit code is 0 for a good plan, even if targets or ranges
+are missed, 1 if a plan breaks a rule or its ledger is wrong, 2 for input that can't be read, and 3
+if the output couldn't be written. A closed pipe, as after `| head`, ends it quietly with 141. Both
+files are UTF-8 text, whose lines may end in LF, CR LF or CR.
 
 ## The problem file
 Lines may come in any order. A name is one word, and a word that begins with `#` starts a comment.
@@ -32,6 +33,8 @@ Numbers are whole, from 0 to 4,294,967,295. [examples/harbor.txt](examples/harbo
 | `road Garage Harbor 4` | The minutes between two places, both ways |
 | `oneway Hilltop Harbor 7` | The minutes from the first place to the second |
 | `stop 3` | The minutes that each stop takes. It's 0 if you leave this out |
+| `range Harbor 4 to 20` | Harbor should end with 4 to 20 bikes, inclusive. It's optional |
+| `keep bikes 3 docks 2` | Each station with no `range` line should end with at least 3 bikes and 2 free docks. It's optional |
 
 A time that you give is used as it is. For any other pair of places, a van takes the quickest chain
 of the roads that you gave.
@@ -86,17 +89,67 @@ name, since `>` empties a file before it's read.
     $ sed 's/pick 6 Market/pick 7 Market/' /tmp/plan.txt | out/rebalance replay examples/harbor.txt -
     rebalance: -:7: at minute 5, Blue can't pick 7 at Market: the van has room for 6 bikes
 
+## Ranges
+An empty station turns riders away, and a full one strands them. A range says what a station needs to
+stay usable, and the planner puts that ahead of the targets.
+
+A station may have one `range` line, which has to include its target and can't go above its
+capacity. A file may have one `keep` line, for all the other stations. Its ends stretch to include
+each target, so `keep bikes 3 docks 2` gives the range 1 to 8 to a station with capacity 10 and
+target 1. A station that neither line covers has no range, and is never outside one.
+
+If any station starts outside its range, then each station with a range may lend bikes, or take in
+spare ones, as far as the ends of its range, even if that takes it away from its target or past it.
+Several vans may share a lender, or refill it. A station with no range only ever moves toward its
+target, and so does every station if none starts outside its range.
+
+This is [examples/lending.txt](examples/lending.txt):
+
+    # Hill is empty, and no station has a bike above its target.
+    keep bikes 3 docks 2
+    range Hill 5 to 13
+
+    station Park capacity 20 stock 7 target 7
+    station Hill capacity 15 stock 0 target 8
+
+    van Red capacity 10 load 0 shift 30 base Park
+    road Park Hill 5
+
+Park lends the 4 bikes that it can spare, and the plan ends like this:
+
+    unbalanced Park  has 3  wants 7  4 short
+    unbalanced Hill  has 4  wants 8  4 short
+
+    outside Hill  has 4  range 5 to 13  1 short
+
+    bikes before: 7 docked + 0 in vans = 7
+    bikes after:  7 docked + 0 in vans = 7
+    out of range: 5 bikes before, 1 after
+    off target:   8 bikes before, 8 after
+    driving:      10 min
+
+When any station has a range, all three commands print an `outside` line for each station that ends
+outside its own, and `out of range`, which sums how far each is below or above it. Both are part of
+the ledger that `check` compares. A range is an aim, like a target, so a plan that's edited by hand
+may break one and still pass.
+
 ## The search
-The planner aims first for the fewest bikes off target, and then for the least driving. It builds
-greedy routes and improves them by simulated annealing, so a plan is good but not always the best.
-Its stops only move a station toward its target, so the counts stay within capacity even if the
-vans run early or late.
+The planner aims, in this order, for:
+1. the fewest bikes out of range;
+2. the fewest bikes off target;
+3. the least driving;
+4. the fewest stops;
+5. the fewest bikes picked and dropped.
+
+It builds greedy routes and improves them by simulated annealing, so a plan is good but not always
+the best. No pick counts on a drop having been made at that station, nor a drop on a pick, so the
+counts stay within capacity even if the vans run early or late.
 
 `--effort N` sets how long it searches: 100 is the default, and 0 gives the greedy routes. `--seed N`
 tries other random choices: 1 is the default, and the same seed gives the same plan. On four cores,
 the default effort takes about 1 s for 100 stations, 20 s for 2,000 and a minute for 5,000, and
 cities that large gain from more. It keeps a time for every pair of places, which is 200 MB for
-5,000.
+5,000. When stations lend, it takes up to about half as long again.
 
 ## What's proved, and what's tested
 The proofs hold for any input, as long as memory lasts. Unless it says otherwise, each is about the
@@ -113,14 +166,17 @@ runs that don't crash.
 
 **Proved of the planner,** once a problem has been read:
 - It always finishes without crashing, with routes that pass the replay.
-- Each of its stops brings a station nearer to its target, and never past it.
-- However early or late each van runs, that still holds, and so do the capacities, provided that
+- No pick leaves a station below its range, and no drop leaves one above it.
+- Each stop at a station with no range brings it nearer to its target, and never past it. So does
+  every stop, if no station starts outside its range.
+- However early or late each van runs, those still hold, and so do the capacities, provided that
   each van makes its own stops in order. A late van may of course overrun its shift.
 
 Routes with no stops would meet all of that, so how much a plan achieves is only tested.
 
 **Proved of reading a problem:**
 - If a file is accepted, the problem has just its stations, vans, roads and time for a stop.
+  Each station has the range from its `range` line, or else from `keep`, or else none.
 - The time between two places is the one that the file gives, or else that of the quickest chain of
   its roads. It's missing only if there's no such chain.
 - A file with no `station` line is refused, so no command succeeds on one.
@@ -131,8 +187,9 @@ Routes with no stops would meet all of that, so how much a plan achieves is only
 
 **Proved of printing and checking a plan:**
 - Every word of a printed plan is the one that [src/ledger_format.stet](src/ledger_format.stet)
-  works out from the problem and the stops: the routes, the counts, the vans' lines, the totals, and
-  an `unbalanced` line for just those stations that end off target.
+  works out from the problem and the stops: the routes, the counts, the vans' lines, the totals,
+  an `unbalanced` line for just those stations that end off target, and an `outside` line for just
+  those that end outside their ranges.
 - A plan file is read just if it's well formed, and each van gets just the stops under its name.
 - `check` passes a well-formed plan if, and only if, its routes keep the rules and any ledger that
   it has is right, word for word.
@@ -152,5 +209,8 @@ Routes with no stops would meet all of that, so how much a plan achieves is only
 - How good the plans are, and that a seed repeats its plan. They're compared with an exhaustive
   search on small problems, and with the greedy routes on problems of up to 2,000 stations. Towns
   whose vans have to share one station's bikes or docks have to meet every target.
+- That ranges come first, and that stations lend no more than is needed. Small problems are compared
+  with the exhaustive search on all five aims, and cities of 400 and 2,000 stations have to end with
+  every station in its range.
 - That the claims mean what this page says. On small towns, the whole tool is compared with an
   auditor that shares no code with the program or its claims.

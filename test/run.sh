@@ -35,13 +35,17 @@ sed 's/pick 5 Hill/pick 6 Hill/' replayed > edited
 expect_exit 1 "$PROGRAM" check town edited
 expect_text err 'edited:2: at minute 0, Red can'"'"'t pick 6 at Hill'
 
-# This is README.md's example.
+# These are README.md's examples.
 harbor=$(dirname "$0")/../examples/harbor.txt
 expect_exit 0 "$PROGRAM" plan "$harbor"
 mv out planned
 expect_exit 0 "$PROGRAM" check "$harbor" planned
 expect_text out 'off target:   41 bikes before, 5 after'
 expect_text out 'driving:      52 min'
+
+expect_exit 0 "$PROGRAM" plan "$(dirname "$0")/../examples/lending.txt"
+expect_text out 'outside Hill  has 4  range 5 to 13  1 short'
+expect_text out 'out of range: 5 bikes before, 1 after'
 
 if [ -w /dev/full ]; then
   expect_exit 3 sh -c '"$PROGRAM" plan town > /dev/full'
