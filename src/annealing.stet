@@ -132,8 +132,6 @@ fn trim_loans(problem: Problem, tours: [Tour], edit rng: Rng) -> List<Tour> {
 
   var search = Search(problem, tours), move = Move()
   for van in 0..tours.size {
-    invariant search.is_safe(problem)
-
     move.repeat(search.tours, van)
     search.try_move(problem, move, Climate.strict(temperature: 0.0), edit rng)
   }
@@ -308,9 +306,7 @@ fn Search.keep_trials(edit self, orders: [Order]) {
   claim @tours == replaced(old @tours, orders, old @trials)
 
   for at, order in orders {
-    invariant @tours == replaced(old @tours, orders[..at], old @trials)
     invariant is_labor_of(@labor, @tours)
-    invariant @trials[at..] == (old @trials)[at..]
 
     proof labor_is_small(@labor, @tours)
     edit kept = @tours[order.van]

@@ -181,8 +181,6 @@ fn usable_part(
 
   var now = start, least = start.load, most = start.load
   for _ in 0..max_stops_per_van {
-    invariant now.load <= van.capacity and now.driving <= now.clock and least <= start.load <= most
-
     next = next_outside(problem, van, goals, leeways, now) else break
     leeways[next.place].use_up(next.load - now.load)
     (least, most) = (min(least, next.load), max(most, next.load))

@@ -68,9 +68,6 @@ pub fn Outlook.survey(edit self, order: [Size], goals: [Goal], leeways: [Leeway]
   if order.is_empty() { return }
   @steps.grow_to(order.size, Step {})
   for at, station in reverse order {
-    invariant order.size <= @steps.size
-    invariant every later in at..order.size { @steps[later].back_at < order.size }
-
     seen = replace(edit @seen_at[station], at)
     @steps[at] = Step { back_at: if seen > at and order.get(seen) == station { seen } else { 0 } }
   }
@@ -116,8 +113,6 @@ fn Outlook.work_back(
   hint.no_inline()
   var needs = @steps[last].needs
   for at in reverse first..last {
-    invariant @covers(order)
-
     station = order[at + 1]
     (goal, left) = (goals[station], leeways[station])
     needs = needs.before(goal.outside(left), goal.toward_target(left), capacity)

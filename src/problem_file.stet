@@ -128,6 +128,8 @@ fn Draft.add_the_rest(edit self, text: Str) {
   spec var done = 0
   for line in lines.of(text) {
     invariant 0 <= done <= file.size and _rest.left() == file[done..]
+
+    // The draft has just what the lines so far say, for each kind of line.
     invariant says_vans(file[..done], @vans, @place_names())
       and are_good_names(@vans.map(van => van.name))
     invariant @has_ranges_of(file[..done])
