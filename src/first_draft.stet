@@ -200,6 +200,10 @@ inline fn best_next_stop(
   wish: fn(Size) -> Int,
   is_useful: fn(Position) -> Bool,
 ) -> Position? {
+  proved require now.load <= van.capacity and now.driving <= now.clock
+
+  claim if result is some(next) { is_next(next, now, problem, van, leeways) }
+
   var best: Position? = none, best_rate = 0.0
   for station, left in leeways {
     invariant if best is some(found) { is_next(found, now, problem, van, leeways) }

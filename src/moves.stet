@@ -1,6 +1,5 @@
 // Suggests small random changes to the order of the vans' stations. Nothing here has to be
 // drivable or useful, since the search tries each suggestion before it keeps it.
-import hint
 import parallel
 import random { Rng }
 import ./leeway
@@ -160,7 +159,6 @@ pub fn Move.choose(
 
 // The other van may refill the station, if it lends to the first.
 fn Move.send_another_van(edit self, tours: [Tour], station: Size, edit rng: Rng) {
-  hint.no_inline()
   van = rng.below(tours.size)
   if van == @orders[0].van { return }
   stops = tours[van].stops
@@ -190,7 +188,6 @@ fn Move.share_a_station(edit self, edit rng: Rng) {
 
 // If two vans compete for a lender, it's most likely the `station` that the move is about.
 fn Move.share_a_lender(edit self, station: Size, edit rng: Rng) {
-  hint.no_inline()
   if @count == 1 {
     if rng.below(4) == 0 { @share_a_visit(edit rng) }
   } else if @orders[1].stations.has(station) and rng.below(3) > 0 {

@@ -1,6 +1,5 @@
 // Looks along a van's order of stations, to see what it needs for those that are outside their
 // ranges. That's all that a station is ever asked to lend, or to take in.
-import hint
 import ./leeway { Goal, Leeway }
 import ./problem { Bikes }
 
@@ -110,7 +109,6 @@ fn Outlook.work_back(
   claim never panics
   claim @covers(order) and @station_count() == (old self).station_count()
 
-  hint.no_inline()
   var needs = @steps[last].needs
   for at in reverse first..last {
     station = order[at + 1]

@@ -1,7 +1,6 @@
 // The planner's own view of a route. It chooses only the order of the stations, and the loads
 // follow from that order: at each one, the van moves as many bikes as help, unless it's sharing
 // that station with another van, or a station further on is outside its range.
-import hint
 import ./leeway { Goal, Leeway, is_taken_off }
 import ./outlook { Outlook }
 import ./problem { Bikes, Change, Problem, Route, Stop, Van }
@@ -76,7 +75,6 @@ fn Sharing.change(
   claim never panics
   claim leeways[@station].allows(result)
 
-  hint.no_inline()
   left = leeways[@station]
   offer = if @is_relay { left } else { goals[@station].toward_target(left) }
   for_targets = needed_part(offer.bikes, load, capacity, ahead, goals, leeways)
