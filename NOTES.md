@@ -1,9 +1,7 @@
 # Notes
 
 ## Open questions about the spec
-- May a station lend for the sake of targets too, once some station starts outside its range? The
-  planner takes it that it may, since the aims put fewer bikes off target ahead of less driving. So
-  one van may borrow bikes that another brings back, which it never used to do.
+None.
 
 ## Rules that must always hold
 1. After every stop, no van and no station holds fewer than zero bikes or more than its capacity,
@@ -26,10 +24,18 @@
 11. In any such timing, the planner's routes keep every van and station within capacity.
 12. Every station that ends outside its range is named, and no other, whoever wrote the plan. A
     range is only an aim: missing one neither stops the planner nor fails the check.
+13. Every minute in a ledger counts the handling at all of that van's earlier stops, whoever wrote
+    the plan. So does the minute that it's back, which has to be within its shift.
+14. A problem with no `handling` line, or with `handling 0 seconds`, gets the answers that it got
+    before there was such a line, about as fast.
 
 ## Other rules that a user would notice
 - Ranges come first and targets second, at any cost in driving that fits the shifts. One bike out
   of range outweighs any number off target.
+- Once some station starts outside its range, a station with a range may lend for the sake of
+  targets too. So one van may borrow bikes that another brings back.
+- If a shift is too short to handle all the bikes that would help, the planner moves some of them,
+  and those that ranges need come first.
 - A plan's distance from the targets is the sum of each station's bikes off target. So one station
   that's 6 short counts the same as three that are 2 short.
 - A van is back at its base within its shift, and may come back loaded.
@@ -38,6 +44,7 @@
 - Which plan a seed gives isn't promised, only that seeds can differ and that each repeats its own.
 - A van that arrives at a station where it's already standing, or at its own base, drives 0 minutes,
   but still spends the time for a stop.
+- Handling is rounded up at each stop, even for two stops in a row at the same station.
 - A van may fix a surplus by keeping the bikes on board. They're counted in the report, but not as
   off target.
 - The planner may refill a station that lends, but no pick counts on a drop having been made, nor a
