@@ -144,7 +144,7 @@ test "every command refuses a problem with no stations, whatever the plan is" wi
 test "a mistake on a line is reported ahead of having no stations" with scenarios {
   with_tool(() => {
     write_file("bad", "depot Yard\nstaton Hill capacity 5 stock 5 target 2\n")
-    keywords = "station, depot, van, road, oneway, stop, range, keep"
+    keywords = "station, depot, van, road, oneway, stop, range, keep, handling"
     expect run_command("plan bad")
       == refusal(2, "bad:2: expected one of {keywords}, but found staton")
 

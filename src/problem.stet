@@ -3,6 +3,7 @@ import ./lines { is_word }
 import ./travel { Minutes, TravelTimes }
 
 pub type Bikes = Int where 0 <= it <= 4_294_967_295  // The same range as Minutes.
+pub type Seconds = Int where 0 <= it <= 4_294_967_295
 
 // A station stays usable if it ends with `low` to `high` bikes, inclusive.
 pub data ServiceRange { low: Bikes, high: Bikes }
@@ -27,7 +28,8 @@ pub data Problem {
   stations: List<Station>,
   vans: List<Van>,
   travel: TravelTimes,
-  stop_minutes: Minutes,  // How long each stop takes, however many bikes it moves.
+  stop_minutes: Minutes,          // How long each stop takes, apart from handling its bikes.
+  handling_seconds: Seconds = 0,  // For each bike that's picked or dropped.
 } where vans.all(van => van.base < travel.place_count())
 
 pub spec fn are_good_names(names: [[u8]]) -> Bool {

@@ -1,9 +1,9 @@
 // Reads a problem file. README.md describes the format.
 import ./lines { Line, in_file }
-import ./problem { Bikes, Problem, ServiceRange, Station, Van, are_good_names }
+import ./problem { Bikes, Problem, Seconds, ServiceRange, Station, Van, are_good_names }
 import ./problem_format {
-  lines_for, names_in, places_in, says_problem, says_roads, says_stations, says_stop_minutes,
-  says_vans,
+  lines_for, names_in, places_in, says_handling, says_problem, says_roads, says_stations,
+  says_stop_minutes, says_vans,
 }
 import ./travel { Minutes, Road, TravelTimes }
 
@@ -16,6 +16,7 @@ table Keyword | form: Str {
   stop        | "stop MINUTES"
   range       | "range STATION N to N"
   keep        | "keep bikes N docks N"
+  handling    | "handling N seconds"
 }
 
 // The bikes and the free docks to keep at each station that has no range of its own.
@@ -28,6 +29,7 @@ type Draft {
   roads: List<Road> = [],
   timed_pairs: Set<(Size, Size)> = Set(),
   stop_minutes: Minutes? = none,
+  handling_seconds: Seconds? = none,
   ranges: Map<Text, ServiceRange> = Map(),
   keep: Keep? = none,
 }
@@ -69,6 +71,7 @@ pub fn parse(text: Str) -> Problem {
     stations: draft.stations.map(station => Station { ..station, range: draft.range_of(station) }),
     vans: draft.vans,
     stop_minutes: draft.stop_minutes else 0,
+    handling_seconds: draft.handling_seconds else 0,
   }
 }
 
@@ -96,7 +99,7 @@ fn Draft.add_places(edit self, text: Str) {
     match keyword_of(line) {
       :station => @add_station(line)
       :depot => depots.push(line)
-      :van | :road | :oneway | :stop | :range | :keep => {}
+      :van | :road | :oneway | :stop | :range | :keep | :handling => {}
     }
 
     spec done += 1
@@ -112,12 +115,13 @@ fn Draft.add_places(edit self, text: Str) {
 
 fn Draft.add_the_rest(edit self, text: Str) {
   proved require @vans.is_empty() and @roads.is_empty() and @stop_minutes is none
-  proved require @ranges.is_empty() and @keep is none
+  proved require @ranges.is_empty() and @keep is none and @handling_seconds is none
 
   claim if succeeds {
     says_vans(in_file(text), @vans, @place_names())
       and says_roads(in_file(text), @roads, @place_names())
       and says_stop_minutes(in_file(text), @stop_minutes else 0)
+      and says_handling(in_file(text), @handling_seconds else 0)
       and @has_ranges_of(in_file(text))
   }
 
@@ -136,6 +140,8 @@ fn Draft.add_the_rest(edit self, text: Str) {
     invariant says_roads(file[..done], @roads, @place_names())
     invariant says_stop_minutes(file[..done], @stop_minutes else 0)
     invariant (@stop_minutes is none) == (lines_for("stop", file[..done]).size == 0)
+    invariant says_handling(file[..done], @handling_seconds else 0)
+    invariant (@handling_seconds is none) == (lines_for("handling", file[..done]).size == 0)
 
     prove file[..done + 1] == file[..done] + [line.words]
     match keyword_of(line) {
@@ -146,6 +152,7 @@ fn Draft.add_the_rest(edit self, text: Str) {
       :stop => @set_stop_minutes(line)
       :range => @add_range(line)
       :keep => @set_keep(line)
+      :handling => @set_handling(line)
     }
 
     spec done += 1
@@ -227,6 +234,15 @@ fn Draft.set_stop_minutes(edit self, line: Line) {
   [_, minutes] = line.words else fail wrong_form(line)
   if @stop_minutes is not none { fail line.mistake("the time for a stop is given twice") }
   @stop_minutes = line.count(minutes)
+}
+
+fn Draft.set_handling(edit self, line: Line) {
+  [_, seconds, "seconds"] = line.words else fail wrong_form(line)
+  if @handling_seconds is not none {
+    fail line.mistake("the time to handle a bike is given twice")
+  }
+
+  @handling_seconds = line.count(seconds)
 }
 
 fn Draft.add_range(edit self, line: Line) {

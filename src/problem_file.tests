@@ -66,7 +66,7 @@ test "a number has to be whole and in range" {
 
 test "other mistakes are named" {
   expect complaint("truck T")
-    == "expected one of station, depot, van, road, oneway, stop, range, keep, but found truck"
+    == "expected one of station, depot, van, road, oneway, stop, range, keep, handling, but found truck"
   expect complaint("station S 5 5 5") == "expected `station NAME capacity N stock N target N`"
   expect complaint("van V 5 0 60 Café")
     == "expected `van NAME capacity N load N shift MINUTES base PLACE`"
@@ -114,4 +114,24 @@ test "range and keep have one form each, and can't be given twice" {
   expect complaint("range Café 4 to 8\nrange Café 4 to 8") == "Café's range is given twice"
   expect complaint("keep bikes 0 docks 0\nkeep bikes 0 docks 0")
     == "the bikes and docks to keep are given twice"
+}
+
+test "handling takes no time unless a line says so, which may be anywhere" {
+  expect parse(sample).handling_seconds == 0
+  expect parse("handling 30 seconds\n{sample}").handling_seconds == 30
+  expect parse("{sample}\nhandling 4294967295 seconds").handling_seconds == 4_294_967_295
+}
+
+test "handling has one form, and can't be given twice" {
+  for rest in ["", "30", "seconds", "1 second", "1 minutes", "30 Seconds", "30 seconds each"] {
+    expect complaint("handling {rest}") == "expected `handling N seconds`"
+  }
+
+  for word in ["-1", "1.5", "ten", "4294967296"] {
+    expect complaint("handling {word} seconds")
+      == "expected a whole number from 0 to 4294967295, but found {word}"
+  }
+
+  expect complaint("handling 0 seconds\nhandling 0 seconds")
+    == "the time to handle a bike is given twice"
 }

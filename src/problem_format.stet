@@ -65,6 +65,14 @@ pub spec fn says_stop_minutes(file: [[[u8]]], minutes: Int) -> Bool {
   }
 }
 
+pub spec fn says_handling(file: [[[u8]]], seconds: Int) -> Bool {
+  match lines_for("handling", file) {
+    [] => seconds == 0
+    [[_, given, "seconds"]] => count_in(given) == seconds
+    else => false
+  }
+}
+
 // The station has one `range` line with these ends, or it has neither.
 pub spec fn says_own_range(file: [[[u8]]], name: [u8], own: ServiceRange?) -> Bool {
   match range_lines(name, file) {
@@ -104,6 +112,7 @@ pub spec fn says_problem(file: [[[u8]]], problem: Problem) -> Bool {
     and every station in problem.stations { says_range(file, station) }
     and says_vans(file, problem.vans, places)
     and says_stop_minutes(file, problem.stop_minutes)
+    and says_handling(file, problem.handling_seconds)
     and problem.travel.place_count() == places.size
     and any roads: List<Road> {
       says_roads(file, roads, places) and travel.are_times_of(problem.travel, roads)
