@@ -24,6 +24,7 @@ pub type Town {
   vans: [VanSketch; 2],
   roads: [[Few?; 4]; 4],
   stop_minutes: Few,
+  handling_seconds: u8?,
   keep: (Few, Few)?,
   line_order: Int,
 }
@@ -63,6 +64,7 @@ pub fn Town.text(self) -> Text {
   }
 
   if @keep is some((bikes, docks)) { others.push("keep bikes {bikes} docks {docks}") }
+  if @handling_seconds is some(seconds) { others.push("handling {seconds} seconds") }
 
   for from, row in @roads {
     for to, given in row {
@@ -138,17 +140,24 @@ pub fn single_spaced(text: Str) -> Text {
 pub fn Town.audit(self, routes: [Stops]) -> Text? {
   var visits = List<(Int, Int, Int, Int)>(), trips = List<Text>(), all_driving = 0
   for at, van in @vans {
-    var place: Int = van.base, clock = 0
+    var place: Int = van.base, clock = 0, standing = 0
     for (station, change) in routes[at] {
       clock += try @minutes(place, station)
       visits.push((clock, at, station, change))
-      clock += @stop_minutes
+      var stay: Int = @stop_minutes, seconds_left = change.abs() * Int(@handling_seconds else 0)
+      while seconds_left > 0 {
+        stay += 1
+        seconds_left -= 60
+      }
+
+      clock += stay
+      standing += stay
       place = station
     }
 
     clock += try @minutes(place, van.base)
     if clock > van.shift { return none }
-    driving = clock - routes[at].size * @stop_minutes
+    driving = clock - standing
     all_driving += driving
     stops = routes[at].size.with_noun("stop")
     trips.push("{stops} drives {driving} min back at minute {clock} of {van.shift}")

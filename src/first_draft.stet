@@ -1,5 +1,6 @@
 // Builds tours quickly, by always driving to the station with the most bikes to move per minute.
 // Each van first does what it can for the stations that are outside their ranges.
+import ./handling
 import ./leeway { Goal, Leeway, is_taken_off }
 import ./problem { Bikes, Change, Problem, Route, Stop, Van }
 import ./rules { fits_van, is_safe_route, moves_bikes }
@@ -48,7 +49,10 @@ fn greedy_tour(
     invariant moves_bikes(problem.stations, stops) and fits_van(van, stops)
     invariant now.load == van.load + stops.sum(stop => stop.change)
     invariant rules.has_reached(problem, van.base, stops, now.place, now.driving)
-    invariant now.clock == now.driving + stops.size * problem.stop_minutes
+    invariant now.clock
+      == now.driving
+        + stops.size * problem.stop_minutes
+        + rules.handled(stops, problem.handling_seconds)
     invariant can_get_back(problem, van, now) and now.driving <= now.clock
 
     for_range = if is_serving_ranges {
@@ -89,7 +93,11 @@ spec fn is_next(
     and left.allows(next.load - now.load)
     and problem.travel.between(now.place, next.place) is some(minutes)
     and next.driving == now.driving + minutes
-    and next.clock == now.clock + minutes + problem.stop_minutes
+    and next.clock
+      == now.clock
+        + minutes
+        + problem.stop_minutes
+        + rules.handling_time(next.load - now.load, problem.handling_seconds)
     and can_get_back(problem, van, next)
 }
 
@@ -211,7 +219,7 @@ inline fn best_next_stop(
     change = tour.best_change(left.limit(wish(station)), now.load, van.capacity)
     if change == 0 { continue }
     driving = problem.travel.between(now.place, station) else continue
-    minutes = problem.stop_minutes + driving
+    minutes = driving + problem.stop_minutes + handling.minutes(change, problem.handling_seconds)
     rate = F64(change.abs()) / F64(minutes + 1)  // A stop may take no time at all.
     if rate <= best_rate { continue }
     next = now.after(Stop { station, change }, problem, van) else continue
@@ -227,7 +235,8 @@ fn Position.after(self, stop: Stop, problem: Problem, van: Van) -> Position? {
   change = tour.best_change(stop.change, @load, van.capacity)
   if change == 0 { return none }
   driving = try problem.travel.between(@place, stop.station)
-  clock = @clock + driving + problem.stop_minutes
+  clock =
+    @clock + driving + problem.stop_minutes + handling.minutes(change, problem.handling_seconds)
   way_back = try problem.travel.between(stop.station, van.base)
   if clock + way_back > van.shift { return none }
   Position { place: stop.station, load: @load + change, driving: @driving + driving, clock }

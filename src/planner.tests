@@ -67,6 +67,7 @@ type TownSketch {
   vans: [VanSketch; 3],
   minutes: [[Few?; 6]; 6],
   stop_minutes: Few,
+  handling_seconds: u8?,
 }
 
 fn TownSketch.problem(self) -> Problem {
@@ -87,6 +88,7 @@ fn TownSketch.problem(self) -> Problem {
     }),
     travel: TravelTimes(6, roads),
     stop_minutes: @stop_minutes,
+    handling_seconds: @handling_seconds else 0,
   }
 }
 

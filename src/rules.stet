@@ -1,6 +1,6 @@
 // The terms in which both the search and the replay state their claims. Nothing here ever runs, so
 // the two still share no code.
-import ./problem { Problem, Route, Station, Stop, Van }
+import ./problem { Change, Problem, Route, Seconds, Station, Stop, Van }
 
 // Leg i leads to stop i, and one more leads back to the base.
 pub spec fn leg_time(problem: Problem, base: Size, route: [Stop], leg: Int) -> Size? {
@@ -14,9 +14,26 @@ pub spec fn driven(problem: Problem, base: Size, route: [Stop], legs: Int) -> In
   range_list(0, legs).sum(leg => leg_time(problem, base, route, leg) else 0)
 }
 
+// The minutes that one stop's bikes take: the fewest whole ones that give each bike its seconds.
+pub spec fn handling_time(change: Change, seconds: Seconds) -> Int {
+  claim result >= 0 and 60 * (result - 1) < change.abs() * seconds <= 60 * result
+
+  (change.abs() * seconds).ceil_div(60)
+}
+
+pub spec fn handled(stops: [Stop], seconds: Seconds) -> Int {
+  claim result >= 0
+
+  stops.sum(stop => handling_time(stop.change, seconds))
+}
+
 // The minute at which a leg ends, after all the driving and all the stops before it.
 pub spec fn arrival(problem: Problem, base: Size, route: [Stop], leg: Int) -> Int {
-  driven(problem, base, route, leg + 1) + leg * problem.stop_minutes
+  require 0 <= leg <= route.size
+
+  driven(problem, base, route, leg + 1)
+    + leg * problem.stop_minutes
+    + handled(route[..leg], problem.handling_seconds)
 }
 
 pub spec fn fits_shift(problem: Problem, van: Int, route: [Stop]) -> Bool {

@@ -1,6 +1,7 @@
 // The planner's own view of a route. It chooses only the order of the stations, and the loads
 // follow from that order: at each one, the van moves as many bikes as help, unless it's sharing
 // that station with another van, or a station further on is outside its range.
+import ./handling
 import ./leeway { Goal, Leeway, is_taken_off }
 import ./outlook { Outlook }
 import ./problem { Bikes, Change, Problem, Route, Stop, Van }
@@ -191,7 +192,8 @@ pub inline fn Tour.follow(
   }
 
   driving += problem.travel.between(place, van.base) else return false
-  if driving + @stops.size * problem.stop_minutes > van.shift { return false }
+  lifting = handling.total_minutes(@stops, problem.handling_seconds)
+  if lifting > shift - driving - @stops.size * problem.stop_minutes { return false }
   @moved = moved
   @driving = driving
   true

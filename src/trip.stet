@@ -1,6 +1,6 @@
 // Drives one van's route against the clock, from its base and back.
 import ./problem { Problem, Stop, Van }
-import ./rules { arrival, driven, fits_shift, leg_time }
+import ./rules { arrival, driven, fits_shift, handled, leg_time }
 
 pub data Trip { arrivals: List<Int>, driving: Int, back_at: Int }
 
@@ -35,7 +35,9 @@ pub fn drive(problem: Problem, van: Size, route: [Stop]) -> Trip {
   for leg, stop in route {
     invariant place == if leg == 0 { base } else { route[leg - 1].station }
     invariant driving == driven(problem, base, route, leg) and driving >= 0
-    invariant clock == driving + leg * problem.stop_minutes and clock <= leg * (1 << 57)
+    invariant clock
+      == driving + leg * problem.stop_minutes + handled(route[..leg], problem.handling_seconds)
+    invariant clock <= leg * (1 << 60)
     invariant every i in 0..leg { leg_time(problem, base, route, i) is not none }
     invariant (arrivals.size == leg or clock > shift) and arrivals.is_sorted()
     invariant every minute in arrivals { 0 <= minute and minute + problem.stop_minutes <= clock }
@@ -45,7 +47,8 @@ pub fn drive(problem: Problem, van: Size, route: [Stop]) -> Trip {
     minutes = problem.travel.between(place, stop.station) else fail Undrivable.no_way(van, leg)
     if clock + minutes <= shift { arrivals.push(Int(clock + minutes)) }
     driving += minutes
-    clock += minutes + problem.stop_minutes
+    seconds = u64(stop.change.abs()) * u64(problem.handling_seconds)
+    clock += minutes + problem.stop_minutes + Int(seconds.ceil_div(60))
     place = stop.station
   }
 

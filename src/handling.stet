@@ -1,0 +1,17 @@
+// The search's own reckoning of the time that bikes take to pick up or drop.
+import ./problem { Change, Seconds, Stop }
+import ./rules
+
+// At one stop, if each bike takes `seconds`.
+pub fn minutes(change: Change, seconds: Seconds) -> Int {
+  claim result == rules.handling_time(change, seconds) and 0 <= result <= 1 << 59
+
+  Int((u64(change.abs()) * u64(seconds) + 59) / 60)  // The seconds may not fit in an Int.
+}
+
+pub fn total_minutes(stops: [Stop], seconds: Seconds) -> i128 {
+  claim result == rules.handled(stops, seconds)
+
+  if seconds == 0 { return 0 }  // This spares the search a pass over each tour that it tries.
+  stops.sum(stop => i128(minutes(stop.change, seconds)))
+}
