@@ -165,11 +165,32 @@ fn next_for_range(
     leeways,
     now,
     _ => if now.load == 0 { short } else { -over },
-    next => wanted.any(stop => next.after(stop, problem, van) is not none),
+    next => {
+      // It's worth going if there's time to use even one bike or dock.
+      token = Stop { station: next.place, change: (next.load - now.load).sign() }
+      quickest = now.after(token, problem, van) else return false
+      hurried = Position { ..next, clock: quickest.clock }
+      wanted.any(stop => hurried.after(stop, problem, van) is not none)
+    },
   )
 
-  change = usable_part(supplied.load - now.load, problem, van, goals, leeways, supplied)
-  now.after(Stop { station: supplied.place, change }, problem, van)
+  var most: Change = supplied.load - now.load
+  var usable = usable_part(most, problem, van, goals, leeways, supplied)
+
+  // A shorter stop here leaves more time to use what it supplies, so the best is between those two.
+  while problem.handling_seconds > 0 and (most - usable).abs() > 1 {
+    decreases (most - usable).abs()
+
+    change = (usable + most) / 2
+    start = try now.after(Stop { station: supplied.place, change }, problem, van)
+    if usable_part(change, problem, van, goals, copy leeways, start) == change {
+      usable = change
+    } else {
+      most = change
+    }
+  }
+
+  now.after(Stop { station: supplied.place, change: usable }, problem, van)
 }
 
 // Cuts the pick or drop that led to `start` down to what the van has time to use for ranges.
@@ -220,24 +241,34 @@ inline fn best_next_stop(
     if change == 0 { continue }
     driving = problem.travel.between(now.place, station) else continue
     minutes = driving + problem.stop_minutes + handling.minutes(change, problem.handling_seconds)
-    rate = F64(change.abs()) / F64(minutes + 1)  // A stop may take no time at all.
-    if rate <= best_rate { continue }
+    if rate_of(change, minutes) <= best_rate { continue }
     next = now.after(Stop { station, change }, problem, van) else continue
-    if is_useful(next) { (best, best_rate) = (next, rate) }
+    rate = rate_of(next.load - now.load, next.clock - now.clock)  // The shift may cut it short.
+    if rate > best_rate and is_useful(next) { (best, best_rate) = (next, rate) }
   }
 
   best
 }
 
-// Makes as much of the stop as the van can. Returns none if that's nothing, or if the van couldn't
-// then get back in time.
+fn rate_of(change: Change, minutes: Int) -> F64 {
+  F64(change.abs()) / F64(minutes + 1)  // A stop may take no time at all.
+}
+
+// Makes as much of the stop as the van can, and still get back in time. Returns none if that's
+// nothing.
 fn Position.after(self, stop: Stop, problem: Problem, van: Van) -> Position? {
-  change = tour.best_change(stop.change, @load, van.capacity)
-  if change == 0 { return none }
+  wish = tour.best_change(stop.change, @load, van.capacity)
+  if wish == 0 { return none }
   driving = try problem.travel.between(@place, stop.station)
-  clock =
-    @clock + driving + problem.stop_minutes + handling.minutes(change, problem.handling_seconds)
+  clock = @clock + driving + problem.stop_minutes
   way_back = try problem.travel.between(stop.station, van.base)
   if clock + way_back > van.shift { return none }
-  Position { place: stop.station, load: @load + change, driving: @driving + driving, clock }
+  change = handling.part_within(van.shift - clock - way_back, wish, problem.handling_seconds)
+  if change == 0 { return none }
+  Position {
+    place: stop.station,
+    load: @load + change,
+    driving: @driving + driving,
+    clock: clock + handling.minutes(change, problem.handling_seconds),
+  }
 }

@@ -1,6 +1,7 @@
 // The search's own reckoning of the time that bikes take to pick up or drop.
 import ./problem { Change, Seconds, Stop }
 import ./rules
+import ./travel { Minutes }
 
 // At one stop, if each bike takes `seconds`.
 pub fn minutes(change: Change, seconds: Seconds) -> Int {
@@ -14,4 +15,16 @@ pub fn total_minutes(stops: [Stop], seconds: Seconds) -> i128 {
 
   if seconds == 0 { return 0 }  // This spares the search a pass over each tour that it tries.
   stops.sum(stop => i128(minutes(stop.change, seconds)))
+}
+
+// Returns as much of a pick or a drop as there's time for.
+pub fn part_within(time: Minutes, change: Change, seconds: Seconds) -> Change {
+  claim rules.is_between(result, 0, change) and rules.handling_time(result, seconds) <= time
+
+  // It stops short only because one more bike would take too long.
+  claim result == change or (result.abs() + 1) * seconds > 60 * time
+
+  if seconds == 0 { return change }
+  most = 60 * time / seconds
+  change.clamp(-most, most)
 }

@@ -212,6 +212,26 @@ test "even the first draft puts ranges first, and borrows only what it can deliv
   expect plan(town, effort: 0, seed: 1).routes == [[pick(3, 0), drop(3, 2), pick(2, 0), drop(2, 2)]]
 }
 
+// There are 10 minutes for handling, and Hill is 8 bikes below its range.
+const hurried_town: Str = """
+  handling 60 seconds
+  keep bikes 8 docks 0
+  station Park capacity 40 stock 30 target 30
+  station Hill capacity 20 stock 0 target 15
+  van Red capacity 20 load 0 shift 20 base Park
+  road Park Hill 5
+  """
+
+test "the first draft moves as many bikes as it has time for" {
+  town = problem_file.parse(hurried_town.replace("load 0", "load 20").replace("keep", "# keep"))
+  expect plan(town, effort: 0, seed: 1).routes == [[drop(10, 1)]]
+}
+
+test "the first draft leaves itself time to deliver what it borrows" {
+  town = problem_file.parse(hurried_town.replace("bikes 8", "bikes {each(5..=15)}"))
+  expect plan(town, effort: 0, seed: 1).routes == [[pick(5, 0), drop(5, 1)]]
+}
+
 test "the search is never worse than the draft, and a seed repeats its plan" (
   sketch: TownSketch,
   seed: Int,
