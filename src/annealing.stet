@@ -248,6 +248,10 @@ fn Search.try_move(edit self, problem: Problem, move: Move, climate: Climate, ed
       )
     }
 
+    if not fits and problem.handling_seconds > 0 {
+      fits = trial.cut_back(problem, order.van, @tally.goals, edit @leeways, edit rng)
+    }
+
     more_moved += trial.moved - @tours[order.van].moved
     more_driving += trial.driving - @tours[order.van].driving
     tried += 1

@@ -4,7 +4,9 @@ import ./problem_file
 import ./samples
 
 test "the search's running totals stay in step with its tours" (seed: Int) {
-  town = problem_file.parse(samples.town + each("", "keep bikes 3 docks 4"))
+  town = problem_file.parse(
+    samples.town + each("", "keep bikes 3 docks 4") + each("", "\nhandling 45 seconds")
+  )
   neighbors = Neighbors.of(town) else panic("it's off target")
   var search = Search(town, first_draft.tours(town)), move = Move(), rng = random.new(seed)
   for _ in 0..100 {

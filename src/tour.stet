@@ -1,6 +1,8 @@
 // The planner's own view of a route. It chooses only the order of the stations, and the loads
 // follow from that order: at each one, the van moves as many bikes as help, unless it's sharing
-// that station with another van, or a station further on is outside its range.
+// that station with another van, or a station further on is outside its range, or there isn't time.
+import random { Rng }
+import ./cutback { Job }
 import ./handling
 import ./leeway { Goal, Leeway, is_taken_off }
 import ./outlook { Outlook }
@@ -137,6 +139,7 @@ pub inline fn Tour.follow(
   edit leeways: [Leeway],
   edit lending: Outlook?,  // It's none if no station lends.
   sharing: Sharing? = none,
+  wishes: [Change] = [],  // What to pick up or drop at each station, if that's already chosen.
 ) -> Bool {
   proved require goals.size == leeways.size
   proved require if lending is some(view) { view.station_count() == goals.size }
@@ -164,7 +167,9 @@ pub inline fn Tour.follow(
     invariant rules.has_reached(problem, van.base, @stops, place, driving)
 
     left = leeways[station]
-    wish = if sharing is some(share)
+    wish = if wishes.get(done) is some(chosen) {
+      left.limit(chosen)
+    } else if sharing is some(share)
         and share.station == station
         and (share.only_at else done) == done {
       ahead = order[done + 1..]
@@ -197,6 +202,47 @@ pub inline fn Tour.follow(
   @moved = moved
   @driving = driving
   true
+}
+
+// After `follow` has found that this tour doesn't fit the shift, makes the same stops with fewer
+// bikes. Returns whether it fits now.
+pub fn Tour.cut_back(
+  edit self,
+  problem: Problem,
+  van_number: Size,
+  goals: [Goal],
+  edit leeways: [Leeway],
+  edit rng: Rng,
+) -> Bool {
+  van = problem.vans[van_number]
+  seconds = problem.handling_seconds
+  time = @time_for_handling(problem, van) else return false
+  if @stops.is_empty() or time / @stops.size < handling.minutes(1, seconds) { return false }
+
+  var jobs = List<Job>()
+  for stop in reverse @stops {
+    leeways[stop.station].give_back(stop.change)
+    jobs.push(Job(stop.change, goals[stop.station], leeways[stop.station]))
+  }
+
+  jobs.reverse()
+  cutback.save(edit jobs, handling.total_minutes(@stops, seconds) - time, van, seconds, edit rng)
+  order = @stops.map(stop => stop.station)
+  wishes = jobs.map(job => job.change)
+  var no_lending: Outlook? = none
+  @follow(problem, van_number, order, goals, edit leeways, edit no_lending, wishes: wishes)
+}
+
+// What the driving and the stops themselves leave of the shift.
+fn Tour.time_for_handling(self, problem: Problem, van: Van) -> Minutes? {
+  var time = van.shift, place = van.base
+  for stop in @stops {
+    driving = try problem.travel.between(place, stop.station)
+    time = try Minutes.of(time - driving - problem.stop_minutes)
+    place = stop.station
+  }
+
+  Minutes.of(time - try problem.travel.between(place, van.base))
 }
 
 // Leaves this tour's work for other tours to do.

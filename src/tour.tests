@@ -95,3 +95,32 @@ test "stations lend, or take in, just what the ranges further on need" {
   expect tour.try_order(town, van, order, edit leeways)
   expect tour.stops == stops
 }
+
+test "a van that's short of time gives up loans first, then targets, and ranges last" (seed: Int) {
+  (load, shift, order, stops): (Int, Int, List<Size>, Route) = each(
+    (10, 7, [2], [drop(7, 2)]),
+    (0, 8, [0, 1], [pick(4, 0), drop(4, 1)]),
+    (3, 7, [0, 1], [pick(2, 0), drop(5, 1)]),
+    (20, 9, [2, 1], [drop(3, 2), drop(6, 1)]),
+    (20, 5, [2, 1], [drop(1, 2), drop(4, 1)]),
+    (20, 4, [0, 3], [drop(2, 0), pick(2, 3)]),
+  )
+  town = problem_file.parse("""
+    handling 60 seconds
+    keep bikes 6 docks 4
+    station Even capacity 30 stock 15 target 15
+    station Empty capacity 30 stock 0 target 6
+    station Low capacity 30 stock 6 target 15
+    station Full capacity 30 stock 30 target 15
+    van Red capacity 20 load {load} shift {shift} base Even
+    road Even Empty 0
+    road Even Low 0
+    road Even Full 0
+    """)
+  var leeways = leeway.at_start(town), tour = Tour.idle(), rng = random.new(seed)
+  expect not tour.try_order(town, 0, order, edit leeways)
+  expect tour.cut_back(town, 0, leeway.goals(town), edit leeways, edit rng)
+  expect tour.stops == stops
+  tour.release(edit leeways)
+  expect leeways == leeway.at_start(town)
+}
