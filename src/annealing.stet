@@ -232,7 +232,7 @@ fn Search.try_move(edit self, problem: Problem, move: Move, climate: Climate, ed
 
     order = orders[tried]
     edit trial = @trials[tried]
-    fits = if @lending is none and order.sharing is none {
+    fits = if @lending is none and order.sharing is none and order.haste.stops == 0 {
       // The commonest case gets its own copy of the loop, with no tests for the others.
       var no_lending: Outlook? = none
       trial.follow(problem, order.van, order.stations, @tally.goals, edit @leeways, edit no_lending)
@@ -245,6 +245,7 @@ fn Search.try_move(edit self, problem: Problem, move: Move, climate: Climate, ed
         edit @leeways,
         edit @lending,
         order.sharing,
+        order.haste,
       )
     }
 

@@ -28,3 +28,12 @@ pub fn part_within(time: Minutes, change: Change, seconds: Seconds) -> Change {
   most = 60 * time / seconds
   change.clamp(-most, most)
 }
+
+// Leaves out the bikes that take a stop into its last minute, unless that's all of them.
+pub fn a_minute_less(change: Change, seconds: Seconds) -> Change {
+  claim rules.is_between(result, 0, change)
+
+  time = Minutes.of(minutes(change, seconds) - 1) else return change
+  part = part_within(time, change, seconds)
+  if part == 0 { change } else { part }
+}

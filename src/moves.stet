@@ -4,7 +4,7 @@ import parallel
 import random { Rng }
 import ./leeway
 import ./problem { Problem, Stop }
-import ./tour { Sharing, Tour }
+import ./tour { Haste, Sharing, Tour }
 
 const neighbors_per_place = 40
 
@@ -61,7 +61,12 @@ fn Neighbors.pick(self, place: Size, edit rng: Rng) -> Size {
   close[rng.below(1 + rng.below(close.size))]
 }
 
-pub data Order { van: Size = 0, stations: List<Size> = [], sharing: Sharing? = none }
+pub data Order {
+  van: Size = 0,
+  stations: List<Size> = [],
+  sharing: Sharing? = none,
+  haste: Haste = Haste {},
+}
 
 // New orders for one van, or for two different ones. The first gets first pick of the bikes.
 // One Move is used over and over, so that the search doesn't allocate.
@@ -154,6 +159,19 @@ pub fn Move.choose(
     @share_a_lender(station, edit rng)
   } else if @count == 2 and rng.below(2) == 0 {
     @share_a_station(edit rng)
+  }
+
+  if problem.handling_seconds > 0 { @hurry_some_stops(edit rng) }
+}
+
+// Done more often, this lengthens the driving in towns that have time to spare.
+fn Move.hurry_some_stops(edit self, edit rng: Rng) {
+  for edit order in @orders[..@count] {
+    if order.stations.is_empty() or rng.below(10) > 0 { continue }
+    order.haste = Haste {
+      from: rng.below(order.stations.size),
+      stops: u8.wrap(rng.next() & rng.next()) | 1,  // The first, and a quarter of the rest.
+    }
   }
 }
 
@@ -308,6 +326,7 @@ fn Move.start(edit self, van: Size) -> edit Order {
   @orders[@count - 1].van = van
   @orders[@count - 1].stations.clear()
   @orders[@count - 1].sharing = none
+  @orders[@count - 1].haste = Haste {}
   @orders[@count - 1]
 }
 

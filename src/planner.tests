@@ -232,6 +232,19 @@ test "the first draft leaves itself time to deliver what it borrows" {
   expect plan(town, effort: 0, seed: 1).routes == [[pick(5, 0), drop(5, 1)]]
 }
 
+// There are 6 minutes for handling. All 8 of Hub's bikes would take 4 of them, and leave time to
+// drop only 4. But 7 take just 3.
+test "a van leaves a bike that would cost a whole minute, if that lets it move more" {
+  town = problem_file.parse("""
+    handling 25 seconds
+    station Hub capacity 9 stock 8 target 0
+    station Hill capacity 9 stock 0 target 7
+    van Red capacity 10 load 2 shift 16 base Hub
+    road Hub Hill 5
+    """)
+  expect plan(town, effort: 1, seed: each(1..=5)).routes == [[pick(7, 0), drop(7, 1)]]
+}
+
 test "the search is never worse than the draft, and a seed repeats its plan" (
   sketch: TownSketch,
   seed: Int,

@@ -86,6 +86,17 @@ fn Sharing.change(
   left.limit(needs.bend(for_targets, outside: 0, load, capacity))
 }
 
+// Stops that a van leaves a minute early. Handling is rounded up, so a few odd bikes can cost a
+// whole minute at one stop, and nothing at another.
+pub data Haste {
+  from: Size = 0,  // A position in the order.
+  stops: u8 = 0,   // It has a bit for each position from there on.
+}
+
+fn Haste.is_at(self, at: Size) -> Bool {
+  @stops != 0 and 0 <= at - @from < 8 and ((@stops >> (at - @from)) & 1) == 1
+}
+
 // `moved` counts each bike that's picked up and each that's dropped.
 pub type Tour { pub readonly stops: Route, pub readonly moved: Size, pub readonly driving: Minutes }
 
@@ -139,6 +150,7 @@ pub inline fn Tour.follow(
   edit leeways: [Leeway],
   edit lending: Outlook?,  // It's none if no station lends.
   sharing: Sharing? = none,
+  haste: Haste = Haste {},
   wishes: [Change] = [],  // What to pick up or drop at each station, if that's already chosen.
 ) -> Bool {
   proved require goals.size == leeways.size
@@ -183,7 +195,11 @@ pub inline fn Tour.follow(
       left.net()
     }
 
-    change = best_change(wish, load, capacity)
+    var change = best_change(wish, load, capacity)
+    if haste.is_at(done) {
+      change = handling.a_minute_less(change, problem.handling_seconds)
+    }
+
     if change == 0 { continue }
     driving += problem.travel.between(place, station) else return false
     if driving > shift { return false }

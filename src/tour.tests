@@ -10,9 +10,10 @@ fn Tour.try_order(
   order: [Size],
   edit leeways: List<Leeway>,
   sharing: Sharing? = none,
+  haste: Haste = Haste {},
 ) -> Bool {
   var lending: Outlook? = if leeway.is_lending(town) { Outlook(town.stations.size) } else { none }
-  @follow(town, van, order, leeway.goals(town), edit leeways, edit lending, sharing)
+  @follow(town, van, order, leeway.goals(town), edit leeways, edit lending, sharing, haste)
 }
 
 test "a van moves all that helps, and skips a station where nothing does" {
@@ -123,4 +124,24 @@ test "a van that's short of time gives up loans first, then targets, and ranges 
   expect tour.stops == stops
   tour.release(edit leeways)
   expect leeways == leeway.at_start(town)
+}
+
+test "a van in a hurry leaves a stop's odd bikes, unless they're all that it came for" {
+  (haste, stops): (Haste, Route) = each(
+    (Haste {}, [pick(7, 0), drop(2, 1), drop(5, 2)]),
+    (Haste { from: 0, stops: 0b001 }, [pick(6, 0), drop(2, 1), drop(4, 2)]),
+    (Haste { from: 1, stops: 0b011 }, [pick(7, 0), drop(2, 1), drop(3, 2)]),
+  )
+  town = problem_file.parse("""
+    handling 20 seconds
+    station Hub capacity 9 stock 7 target 0
+    station East capacity 9 stock 0 target 2
+    station West capacity 9 stock 0 target 5
+    van Red capacity 9 load 0 shift 99 base Hub
+    road Hub East 1
+    road Hub West 1
+    """)
+  var leeways = leeway.at_start(town), tour = Tour.idle()
+  expect tour.try_order(town, 0, [0, 1, 2], edit leeways, haste: haste)
+  expect tour.stops == stops
 }
