@@ -375,12 +375,13 @@ fn best_aims(town: Problem) -> Aims {
 
     for at, station in town.stations {
       minutes = town.travel.between(now.place, at) else continue
-      clock = now.clock + minutes + town.stop_minutes
       range = if may_lend { station.range } else { none }
       most = max(now.lowest[at] - (range?.low else station.target), 0)
       least = min(now.highest[at] - (range?.high else station.target), 0)
       for change in least..=most {
         load = now.load + change
+        lifting = (change.abs() * town.handling_seconds).ceil_div(60)
+        clock = now.clock + minutes + town.stop_minutes + lifting
         if change == 0 or clock > van.shift or not 0 <= load <= van.capacity { continue }
         var next = Progress { ..now, place: at, load, clock, driving: now.driving + minutes }
         if change > 0 { next.lowest[at] -= change } else { next.highest[at] -= change }
@@ -465,26 +466,40 @@ test "the bold searches solve villages where calm ones got stuck" {
   expect outcome_of_search(town) == best_possible(town)
 }
 
-test "in villages with ranges, the search meets all five aims as well as trying everything" {
-  set_time_limit(120s)
-  seed = each(0..30)
+fn village_with_ranges(seed: Int) -> Problem {
   var rng = random.stream(seed, 1), margins = List<(Few, Few)?>()
   for _ in 0..4 {
     if rng.below(5) == 0 { margins.push(none) } else { margins.push((rng.below(3), rng.below(3))) }
   }
 
-  town = with_ranges(village(seed), margins)
+  with_ranges(village(seed), margins)
+}
+
+fn aims_of_search(town: Problem) -> Aims {
   planned = plan(town, default_effort, seed: 1)
   stocks = planned.stocks.map(stock => Int(stock))
   visits = planned.timetable.visits
-  expect best_aims(town)
-    == (
-      bikes_out_of_range(town, stocks),
-      bikes_off_target(town, stocks),
-      planned.timetable.trips.sum(trip => trip.driving),
-      visits.size,
-      visits.sum(visit => visit.stop.change.abs()),
-    )
+  (
+    bikes_out_of_range(town, stocks),
+    bikes_off_target(town, stocks),
+    planned.timetable.trips.sum(trip => trip.driving),
+    visits.size,
+    visits.sum(visit => visit.stop.change.abs()),
+  )
+}
+
+test "in villages with ranges, the search meets all five aims as well as trying everything" {
+  set_time_limit(120s)
+  town = village_with_ranges(each(0..30))
+  expect aims_of_search(town) == best_aims(town)
+}
+
+test "when bikes take time, the search still meets all five aims as well as trying everything" {
+  set_time_limit(120s)
+  seed = each(0..30)
+  var town = if seed % 2 == 0 { village(seed) } else { village_with_ranges(seed) }
+  town.handling_seconds = [20, 30, 45, 60, 150][seed % 5]
+  expect aims_of_search(town) == best_aims(town)
 }
 
 test "slow stops are no reason to drive further, if there's time for them" {
