@@ -86,13 +86,18 @@ pub fn save(edit jobs: [Job], overtime: i128, van: Van, seconds: Seconds, edit r
 // later pick. With no such `partner`, it goes home with a different load.
 data Cut { most: Bikes, partner: Size? } where most > 0
 
+// How many stops ahead to look for a partner, while a cut can't be afforded without one. Going to
+// the end from every stop made the search 20 times slower for a huge van with a long tour.
+const partner_reach = 12
+
 // Finds a way to cut the first of these jobs, which the van comes to with `load`.
 fn find_cut(jobs: [Job], load: Int, capacity: Bikes, price: Int) -> Cut? {
   is_pick = jobs[0].change > 0
   (purpose, bikes) = jobs[0].last_bikes()
   if purpose.worth + Purpose.loan.worth > price { return none }
+  needs_partner = 2 * purpose.worth > price
   var most: Int = bikes, aboard = load
-  for at, job in jobs {
+  for at, job in jobs.first_items(if needs_partner { partner_reach } else { jobs.size }) {
     if (job.change > 0) != is_pick {
       (other, spare) = job.last_bikes()
       if spare > 0 and purpose.worth + other.worth <= price {
@@ -105,5 +110,5 @@ fn find_cut(jobs: [Job], load: Int, capacity: Bikes, price: Int) -> Cut? {
     if most <= 0 { return none }
   }
 
-  if 2 * purpose.worth <= price { Cut { most, partner: none } } else { none }
+  if needs_partner { none } else { Cut { most, partner: none } }
 }
