@@ -1,7 +1,7 @@
 // Improves tours by simulated annealing: it keeps each move that helps, and at first some that
 // don't, so as to get out of dead ends.
 import random { Rng }
-import ./leeway { Leeway }
+import ./leeway { Goal, Leeway }
 import ./moves { Move, Neighbors, Order }
 import ./outlook { Outlook }
 import ./problem { Problem }
@@ -232,27 +232,8 @@ fn Search.try_move(edit self, problem: Problem, move: Move, climate: Climate, ed
 
     order = orders[tried]
     edit trial = @trials[tried]
-    fits = if @lending is none and order.sharing is none and order.haste.stops == 0 {
-      // The commonest case gets its own copy of the loop, with no tests for the others.
-      var no_lending: Outlook? = none
-      trial.follow(problem, order.van, order.stations, @tally.goals, edit @leeways, edit no_lending)
-    } else {
-      trial.follow(
-        problem,
-        order.van,
-        order.stations,
-        @tally.goals,
-        edit @leeways,
-        edit @lending,
-        order.sharing,
-        order.haste,
-      )
-    }
-
-    if not fits and problem.handling_seconds > 0 {
-      fits = trial.cut_back(problem, order.van, @tally.goals, edit @leeways, edit rng)
-    }
-
+    fits =
+      try_order(edit trial, problem, order, @tally.goals, edit @leeways, edit @lending, edit rng)
     more_moved += trial.moved - @tours[order.van].moved
     more_driving += trial.driving - @tours[order.van].driving
     tried += 1
@@ -282,6 +263,39 @@ fn Search.try_move(edit self, problem: Problem, move: Move, climate: Climate, ed
   proof trials_take_over(problem, @tours, orders, @trials, old @leeways, @leeways)
   @tally.save()
   @keep_trials(orders)
+}
+
+// Like `Tour.follow`, but leaves out some bikes if there isn't time to handle them all.
+inline fn try_order(
+  edit trial: Tour,
+  problem: Problem,
+  order: Order,
+  goals: [Goal],
+  edit leeways: [Leeway],
+  edit lending: Outlook?,
+  edit rng: Rng,
+) -> Bool {
+  proved require goals.size == leeways.size and leeways.size == problem.stations.size
+  proved require if lending is some(view) { view.station_count() == goals.size }
+  proved require order.van < problem.vans.size and moves.are_stations(order.stations, problem)
+
+  claim never panics
+  claim leeway.is_taken_off(leeways, old leeways, trial.stops)
+  claim rules.moves_bikes(problem.stations, trial.stops)
+  claim if lending is some(view) { view.station_count() == goals.size }
+  claim if result { is_safe_route(problem, order.van, trial.stops) }
+
+  Order { van, stations, sharing, haste } = order
+  fits = if lending is none and sharing is none and haste.stops == 0 {
+    // The commonest case gets its own copy of the loop, with no tests for the others.
+    var no_lending: Outlook? = none
+    trial.follow(problem, van, stations, goals, edit leeways, edit no_lending)
+  } else {
+    trial.follow(problem, van, stations, goals, edit leeways, edit lending, sharing, haste)
+  }
+
+  if fits or problem.handling_seconds == 0 { return fits }
+  trial.cut_back(problem, van, goals, edit leeways, edit rng)
 }
 
 fn Climate.accepts(

@@ -46,6 +46,8 @@ fn Job.last_bikes(self) -> (Purpose, Bikes) {
 fn Job.cut(edit self, bikes: Bikes, seconds: Seconds) -> Int {
   require bikes <= @change.abs()
 
+  claim @change.abs() == (old @change).abs() - bikes and 0 <= result <= 1 << 59
+
   before = handling.minutes(@change, seconds)
   @change += if @change > 0 { -bikes } else { bikes }
   before - handling.minutes(@change, seconds)
@@ -54,7 +56,10 @@ fn Job.cut(edit self, bikes: Bikes, seconds: Seconds) -> Int {
 // Tries to save `overtime` minutes, by giving up the bikes that are worth least. Among equals it
 // starts at a random stop, so that the search gets to try other choices.
 pub fn save(edit jobs: [Job], overtime: i128, van: Van, seconds: Seconds, edit rng: Rng) {
-  require jobs.size > 0 and seconds > 0
+  proved require 0 < jobs.size <= 1 << 24 and overtime > 0 and seconds > 0
+
+  claim never panics
+  claim terminates
 
   start = rng.below(jobs.size)
   var late = overtime
@@ -66,7 +71,11 @@ pub fn save(edit jobs: [Job], overtime: i128, van: Van, seconds: Seconds, edit r
     for (from, to) in [(start, jobs.size), (0, start)] {
       var load: Int = van.load + jobs[..from].sum(job => Int(job.change))
       for at in from..to {
+        invariant load.abs() <= (at + 1) * (1 << 32)
+
         while find_cut(jobs[at..], load, van.capacity, price) is some(cut) {
+          decreases jobs[at].change.abs()
+
           // Rounding may save up to a minute more at each stop, so the last bikes go one by one.
           stops = if cut.partner is none { 1 } else { 2 }
           minutes = Int(min(late, 1 << 56)) / stops - 1
@@ -92,12 +101,22 @@ const partner_reach = 12
 
 // Finds a way to cut the first of these jobs, which the van comes to with `load`.
 fn find_cut(jobs: [Job], load: Int, capacity: Bikes, price: Int) -> Cut? {
+  proved require 0 < jobs.size <= 1 << 24 and load.abs() <= 1 << 60
+
+  claim never panics
+  claim if result is some(cut) { cut.most <= jobs[0].change.abs() }
+  claim if result is some(cut) and cut.partner is some(at) {
+    0 < at < jobs.size and cut.most <= jobs[at].change.abs()
+  }
+
   is_pick = jobs[0].change > 0
   (purpose, bikes) = jobs[0].last_bikes()
   if purpose.worth + Purpose.loan.worth > price { return none }
   needs_partner = 2 * purpose.worth > price
   var most: Int = bikes, aboard = load
   for at, job in jobs.first_items(if needs_partner { partner_reach } else { jobs.size }) {
+    invariant (aboard - load).abs() <= at * (1 << 32) and most <= bikes and (at == 0 or most > 0)
+
     if (job.change > 0) != is_pick {
       (other, spare) = job.last_bikes()
       if spare > 0 and purpose.worth + other.worth <= price {

@@ -179,6 +179,8 @@ fn next_for_range(
 
   // A shorter stop here leaves more time to use what it supplies, so the best is between those two.
   while problem.handling_seconds > 0 and (most - usable).abs() > 1 {
+    invariant rules.is_between(usable, 0, most)
+    invariant rules.is_between(most, 0, supplied.load - now.load)
     decreases (most - usable).abs()
 
     change = (usable + most) / 2

@@ -160,7 +160,7 @@ pub inline fn Tour.follow(
 
   claim never panics
   claim is_taken_off(leeways, old leeways, @stops)
-  claim moves_bikes(problem.stations, @stops)
+  claim moves_bikes(problem.stations, @stops) and @stops.size <= max_stops
   claim if lending is some(view) { view.station_count() == goals.size }
   claim if result { is_safe_route(problem, van_number, @stops) }
 
@@ -230,19 +230,36 @@ pub fn Tour.cut_back(
   edit leeways: [Leeway],
   edit rng: Rng,
 ) -> Bool {
+  proved require goals.size == leeways.size and problem.handling_seconds > 0
+  proved require van_number < problem.vans.size and leeways.size == problem.stations.size
+  proved require moves_bikes(problem.stations, @stops) and @stops.size <= max_stops
+  proved require @can_be_released(leeways)
+
+  claim never panics
+  claim leeways.size == old leeways.size and every at, left in old leeways {
+    leeways[at].bikes + picked_at(@stops, at) == left.bikes + picked_at(old @stops, at)
+      and leeways[at].docks + dropped_at(@stops, at) == left.docks + dropped_at(old @stops, at)
+  }
+
+  claim moves_bikes(problem.stations, @stops)
+  claim if result { is_safe_route(problem, van_number, @stops) }
+
   van = problem.vans[van_number]
   seconds = problem.handling_seconds
   time = @time_for_handling(problem, van) else return false
-  if @stops.is_empty() or time / @stops.size < handling.minutes(1, seconds) { return false }
+  overtime = handling.total_minutes(@stops, seconds) - time
+  if overtime <= 0 or time / @stops.size < handling.minutes(1, seconds) { return false }
 
   var jobs = List<Job>()
-  for stop in reverse @stops {
+  for at, stop in reverse @stops {
+    invariant is_taken_off(old leeways, leeways, @stops[at..]) and jobs.size == @stops.size - at
+
     leeways[stop.station].give_back(stop.change)
     jobs.push(Job(stop.change, goals[stop.station], leeways[stop.station]))
   }
 
   jobs.reverse()
-  cutback.save(edit jobs, handling.total_minutes(@stops, seconds) - time, van, seconds, edit rng)
+  cutback.save(edit jobs, overtime, van, seconds, edit rng)
   order = @stops.map(stop => stop.station)
   wishes = jobs.map(job => job.change)
   var no_lending: Outlook? = none
@@ -261,13 +278,17 @@ fn Tour.time_for_handling(self, problem: Problem, van: Van) -> Minutes? {
   Minutes.of(time - try problem.travel.between(place, van.base))
 }
 
-// Leaves this tour's work for other tours to do.
-pub fn Tour.release(self, edit leeways: [Leeway]) {
-  proved require every stop in @stops { stop.station < leeways.size }
-  proved require every at, left in leeways {
+spec fn Tour.can_be_released(self, leeways: [Leeway]) -> Bool {
+  every at, left in leeways {
     left.bikes + picked_at(@stops, at) <= 4_294_967_295
       and left.docks + dropped_at(@stops, at) <= 4_294_967_295
   }
+}
+
+// Leaves this tour's work for other tours to do.
+pub fn Tour.release(self, edit leeways: [Leeway]) {
+  proved require every stop in @stops { stop.station < leeways.size }
+  proved require @can_be_released(leeways)
 
   claim never panics
   claim is_taken_off(old leeways, leeways, @stops)
