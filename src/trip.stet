@@ -28,6 +28,15 @@ pub fn drive(problem: Problem, van: Size, route: [Stop]) -> Trip {
     }
   }
 
+  // Nor is a van due anywhere, even at its base, before its crew has had the seconds for each bike.
+  claim if succeeds {
+    every i, stop in route {
+      due = result.arrivals.get(i + 1) else result.back_at
+      60 * (due - result.arrivals[i] - problem.stop_minutes)
+        >= stop.change.abs() * problem.handling_seconds
+    }
+  }
+
   Van { base, shift, .. } = problem.vans[van]
 
   // A long route by hand can take more minutes than an Int holds, and still has to be refused.
