@@ -286,12 +286,15 @@ inline fn try_order(
   claim if result { is_safe_route(problem, order.van, trial.stops) }
 
   Order { van, stations, sharing, haste } = order
-  fits = if lending is none and sharing is none and haste.stops == 0 {
-    // The commonest case gets its own copy of the loop, with no tests for the others.
+
+  // The commonest cases get their own copies of the loop, with no tests for the others.
+  fits = if haste.stops != 0 {
+    trial.follow(problem, van, stations, goals, edit leeways, edit lending, sharing, haste)
+  } else if lending is none and sharing is none {
     var no_lending: Outlook? = none
     trial.follow(problem, van, stations, goals, edit leeways, edit no_lending)
   } else {
-    trial.follow(problem, van, stations, goals, edit leeways, edit lending, sharing, haste)
+    trial.follow(problem, van, stations, goals, edit leeways, edit lending, sharing)
   }
 
   if fits or problem.handling_seconds == 0 { return fits }
