@@ -34,8 +34,6 @@ None.
   of range outweighs any number off target.
 - Once some station starts outside its range, a station with a range may lend for the sake of
   targets too. So one van may borrow bikes that another brings back.
-- If a shift is too short to handle all the bikes that would help, the planner moves some of them,
-  and those that ranges need come first.
 - A plan's distance from the targets is the sum of each station's bikes off target. So one station
   that's 6 short counts the same as three that are 2 short.
 - A van is back at its base within its shift, and may come back loaded.
@@ -44,7 +42,8 @@ None.
 - Which plan a seed gives isn't promised, only that seeds can differ and that each repeats its own.
 - A van that arrives at a station where it's already standing, or at its own base, drives 0 minutes,
   but still spends the time for a stop.
-- Handling is rounded up at each stop, even for two stops in a row at the same station.
+- Handling is rounded up at each stop, even for two stops in a row at the same station. A pick or
+  a drop at a station that's the van's base is handled like any other.
 - A van may fix a surplus by keeping the bikes on board. They're counted in the report, but not as
   off target.
 - The planner may refill a station that lends, but no pick counts on a drop having been made, nor a

@@ -32,7 +32,8 @@ Numbers are whole, from 0 to 4,294,967,295. [examples/harbor.txt](examples/harbo
 | `van Red capacity 10 load 0 shift 45 base Garage` | It leaves its base, a depot or a station, at minute 0, and has to be back by minute 45 |
 | `road Garage Harbor 4` | The minutes between two places, both ways |
 | `oneway Hilltop Harbor 7` | The minutes from the first place to the second |
-| `stop 3` | The minutes that each stop takes. It's 0 if you leave this out |
+| `stop 3` | The minutes that each stop takes, apart from handling. It's 0 if you leave this out |
+| `handling 30 seconds` | The [time for each bike](#handling-time) that's picked or dropped. It's 0 if you leave this out |
 | `range Harbor 4 to 20` | Harbor should end with 4 to 20 bikes, inclusive. It's optional |
 | `keep bikes 3 docks 2` | Each station with no `range` line should end with at least 3 bikes and 2 free docks. It's optional |
 
@@ -133,6 +134,26 @@ outside its own, and `out of range`, which sums how far each is below or above i
 the ledger that `check` compares. A range is an aim, like a target, so a plan that's edited by hand
 may break one and still pass.
 
+## Handling time
+A crew lifts bikes one by one. With a `handling` line, a stop takes the `stop` minutes plus its
+bikes' handling, which is rounded up to a whole minute at each stop. A file may have one such line,
+and its last word is always `seconds`. With `stop 2` and `handling 30 seconds`, moving 7 bikes takes
+6 minutes, moving 1 or 2 takes 3, and `pick 0` takes 2.
+
+All three commands count it. Bikes still change hands in the minute that a van arrives, and the van
+then leaves later. The bikes that it starts with or brings home take no time. Handling counts toward
+the shift, but isn't driving.
+
+If a shift is too short to handle all the bikes that would help, the planner moves some of them, and
+those that ranges need come first. In [examples/handling.txt](examples/handling.txt), Hill is 5
+minutes from Park and 7 bikes short, but Red has time for only 6:
+
+    minute  van  move    station  van load        station stock
+         0  Red  pick 6  Park      0 ->  6 of 10  17 -> 11 of 20
+        10  Red  drop 6  Hill      6 ->  0 of 10   1 ->  7 of 15
+
+    van Red  2 stops  drives 10 min  back at minute 20 of 20  with 0 bikes
+
 ## The search
 The planner aims, in this order, for:
 1. the fewest bikes out of range;
@@ -149,7 +170,8 @@ counts stay within capacity even if the vans run early or late.
 tries other random choices: 1 is the default, and the same seed gives the same plan. On four cores,
 the default effort takes about 1 s for 100 stations, 20 s for 2,000 and a minute for 5,000, and
 cities that large gain from more. It keeps a time for every pair of places, which is 200 MB for
-5,000. When stations lend, it takes up to about half as long again.
+5,000. When stations lend, it takes up to about half as long again. When handling fills the shifts,
+it takes about twice as long, and longer still for a van with a thousand stops.
 
 ## What's proved, and what's tested
 The proofs hold for any input, as long as memory lasts. Unless it says otherwise, each is about the
@@ -161,7 +183,8 @@ runs that don't crash.
 - No bike appears or vanishes, at any stop or in the final count.
 - It passes a plan only if every van can drive its route and be back within its shift.
 - Its ledger has each of the plan's stops once, in the order that they happen, with the right
-  minute, load and stock.
+  minute, load and stock. Each minute counts the handling at all of that van's earlier stops, and so
+  does the minute that it's back.
 - It never refuses a plan that keeps these rules, and never crashes.
 
 **Proved of the planner,** once a problem has been read:
@@ -175,8 +198,8 @@ runs that don't crash.
 Routes with no stops would meet all of that, so how much a plan achieves is only tested.
 
 **Proved of reading a problem:**
-- If a file is accepted, the problem has just its stations, vans, roads and time for a stop.
-  Each station has the range from its `range` line, or else from `keep`, or else none.
+- If a file is accepted, the problem has just its stations, vans, roads, time for a stop and time
+  for each bike. Each station has the range from its `range` line, or else from `keep`, or else none.
 - The time between two places is the one that the file gives, or else that of the quickest chain of
   its roads. It's missing only if there's no such chain.
 - A file with no `station` line is refused, so no command succeeds on one.
@@ -212,5 +235,8 @@ Routes with no stops would meet all of that, so how much a plan achieves is only
 - That ranges come first, and that stations lend no more than is needed. Small problems are compared
   with the exhaustive search on all five aims, and cities of 400 and 2,000 stations have to end with
   every station in its range.
+- That the planner makes good use of a shift when bikes take time. Small problems are compared with
+  the exhaustive search on all five aims, and a city of 400 stations with the greedy routes.
+- That `handling 0 seconds` gives the same plan as no `handling` line.
 - That the claims mean what this page says. On small towns, the whole tool is compared with an
   auditor that shares no code with the program or its claims.

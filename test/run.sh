@@ -47,6 +47,10 @@ expect_exit 0 "$PROGRAM" plan "$(dirname "$0")/../examples/lending.txt"
 expect_text out 'outside Hill  has 4  range 5 to 13  1 short'
 expect_text out 'out of range: 5 bikes before, 1 after'
 
+expect_exit 0 "$PROGRAM" plan "$(dirname "$0")/../examples/handling.txt"
+expect_text out '10  Red  drop 6  Hill'
+expect_text out 'drives 10 min  back at minute 20 of 20'
+
 if [ -w /dev/full ]; then
   expect_exit 3 sh -c '"$PROGRAM" plan town > /dev/full'
   expect_text err 'the output is incomplete'
