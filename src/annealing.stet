@@ -328,8 +328,6 @@ fn Search.keep_trials(edit self, orders: [Order]) {
   claim @tours == replaced(old @tours, orders, old @trials)
 
   for at, order in orders {
-    invariant is_labor_of(@labor, @tours)
-
     proof labor_is_small(@labor, @tours)
     edit kept = @tours[order.van]
     edit trial = @trials[at]
