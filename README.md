@@ -199,7 +199,8 @@ Routes with no stops would meet all of that, so how much a plan achieves is only
 
 **Proved of reading a problem:**
 - If a file is accepted, the problem has just its stations, vans, roads, time for a stop and time
-  for each bike. Each station has the range from its `range` line, or else from `keep`, or else none.
+  for each bike. Each station has the range from its `range` line, or else from `keep`, or else
+  none.
 - The time between two places is the one that the file gives, or else that of the quickest chain of
   its roads. It's missing only if there's no such chain.
 - A file with no `station` line is refused, so no command succeeds on one.

@@ -66,9 +66,16 @@ pub fn parse(text: Str) -> Problem {
     fail lines.Mistake { line: 1, message: "the problem has no stations" }
   }
 
+  stations = draft.stations.map(station => Station { ..station, range: draft.range_of(station) })
+
+  // Without this step, the proof of good names needs a long search.
+  prove are_good_names(stations.map(station => station.name)) by {
+    prove stations.map(station => station.name) == draft.place_names()[..stations.size]
+  }
+
   Problem {
     travel: TravelTimes(draft.places.size, draft.roads),
-    stations: draft.stations.map(station => Station { ..station, range: draft.range_of(station) }),
+    stations,
     vans: draft.vans,
     stop_minutes: draft.stop_minutes else 0,
     handling_seconds: draft.handling_seconds else 0,
