@@ -174,10 +174,10 @@ cities that large gain from more. It keeps a time for every pair of places, whic
 it takes about twice as long, and longer still for a van with a thousand stops.
 
 ## What's proved, and what's tested
-The proofs hold for any input, as long as memory lasts. Unless it says otherwise, each is about the
-runs that don't crash.
+The proofs hold for any input, as long as memory lasts. They rule out a crash only where they say
+so.
 
-**Proved of the replay,** which all three commands run:
+**Proved of the replay,** the step in all three commands that follows the routes stop by stop:
 - It passes a plan only if, after every stop, every van and every station holds between zero bikes
   and its capacity, however many vans visit that station.
 - No bike appears or vanishes, at any stop or in the final count.
@@ -187,15 +187,20 @@ runs that don't crash.
   does the minute that it's back.
 - It never refuses a plan that keeps these rules, and never crashes.
 
+That's for vans that keep to the ledger's minutes, with all of a stop's bikes changing hands on
+arrival. A plan that's edited by hand may pass, and yet not work if a van is late or still
+unloading.
+
 **Proved of the planner,** once a problem has been read:
 - It always finishes without crashing, with routes that pass the replay.
 - No pick leaves a station below its range, and no drop leaves one above it.
-- Each stop at a station with no range brings it nearer to its target, and never past it. So does
-  every stop, if no station starts outside its range.
-- However early or late each van runs, those still hold, and so do the capacities, provided that
-  each van makes its own stops in order. A late van may of course overrun its shift.
+- Each stop at a station with no range brings it nearer to its target, and never past it. If no
+  station starts outside its range, that goes for every station.
+- Those two rules and the capacities still hold however early or late each van runs, provided that
+  it makes its own stops in order. A late van may of course overrun its shift.
 
-Routes with no stops would meet all of that, so how much a plan achieves is only tested.
+Routes with no stops would meet all of that. So how much a plan achieves, and that ranges come
+first, is only tested. [REVIEWS.md](REVIEWS.md) has cases where the planner falls short.
 
 **Proved of reading a problem:**
 - If a file is accepted, the problem has just its stations, vans, roads, time for a stop and time
@@ -210,25 +215,28 @@ Routes with no stops would meet all of that, so how much a plan achieves is only
 - `plan` gives the planner just the effort and the seed in its options, whose defaults are 100 and 1.
 
 **Proved of printing and checking a plan:**
-- Every word of a printed plan is the one that [src/ledger_format.stet](src/ledger_format.stet)
-  works out from the problem and the stops: the routes, the counts, the vans' lines, the totals,
-  an `unbalanced` line for just those stations that end off target, and an `outside` line for just
-  those that end outside their ranges.
-- A plan file is read just if it's well formed, and each van gets just the stops under its name.
+- A printed plan has the right routes, counts, vans' lines and totals, word for word as
+  [src/ledger_format.stet](src/ledger_format.stet) defines them.
+- It has an `unbalanced` line for each station that ends off target, an `outside` line for each that
+  ends outside its range, and no others.
+- A plan file is read if, and only if, it's well formed: it's laid out as [above](#the-plan-file),
+  with the problem's names and at most one route for a van. Each van gets the stops under its name,
+  and no others.
 - `check` passes a well-formed plan if, and only if, its routes keep the rules and any ledger that
   it has is right, word for word.
 - `replay` passes a well-formed plan if, and only if, its routes keep the rules.
 - A printed plan reads back as the same routes, and passes `check`.
-- A command that succeeds has printed the report on its own plan, for the problem that it read.
-  The problem, and a plan that's checked or replayed, come from the text just as it was read.
+- Each command works on the text of its files just as it was read.
+- When `plan` or `replay` succeeds, it has printed the plan that it found or replayed, and nothing
+  else. What `check` prints about a plan that passes is only tested.
 
 **Only tested:**
 - That a good problem file is accepted, and one with a bad line refused, as when it gives a time
   twice.
 - That reading the files, working out the travel times, printing and explaining a refusal don't
   crash.
-- The command line, getting the files' text, the exit codes, the messages and their line numbers,
-  how `check` puts its verdict together, and how the columns line up.
+- The command line, getting the files' text, turning a pass or a refusal into an exit code, the
+  messages and their line numbers, and how the columns line up.
 - That the planner makes use of the effort and the seed that it's given.
 - How good the plans are, and that a seed repeats its plan. They're compared with an exhaustive
   search on small problems, and with the greedy routes on problems of up to 2,000 stations. Towns
