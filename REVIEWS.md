@@ -99,3 +99,66 @@ Each of these follows README.md or NOTES.md, but could hurt a user.
    with 4 drops them all at its base and leaves the other empty, though it's a minute away.
 5. **Will anyone list street corners as depots?** The table of times covers them too, so 69 stations
    among 20,000 places took 3.2 GB. It grows with the square of the places.
+
+## 2027-01-07, a second review, at d8daaa2
+There's one more bug, in how long the planner takes when stations lend. Nothing crashed. Bugs 1 and
+2 weren't tried again, since the code hasn't changed.
+
+### What was tried
+The first review mostly took tiny towns. This one took middling towns, fleets and long routes.
+- 684 towns of 6 to 20 stations and up to 4 vans, each planned again in another order, with bigger
+  vans, longer shifts, one more van, an unreachable station, and `keep` added or removed. Each plan
+  was replayed on its twin. None lost on ranges, and 8 towns lost on targets, by at most 3 bikes.
+  Some drove up to a quarter more.
+- 387 towns with ten times the bikes, and 387 with far districts and no ranges. The worst of the
+  latter missed by 4 bikes, so nothing like bug 1 turned up without ranges.
+- Up to 10 linked towns with a van each, against planning each town alone. With full shifts, driving
+  was within 3%. With no minute to spare, at most 3 bikes were left off target.
+- Cities of up to 5,000 stations, such as those with one half full and the other empty, with and
+  without `keep`. Also tiny vans, 60 vans that are off duty, and a full table of 2,000 stations.
+- Shaving or moving bikes between nearby stops, in 18 plans. That never gave a better plan.
+- 6,000 damaged problems and plans, each run again with a byte order mark and mixed line endings.
+  The output, messages and line numbers were the same. Also invisible characters in names, a full
+  disk, closed input and output, swapped files, and one core against four.
+
+### Bug 3: with a long route, one `keep` line makes planning take minutes instead of seconds
+Half of this city's 400 stations are full and half are empty. Its one van has a shift that's long
+enough for the whole job, as a dispatcher might give to see how much work there is.
+
+    {
+      echo 'van Red capacity 10 load 0 shift 10000 base S1'
+      echo 'stop 2'
+      for i in $(seq 400); do
+        echo "station S$i capacity 30 stock $((i <= 200 ? 30 : 0)) target 15"
+        [ $((i % 20)) = 1 ] || echo "road S$i S$((i - 1)) 1"
+        [ $i -le 20 ] || echo "road S$i S$((i - 20)) 1"
+      done
+    } > city
+    { cat city; echo 'keep bikes 2 docks 2'; } > ranged
+
+**The right answer** comes in about 5 s. `plan city` takes 3 s, and README.md says that "when
+stations lend, it takes up to about half as long again". Its warning about a van with a thousand
+stops is for handling, and there's none here.
+
+**The program** takes about 90 s for `plan ranged`, on four cores, and prints nothing until it ends.
+The wait buys little: it drives 7,118 minutes, where `--effort 0` gives 7,136 at once. The plan for
+`city` meets every range and target too, in 6,512. The build from before `handling` is as slow.
+
+It's worst for long routes, but shows on a day's shift too. These are all the same kind of city:
+
+| Stations | Vans | Without `keep` | With it |
+|-|-|-|-|
+| 1,000 | 1, with capacity 20 and shift 100000 | 6 s | 327 s |
+| 400 | 1, with capacity 10 and shift 10000 | 3 s | 90 s |
+| 400 | 4, with capacity 10 and shift 2400 | 3 s | 12 s |
+| 100 | 1, with capacity 10 and shift 1440 | 0.6 s | 6 s |
+| 100 | 1, with capacity 4 and shift 480, and no `stop` line | 0.7 s | 3 s |
+
+Vans of capacity 20 or more, with shifts of 480 and `stop 3`, stayed near README.md's figure.
+
+### For the owner to decide
+6. **Should asking for ranges ever cost targets, where both can be met in full?** Give bug 3's city
+   `shift 8200`. The plan that's made without `keep` meets every range and every target. The one made
+   with it leaves 430 to 446 bikes off target, for seeds 1 to 3. With capacity 20 and `shift 4800` it
+   leaves 120, and `--effort 1000` mends that, in 164 s. On shifts of 480 the loss seen was only in
+   driving, up to 13%. README.md allows a plan that isn't the best, so this isn't counted as a bug.
