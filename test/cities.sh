@@ -38,3 +38,22 @@ plan_and_check() {
   driving=$(awk '/^driving:/ { print $2 }' verdict)
   echo "$*: $left bikes off target, $driving minutes of driving"
 }
+
+# Prints the stations and 1-minute streets of a SIDE x SIDE grid. Each station has CAPACITY docks,
+# and wants half of them filled. With `halves`, the first half are full and the rest empty. With a
+# number N, every Nth is empty and the rest are on target.
+even_grid() {
+  awk -v side="$1" -v capacity="$2" -v layout="$3" 'BEGIN {
+    for (i = 0; i < side * side; i++) {
+      if (layout == "halves") stock = i < side * side / 2 ? capacity : 0
+      else stock = i % layout == 0 ? 0 : capacity / 2
+      print "station S" i, "capacity", capacity, "stock", stock, "target", capacity / 2
+      if (i % side > 0) print "road S" i, "S" i - 1, 1
+      if (i >= side) print "road S" i, "S" i - side, 1
+    }
+  }'
+}
+
+without_ranges() {
+  grep -v '^keep \|^range ' "$1"
+}
