@@ -2,6 +2,7 @@
 // don't, so as to get out of dead ends.
 import random { Rng }
 import ./leeway { Goal, Leeway }
+import ./meter { Meter }
 import ./moves { Move, Neighbors, Order }
 import ./outlook { Outlook }
 import ./problem { Problem }
@@ -101,7 +102,7 @@ pub fn improve(
   claim terminates
   claim tour.are_safe(result, problem)
 
-  var search = Search(problem, start), move = Move()
+  var search = Search(problem, start), move = Move(), work_left: i128 = 0
   pace = boldness * driving_per_stop(start)
   for stage in 0..stages {
     invariant search.is_safe(problem)
@@ -112,11 +113,15 @@ pub fn improve(
       climate.bike_worth /= 50.0
     }
 
-    var work_left = work / stages
+    work_left += work / stages  // One move on a long tour may have overdrawn the last stage.
     while work_left > 0 {
       move.choose(problem, neighbors, search.tours, search.last_visitor, edit rng)
-      search.try_move(problem, move, climate, edit rng)
+      var meter = Meter()
+      search.try_move(problem, move, climate, edit rng, edit meter)
       work_left -= work_per_move + move.station_count()
+
+      // Ranges mustn't add much to the time that planning takes without them.
+      if search.lending is not none { work_left -= meter.extra_work(move.station_count()) }
     }
   }
 
@@ -130,10 +135,10 @@ fn trim_loans(problem: Problem, tours: [Tour], edit rng: Rng) -> List<Tour> {
   claim never panics
   claim tour.are_safe(result, problem)
 
-  var search = Search(problem, tours), move = Move()
+  var search = Search(problem, tours), move = Move(), meter = Meter()
   for van in 0..tours.size {
     move.repeat(search.tours, van)
-    search.try_move(problem, move, Climate.strict(temperature: 0.0), edit rng)
+    search.try_move(problem, move, Climate.strict(temperature: 0.0), edit rng, edit meter)
   }
 
   search.best
@@ -203,7 +208,14 @@ fn Search.new(problem: Problem, tours: [Tour]) -> Search {
   }
 }
 
-fn Search.try_move(edit self, problem: Problem, move: Move, climate: Climate, edit rng: Rng) {
+fn Search.try_move(
+  edit self,
+  problem: Problem,
+  move: Move,
+  climate: Climate,
+  edit rng: Rng,
+  edit meter: Meter,
+) {
   proved require @is_safe(problem) and move.is_for(problem)
 
   claim never panics
@@ -232,8 +244,16 @@ fn Search.try_move(edit self, problem: Problem, move: Move, climate: Climate, ed
 
     order = orders[tried]
     edit trial = @trials[tried]
-    fits =
-      try_order(edit trial, problem, order, @tally.goals, edit @leeways, edit @lending, edit rng)
+    fits = try_order(
+      edit trial,
+      problem,
+      order,
+      @tally.goals,
+      edit @leeways,
+      edit @lending,
+      edit rng,
+      edit meter,
+    )
     more_moved += trial.moved - @tours[order.van].moved
     more_driving += trial.driving - @tours[order.van].driving
     tried += 1
@@ -274,6 +294,7 @@ inline fn try_order(
   edit leeways: [Leeway],
   edit lending: Outlook?,
   edit rng: Rng,
+  edit meter: Meter,
 ) -> Bool {
   proved require goals.size == leeways.size and leeways.size == problem.stations.size
   proved require if lending is some(view) { view.station_count() == goals.size }
@@ -289,16 +310,26 @@ inline fn try_order(
 
   // The commonest cases get their own copies of the loop, with no tests for the others.
   fits = if haste.stops != 0 {
-    trial.follow(problem, van, stations, goals, edit leeways, edit lending, sharing, haste)
+    trial.follow(
+      problem,
+      van,
+      stations,
+      goals,
+      edit leeways,
+      edit lending,
+      edit meter,
+      sharing,
+      haste,
+    )
   } else if lending is none and sharing is none {
     var no_lending: Outlook? = none
-    trial.follow(problem, van, stations, goals, edit leeways, edit no_lending)
+    trial.follow(problem, van, stations, goals, edit leeways, edit no_lending, edit meter)
   } else {
-    trial.follow(problem, van, stations, goals, edit leeways, edit lending, sharing)
+    trial.follow(problem, van, stations, goals, edit leeways, edit lending, edit meter, sharing)
   }
 
   if fits or problem.handling_seconds == 0 { return fits }
-  trial.cut_back(problem, van, goals, edit leeways, edit rng)
+  trial.cut_back(problem, van, goals, edit leeways, edit rng, edit meter)
 }
 
 fn Climate.accepts(

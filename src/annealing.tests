@@ -9,6 +9,7 @@ test "the search's running totals stay in step with its tours" (seed: Int) {
   )
   neighbors = Neighbors.of(town) else panic("it's off target")
   var search = Search(town, first_draft.tours(town)), move = Move(), rng = random.new(seed)
+  var meter = Meter()
   for _ in 0..100 {
     move.choose(town, neighbors, search.tours, search.last_visitor, edit rng)
     search.try_move(
@@ -16,6 +17,7 @@ test "the search's running totals stay in step with its tours" (seed: Int) {
       move,
       Climate { temperature: 10.0, bike_worth: 2.0, range_worth: 4.0 },
       edit rng,
+      edit meter,
     )
     reached = score_of(search.tally, search.labor)
     recounted = Search(town, search.tours)

@@ -3,6 +3,7 @@
 import random { Rng }
 import ./handling
 import ./leeway { Goal, Leeway }
+import ./meter { Meter }
 import ./problem { Bikes, Change, Seconds, Van }
 
 // A pick or a drop. Its first `for_range` bikes bring the station nearer its range, its first
@@ -55,7 +56,14 @@ fn Job.cut(edit self, bikes: Bikes, seconds: Seconds) -> Int {
 
 // Tries to save `overtime` minutes, by giving up the bikes that are worth least. Among equals it
 // starts at a random stop, so that the search gets to try other choices.
-pub fn save(edit jobs: [Job], overtime: i128, van: Van, seconds: Seconds, edit rng: Rng) {
+pub fn save(
+  edit jobs: [Job],
+  overtime: i128,
+  van: Van,
+  seconds: Seconds,
+  edit rng: Rng,
+  edit meter: Meter,
+) {
   proved require 0 < jobs.size <= 1 << 24 and overtime > 0 and seconds > 0
 
   claim never panics
@@ -73,7 +81,7 @@ pub fn save(edit jobs: [Job], overtime: i128, van: Van, seconds: Seconds, edit r
       for at in from..to {
         invariant load.abs() <= (at + 1) * (1 << 32)
 
-        while find_cut(jobs[at..], load, van.capacity, price) is some(cut) {
+        while find_cut(jobs[at..], load, van.capacity, price, edit meter) is some(cut) {
           decreases jobs[at].change.abs()
 
           // Rounding may save up to a minute more at each stop, so the last bikes go one by one.
@@ -100,7 +108,7 @@ data Cut { most: Bikes, partner: Size? } where most > 0
 const partner_reach = 12
 
 // Finds a way to cut the first of these jobs, which the van comes to with `load`.
-fn find_cut(jobs: [Job], load: Int, capacity: Bikes, price: Int) -> Cut? {
+fn find_cut(jobs: [Job], load: Int, capacity: Bikes, price: Int, edit meter: Meter) -> Cut? {
   proved require 0 < jobs.size <= 1 << 24 and load.abs() <= 1 << 60
 
   claim never panics
@@ -117,6 +125,7 @@ fn find_cut(jobs: [Job], load: Int, capacity: Bikes, price: Int) -> Cut? {
   for at, job in jobs.first_items(if needs_partner { partner_reach } else { jobs.size }) {
     invariant (aboard - load).abs() <= at * (1 << 32) and most <= bikes and (at == 0 or most > 0)
 
+    meter.add(1)
     if (job.change > 0) != is_pick {
       (other, spare) = job.last_bikes()
       if spare > 0 and purpose.worth + other.worth <= price {

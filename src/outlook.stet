@@ -1,6 +1,7 @@
 // Looks along a van's order of stations, to see what it needs for those that are outside their
 // ranges. That's all that a station is ever asked to lend, or to take in.
 import ./leeway { Goal, Leeway }
+import ./meter { Meter }
 import ./problem { Bikes }
 
 // The bikes and the room that a van should leave a station with.
@@ -12,6 +13,11 @@ fn Needs.before(self, outside: Int, offer: Leeway, capacity: Bikes) -> Needs {
     bikes: (@bikes + max(-outside, 0) - offer.bikes).clamp(0, capacity),
     room: (@room + max(outside, 0) - offer.docks).clamp(0, capacity),
   }
+}
+
+// The same, where it counts on the station going toward its target, but not on its lending.
+fn Needs.before_stop(self, goal: Goal, left: Leeway, capacity: Bikes) -> Needs {
+  @before(goal.outside(left), goal.toward_target(left), capacity)
 }
 
 // Bends a change that's meant for a station's target, so that it serves the station's own range
@@ -64,17 +70,18 @@ pub fn Outlook.survey(edit self, order: [Size], goals: [Goal], leeways: [Leeway]
   claim never panics
   claim @covers(order) and @station_count() == goals.size
 
-  if order.is_empty() { return }
   @steps.grow_to(order.size, Step {})
+  var needs = Needs {}
   for at, station in reverse order {
     seen = replace(edit @seen_at[station], at)
-    @steps[at] = Step { back_at: if seen > at and order.get(seen) == station { seen } else { 0 } }
+    back_at = if seen > at and order.get(seen) == station { seen } else { 0 }
+    @steps[at] = Step { needs, back_at }
+    needs = needs.before_stop(goals[station], leeways[station], capacity)
   }
-
-  @work_back(0, order.size - 1, order, goals, leeways, capacity)
 }
 
-// Call this after a stop, since a later one at the same station now has less to do.
+// Call this after a stop, since a later one at the same station now has less to do. It works back
+// from that one, only as far as the needs change.
 pub inline fn Outlook.revise(
   edit self,
   at: Size,
@@ -82,6 +89,7 @@ pub inline fn Outlook.revise(
   goals: [Goal],
   leeways: [Leeway],
   capacity: Bikes,
+  edit meter: Meter,
 ) {
   proved require goals.size == leeways.size and every station in order { station < goals.size }
   proved require @covers(order) and at < order.size
@@ -89,31 +97,10 @@ pub inline fn Outlook.revise(
   claim never panics
   claim @covers(order) and @station_count() == (old self).station_count()
 
-  back_at = @steps[at].back_at
-  if back_at > at { @work_back(at, back_at, order, goals, leeways, capacity) }
-}
-
-// Works out the needs from position `first` on, given those at `last`.
-fn Outlook.work_back(
-  edit self,
-  first: Size,
-  last: Size,
-  order: [Size],
-  goals: [Goal],
-  leeways: [Leeway],
-  capacity: Bikes,
-) {
-  proved require goals.size == leeways.size and every station in order { station < goals.size }
-  proved require @covers(order) and last < order.size
-
-  claim never panics
-  claim @covers(order) and @station_count() == (old self).station_count()
-
-  var needs = @steps[last].needs
-  for at in reverse first..last {
-    station = order[at + 1]
-    (goal, left) = (goals[station], leeways[station])
-    needs = needs.before(goal.outside(left), goal.toward_target(left), capacity)
-    @steps[at].needs = needs
+  for earlier in reverse at..@steps[at].back_at {
+    meter.add(1)
+    station = order[earlier + 1]
+    needs = @steps[earlier + 1].needs.before_stop(goals[station], leeways[station], capacity)
+    if replace(edit @steps[earlier].needs, needs) == needs { break }
   }
 }

@@ -5,6 +5,7 @@ import random { Rng }
 import ./cutback { Job }
 import ./handling
 import ./leeway { Goal, Leeway, is_taken_off }
+import ./meter { Meter }
 import ./outlook { Outlook }
 import ./problem { Bikes, Change, Problem, Route, Stop, Van }
 import ./rules { dropped_at, fits_van, is_between, is_safe_route, moves_bikes, picked_at }
@@ -149,6 +150,7 @@ pub inline fn Tour.follow(
   goals: [Goal],
   edit leeways: [Leeway],
   edit lending: Outlook?,  // It's none if no station lends.
+  edit meter: Meter,
   sharing: Sharing? = none,
   haste: Haste = Haste {},
   wishes: [Change] = [],  // What to pick up or drop at each station, if that's already chosen.
@@ -207,7 +209,10 @@ pub inline fn Tour.follow(
     load += change
     moved += change.abs()
     leeways[station].use_up(change)
-    if edit lending is some(view) { view.revise(done, order, goals, leeways, van.capacity) }
+    if edit lending is some(view) {
+      view.revise(done, order, goals, leeways, van.capacity, edit meter)
+    }
+
     proof rules.one_more_stop(problem, van.base, @stops, Stop { station, change })
     @stops.push(Stop { station, change })
   }
@@ -229,6 +234,7 @@ pub fn Tour.cut_back(
   goals: [Goal],
   edit leeways: [Leeway],
   edit rng: Rng,
+  edit meter: Meter,
 ) -> Bool {
   proved require goals.size == leeways.size and problem.handling_seconds > 0
   proved require van_number < problem.vans.size and leeways.size == problem.stations.size
@@ -259,11 +265,21 @@ pub fn Tour.cut_back(
   }
 
   jobs.reverse()
-  cutback.save(edit jobs, overtime, van, seconds, edit rng)
+  meter.add(2 * jobs.size)  // For listing the jobs, and for following them afterward.
+  cutback.save(edit jobs, overtime, van, seconds, edit rng, edit meter)
   order = @stops.map(stop => stop.station)
   wishes = jobs.map(job => job.change)
   var no_lending: Outlook? = none
-  @follow(problem, van_number, order, goals, edit leeways, edit no_lending, wishes: wishes)
+  @follow(
+    problem,
+    van_number,
+    order,
+    goals,
+    edit leeways,
+    edit no_lending,
+    edit meter,
+    wishes: wishes,
+  )
 }
 
 // What the driving and the stops themselves leave of the shift.

@@ -13,7 +13,18 @@ fn Tour.try_order(
   haste: Haste = Haste {},
 ) -> Bool {
   var lending: Outlook? = if leeway.is_lending(town) { Outlook(town.stations.size) } else { none }
-  @follow(town, van, order, leeway.goals(town), edit leeways, edit lending, sharing, haste)
+  var meter = Meter()
+  @follow(
+    town,
+    van,
+    order,
+    leeway.goals(town),
+    edit leeways,
+    edit lending,
+    edit meter,
+    sharing,
+    haste,
+  )
 }
 
 test "a van moves all that helps, and skips a station where nothing does" {
@@ -118,9 +129,9 @@ test "a van that's short of time gives up loans first, then targets, and ranges 
     road Even Low 0
     road Even Full 0
     """)
-  var leeways = leeway.at_start(town), tour = Tour.idle(), rng = random.new(seed)
+  var leeways = leeway.at_start(town), tour = Tour.idle(), rng = random.new(seed), meter = Meter()
   expect not tour.try_order(town, 0, order, edit leeways)
-  expect tour.cut_back(town, 0, leeway.goals(town), edit leeways, edit rng)
+  expect tour.cut_back(town, 0, leeway.goals(town), edit leeways, edit rng, edit meter)
   expect tour.stops == stops
   tour.release(edit leeways)
   expect leeways == leeway.at_start(town)
