@@ -25,3 +25,13 @@ echo 'keep bikes 2 docks 2' >> grid
 plan_and_check grid --effort 20
 grep -q '^out of range: .* 0 after' verdict
 [ "$left" -eq "$no_room_for" ]
+
+# One van has just the time to meet every target of a city that's half full and half empty. Asking
+# for ranges too doesn't change that.
+for size in '10 1440' '20 8200'; do
+  even_grid ${size% *} 30 halves > halves
+  echo "van Red capacity 10 load 0 shift ${size#* } base S0" >> halves
+  printf 'stop 2\nkeep bikes 2 docks 2\n' >> halves
+  plan_and_check halves
+  [ "$left" -eq 0 ]
+done
