@@ -1,6 +1,7 @@
 // Finds a plan. The search only proposes routes, and the replay has the last word on them.
 import parallel
 import random
+import ./aims
 import ./annealing
 import ./first_draft
 import ./ledger { Ledger }
@@ -36,6 +37,17 @@ pub fn plan(problem: Problem, effort: u32, seed: Int) -> Ledger {
 
   routes = find_tours(problem, effort, seed).map(tour => tour.stops)
   ledger.replay(problem, routes) catch _ { panic("the search proposed a plan that breaks a rule") }
+}
+
+// Take out a problem's ranges, plan it, and replay that plan with the ranges back in. The plan for
+// the whole problem is never worse than that one.
+pub proof fn ranges_never_make_a_plan_worse(problem: Problem, effort: u32, seed: Int) {
+  claim if ledger.replay(
+    problem,
+    plan(problem.without_ranges(), effort, seed).routes,
+  ) returns other {
+    aims.of(problem, plan(problem, effort, seed)) <= aims.of(problem, other)
+  }
 }
 
 fn find_tours(problem: Problem, effort: u32, seed: Int) -> List<Tour> {

@@ -475,8 +475,9 @@ fn village_with_ranges(seed: Int) -> Problem {
   with_ranges(village(seed), margins)
 }
 
-fn aims_of_search(town: Problem) -> Aims {
-  planned = plan(town, default_effort, seed: 1)
+fn aims_of_search(town: Problem) -> Aims { aims_met(town, plan(town, default_effort, seed: 1)) }
+
+fn aims_met(town: Problem, planned: Ledger) -> Aims {
   stocks = planned.stocks.map(stock => Int(stock))
   visits = planned.timetable.visits
   (
@@ -500,6 +501,17 @@ test "when bikes take time, the search still meets all five aims as well as tryi
   var town = if seed % 2 == 0 { village(seed) } else { village_with_ranges(seed) }
   town.handling_seconds = [20, 30, 45, 60, 150][seed % 5]
   expect aims_of_search(town) == best_aims(town)
+}
+
+test "a plan is never worse than the one for the same file without its keep and range lines" (
+  seed: Int,
+) {
+  text = samples.district(seed, stop_minutes: 2).replace("4294967295", each("60", "4294967295"))
+  town = problem_file.parse(text + "keep bikes 3 docks 2\nrange S0 9 to 12")
+  effort: u32 = each(0, 1)
+  unranged = plan(problem_file.parse(text), effort, seed)
+  expect aims_met(town, plan(town, effort, seed))
+    <= aims_met(town, ledger.replay(town, unranged.routes))
 }
 
 test "slow stops are no reason to drive further, if there's time for them" {

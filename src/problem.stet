@@ -32,6 +32,11 @@ pub data Problem {
   handling_seconds: Seconds = 0,  // For each bike that's picked or dropped.
 } where vans.all(van => van.base < travel.place_count())
 
+// The problem that its file would give with no `keep` or `range` lines.
+pub fn Problem.without_ranges(self) -> Problem {
+  Problem { ..self, stations: @stations.map(station => Station { ..station, range: none }) }
+}
+
 pub spec fn are_good_names(names: [[u8]]) -> Bool {
   every j, name in names {
     is_word(name) and every i in 0..j { names[i] != name }
