@@ -35,7 +35,17 @@ pub fn plan(problem: Problem, effort: u32, seed: Int) -> Ledger {
   claim ledger.always_nears_targets(problem, result.timetable.visits)
   claim ledger.never_breaks_ranges(problem, result.timetable.visits)
 
-  routes = find_tours(problem, effort, seed).map(tour => tour.stops)
+  // Ranges only ever add to what the vans may do, so a plan that ignores them is always to be had.
+  unranged = find_tours(problem.without_ranges(), effort, seed)
+  fallback = replayed(problem, unranged)
+  if not leeway.is_lending(problem) { return fallback }
+  aims.better(problem, fallback, replayed(problem, find_tours(problem, effort, seed, unranged)))
+}
+
+fn replayed(problem: Problem, tours: [Tour]) -> Ledger {
+  proved require tour.are_safe(tours, problem)
+
+  routes = tours.map(tour => tour.stops)
   ledger.replay(problem, routes) catch _ { panic("the search proposed a plan that breaks a rule") }
 }
 
@@ -50,7 +60,10 @@ pub proof fn ranges_never_make_a_plan_worse(problem: Problem, effort: u32, seed:
   }
 }
 
-fn find_tours(problem: Problem, effort: u32, seed: Int) -> List<Tour> {
+// Half of the searches begin with `head_start`, if there is one, in place of the first draft.
+fn find_tours(problem: Problem, effort: u32, seed: Int, head_start: [Tour]? = none) -> List<Tour> {
+  proved require if head_start is some(tours) { tour.are_safe(tours, problem) }
+
   claim tour.are_safe(result, problem)
 
   draft = first_draft.tours(problem)
@@ -63,7 +76,7 @@ fn find_tours(problem: Problem, effort: u32, seed: Int) -> List<Tour> {
     annealing.improve(
       problem,
       neighbors,
-      draft,
+      if index % 2 == 0 and head_start is some(tours) { tours } else { draft },
       work,
       boldnesses[index],
       edit rng,

@@ -154,7 +154,7 @@ test "however the vans' stops are timed, none breaks a range or a capacity" (
 test "ranges change nothing if every station starts inside its own" (sketch: TownSketch) {
   town = sketch.problem()
   roomy = with_ranges(town, List<(Few, Few)?>.filled(5, (9, 9)))
-  expect find_tours(roomy, 1, 1) == find_tours(town, 1, 1)
+  expect plan(roomy, effort: 1, seed: 1).routes == plan(town, effort: 1, seed: 1).routes
 }
 
 test "the search finds the short way round, where the greedy draft zigzags" {

@@ -12,7 +12,8 @@ pub data Road { from: Size, to: Size, minutes: Minutes }
 type Cell = Int where -1 <= it <= 1 << 56
 const no_way = -1
 
-pub type TravelTimes { rows: List<List<Cell>> }
+// The table is large, so copies of a problem share it.
+pub type TravelTimes { rows: Frozen<List<List<Cell>>> }
   // It takes no time to stay where you are.
   claim every place, row in @rows { row.size == @rows.size and row[place] == 0 }
 
@@ -73,7 +74,7 @@ pub fn TravelTimes.new(place_count: Size, roads: [Road]) -> TravelTimes {
   }
 
   network = Network(place_count, roads)
-  TravelTimes { rows: parallel.filled_by(place_count, from => network.times_from(from)) }
+  TravelTimes { rows: Frozen.of(parallel.filled_by(place_count, from => network.times_from(from))) }
 }
 
 pub fn TravelTimes.place_count(self) -> Size { @rows.size }
