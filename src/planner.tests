@@ -576,6 +576,33 @@ test "when bikes take time, the search still meets all five aims as well as tryi
   expect aims_of_search(town) == best_aims(town)
 }
 
+// A full station, an empty one, and perhaps a third. The van has time to drive round two of them,
+// and only a few minutes more for their bikes.
+fn hurried_village(seed: Int) -> Problem {
+  var rng = random.new(seed), text = "depot Yard\nstop 3\n"
+  for at in 0..rng.between(2, 3) {
+    half = rng.between(10, 15)
+    stock = [2 * half, 0, rng.below(2 * half)][at]
+    text.add("station S{at} capacity {2 * half} stock {stock} target {half}\nroad Yard S{at} 4\n")
+    for other in 0..at { text.add("road S{at} S{other} {rng.between(3, 5)}\n") }
+  }
+
+  if rng.below(4) > 0 {
+    text.add("keep bikes {rng.between(3, 10)} docks {rng.between(3, 10)}\n")
+  }
+
+  capacity = rng.between(8, 20)
+  text.add("van Red capacity {capacity} load {capacity * rng.below(2)}")
+  text.add(" shift {rng.between(21, 27)} base Yard\nhandling {5 * rng.between(4, 9)} seconds")
+  problem_file.parse(text)
+}
+
+test "with a few minutes for many bikes, the search meets all five aims as well as trying everything" {
+  set_time_limit(120s)
+  town = hurried_village(each(0..150))
+  expect aims_met(town, plan(town, effort: 20, seed: 1)) == best_aims(town)
+}
+
 test "a plan is never worse than the one for the same file without its keep and range lines" (
   seed: Int,
 ) {
