@@ -306,10 +306,10 @@ inline fn try_order(
   claim if lending is some(view) { view.station_count() == goals.size }
   claim if result { is_safe_route(problem, order.van, trial.stops) }
 
-  Order { van, stations, sharing, haste } = order
+  Order { van, stations, sharing, haste, wishes } = order
 
   // The commonest cases get their own copies of the loop, with no tests for the others.
-  fits = if haste.stops != 0 {
+  fits = if haste.stops != 0 or not wishes.is_empty() {
     trial.follow(
       problem,
       van,
@@ -320,6 +320,7 @@ inline fn try_order(
       edit meter,
       sharing,
       haste,
+      wishes,
     )
   } else if lending is none and sharing is none {
     var no_lending: Outlook? = none

@@ -29,11 +29,18 @@ pub fn part_within(time: Minutes, change: Change, seconds: Seconds) -> Change {
   change.clamp(-most, most)
 }
 
-// Leaves out the bikes that take a stop into its last minute, unless that's all of them.
-pub fn a_minute_less(change: Change, seconds: Seconds) -> Change {
+// Leaves out the bikes of a stop's last minute, and of `share` 256ths of its other minutes, unless
+// that's all of them.
+pub fn shortened(change: Change, share: u8, seconds: Seconds) -> Change {
   claim rules.is_between(result, 0, change)
 
   time = Minutes.of(minutes(change, seconds) - 1) else return change
-  part = part_within(time, change, seconds)
+  part = part_within(time - time * share / 256, change, seconds)
   if part == 0 { change } else { part }
+}
+
+// Returns all that there's time to pick up or drop, if a stop takes `more` minutes than it does.
+pub fn refitted(change: Change, more: i8, seconds: Seconds) -> Change {
+  time = Minutes.of(minutes(change, seconds) + more) else return change
+  part_within(time, change.sign() * 4_294_967_295, seconds)
 }

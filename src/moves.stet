@@ -1,9 +1,11 @@
-// Suggests small random changes to the order of the vans' stations. Nothing here has to be
-// drivable or useful, since the search tries each suggestion before it keeps it.
+// Suggests small random changes to the order of the vans' stations, or to the time that they spend
+// at them. Nothing here has to be drivable or useful, since the search tries each suggestion before
+// it keeps it.
 import parallel
 import random { Rng }
+import ./handling
 import ./leeway
-import ./problem { Problem, Stop }
+import ./problem { Change, Problem, Seconds, Stop }
 import ./tour { Haste, Sharing, Tour }
 
 const neighbors_per_place = 40
@@ -66,6 +68,7 @@ pub data Order {
   stations: List<Size> = [],
   sharing: Sharing? = none,
   haste: Haste = Haste {},
+  wishes: List<Change> = [],  // One for each station, if the move chooses the counts too.
 }
 
 // New orders for one van, or for two different ones. The first gets first pick of the bikes.
@@ -128,6 +131,11 @@ pub fn Move.choose(
   @count = 0
   van = rng.below(tours.size)
   stops = tours[van].stops
+  if problem.handling_seconds > 0 and not stops.is_empty() and rng.below(10) == 0 {
+    @repeat(tours, van)
+    return @orders[0].shift_minutes(stops, problem.handling_seconds, edit rng)
+  }
+
   gap = Gap { van, index: rng.below(stops.size + 1) }
   place = if gap.index == 0 { problem.vans[van].base } else { stops[gap.index - 1].station }
 
@@ -164,13 +172,35 @@ pub fn Move.choose(
   if problem.handling_seconds > 0 { @hurry_some_stops(edit rng) }
 }
 
-// Done more often, this lengthens the driving in towns that have time to spare.
+// Keeps the counts of the van's present `stops`, apart from a few that get more time or less. Those
+// then move all the bikes that their minutes have room for.
+fn Order.shift_minutes(edit self, stops: [Stop], seconds: Seconds, edit rng: Rng) {
+  proved require stops.size > 0
+
+  for stop in stops { @wishes.push(stop.change) }
+  minutes = if rng.below(2) == 0 { 1 } else { rng.between(1, 6) }
+  var at = rng.below(stops.size)
+  for _ in 0..rng.between(1, 4) {
+    change = stops[at].change
+    @wishes[at] = if rng.below(4) == 0 {
+      Change.of(change + 2 * rng.below(2) - 1) else change
+    } else {
+      handling.refitted(change, i8(minutes * rng.between(-1, 1)), seconds)
+    }
+
+    at = (at + 1 + rng.below(1 + rng.below(stops.size))) % stops.size  // Usually one soon after.
+  }
+}
+
+// On a short tour, a new order may be better only once its minutes are shared out another way. Done
+// often on a long one, this lengthens the driving in towns that have time to spare.
 fn Move.hurry_some_stops(edit self, edit rng: Rng) {
   for edit order in @orders[..@count] {
-    if order.stations.is_empty() or rng.below(10) > 0 { continue }
+    if order.stations.is_empty() or rng.below(min(order.stations.size, 10)) > 0 { continue }
     order.haste = Haste {
       from: rng.below(order.stations.size),
-      stops: u8.wrap(rng.next() & rng.next()) | 1,  // The first, and a quarter of the rest.
+      stops: u8.wrap(rng.next()) | 1,  // The first, and half of the rest.
+      share: if rng.below(3) == 0 { 0 } else { u8.wrap(rng.next()) },
     }
   }
 }
@@ -327,6 +357,7 @@ fn Move.start(edit self, van: Size) -> edit Order {
   @orders[@count - 1].stations.clear()
   @orders[@count - 1].sharing = none
   @orders[@count - 1].haste = Haste {}
+  @orders[@count - 1].wishes.clear()
   @orders[@count - 1]
 }
 

@@ -16,9 +16,6 @@ import ./tour { Tour }
 // so that a seed gives the same plan however many there are.
 const boldnesses: [F64; 4] = [0.8, 1.2, 3.0, 10.0]
 
-// This one does best where the shifts are barely long enough to meet the ranges.
-const single_minded_search = 1
-
 // Effort counts work and not seconds, for the same reason.
 pub const default_effort: u32 = 100
 const work_per_station = 5_000  // For each unit of effort.
@@ -73,14 +70,18 @@ fn find_tours(problem: Problem, effort: u32, seed: Int, head_start: [Tour]? = no
   if leeway.is_lending(problem) { work /= 2 }  // Each stop then takes over twice as long to try.
   results = parallel.filled_by(boldnesses.size, index => {
     var rng = random.stream(seed, index)
+
+    // Half go for the ranges alone, which is best where the shifts are barely long enough for
+    // those.
+    is_single_minded = index % 2 == 1
     annealing.improve(
       problem,
       neighbors,
-      if index % 2 == 0 and head_start is some(tours) { tours } else { draft },
+      if not is_single_minded and head_start is some(tours) { tours } else { draft },
       work,
       boldnesses[index],
       edit rng,
-      is_single_minded: index == single_minded_search,
+      is_single_minded,
     )
   })
 

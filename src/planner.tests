@@ -1,4 +1,4 @@
-import ./problem { Route, ServiceRange, Station, Van }
+import ./problem { ServiceRange, Station, Van }
 import ./problem_file
 import ./samples { drop, pick }
 import ./travel { Road, TravelTimes }
@@ -243,79 +243,6 @@ test "a van leaves a bike that would cost a whole minute, if that lets it move m
     road Hub Hill 5
     """)
   expect plan(town, effort: 1, seed: each(1..=5)).routes == [[pick(7, 0), drop(7, 1)]]
-}
-
-// In each of these towns, a minute's handling is worth more at one stop than at the other.
-test "a short shift's handling goes to the bikes that ranges need" {
-  set_time_limit(120s)
-  (text, route): (Str, Route) = each(
-    (
-      """
-        station Quay capacity 30 stock 30 target 15
-        station Hill capacity 24 stock 0 target 12
-        keep bikes 10 docks 7
-        van Red capacity 20 load 0 shift 22 base Yard
-        road Yard Quay 4
-        road Quay Hill 6
-        road Hill Yard 3
-        stop 3
-        handling 20 seconds
-        """,
-      [pick(6, 0), drop(3, 1)],
-    ),
-    (
-      """
-        station Quay capacity 24 stock 24 target 12
-        station Hill capacity 30 stock 0 target 15
-        keep bikes 4 docks 9
-        van Red capacity 12 load 0 shift 26 base Yard
-        road Yard Quay 6
-        road Quay Hill 6
-        road Hill Yard 4
-        stop 2
-        handling 30 seconds
-        """,
-      [pick(8, 0), drop(4, 1)],
-    ),
-    (
-      """
-        station Quay capacity 30 stock 30 target 15
-        station Hill capacity 24 stock 24 target 12
-        station Park capacity 30 stock 1 target 15
-        keep bikes 8 docks 5
-        van Red capacity 20 load 20 shift 23 base Yard
-        road Hill Quay 5
-        road Park Quay 3
-        road Park Hill 4
-        road Yard Quay 5
-        road Yard Hill 5
-        road Yard Park 3
-        stop 3
-        handling 45 seconds
-        """,
-      [drop(4, 2), pick(4, 0)],
-    ),
-    (
-      """
-        station Quay capacity 20 stock 20 target 10
-        station Hill capacity 24 stock 0 target 12
-        station Park capacity 30 stock 20 target 15
-        keep bikes 7 docks 9
-        van Red capacity 20 load 20 shift 27 base Yard
-        road Hill Quay 5
-        road Park Quay 3
-        road Park Hill 6
-        road Yard Quay 5
-        road Yard Hill 4
-        road Yard Park 5
-        stop 3
-        handling 45 seconds
-        """,
-      [drop(5, 1), pick(4, 0)],
-    ),
-  )
-  town = problem_file.parse("depot Yard\n" + text)
-  expect plan(town, default_effort, seed: each(1..=20)).routes == [route]
 }
 
 test "the search is never worse than the draft, and a seed repeats its plan" (

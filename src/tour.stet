@@ -87,11 +87,12 @@ fn Sharing.change(
   left.limit(needs.bend(for_targets, outside: 0, load, capacity))
 }
 
-// Stops that a van leaves a minute early. Handling is rounded up, so a few odd bikes can cost a
+// Stops that a van leaves early. Handling is rounded up, so a few odd bikes can cost a
 // whole minute at one stop, and nothing at another.
 pub data Haste {
   from: Size = 0,  // A position in the order.
   stops: u8 = 0,   // It has a bit for each position from there on.
+  share: u8 = 0,   // How much more than a minute each of them gives up, in 256ths of its time.
 }
 
 fn Haste.is_at(self, at: Size) -> Bool {
@@ -199,7 +200,7 @@ pub inline fn Tour.follow(
 
     var change = best_change(wish, load, capacity)
     if haste.is_at(done) {
-      change = handling.a_minute_less(change, problem.handling_seconds)
+      change = handling.shortened(change, haste.share, problem.handling_seconds)
     }
 
     if change == 0 { continue }

@@ -142,6 +142,7 @@ test "a van in a hurry leaves a stop's odd bikes, unless they're all that it cam
     (Haste {}, [pick(7, 0), drop(2, 1), drop(5, 2)]),
     (Haste { from: 0, stops: 0b001 }, [pick(6, 0), drop(2, 1), drop(4, 2)]),
     (Haste { from: 1, stops: 0b011 }, [pick(7, 0), drop(2, 1), drop(3, 2)]),
+    (Haste { from: 0, stops: 0b001, share: 128 }, [pick(3, 0), drop(2, 1), drop(1, 2)]),
   )
   town = problem_file.parse("""
     handling 20 seconds
