@@ -54,11 +54,12 @@ pub fn score(problem: Problem, tours: [Tour]) -> Score {
 data Climate { temperature: F64, bike_worth: F64, range_worth: F64 }
 
 const stages = 100
+type Stage = Int where 0 <= it < stages
 const first_strict_stage = 85     // From here on, no bike is given up to save time.
 const first_polishing_stage = 97  // Here the search goes back to the best tours so far.
 
 // Work is counted in stops that are tried, so that long tours don't make the search slow.
-const work_per_move = 10
+pub const work_per_move = 10
 
 type Search {
   lending: Outlook?,  // It's none if no station lends.
@@ -84,38 +85,50 @@ spec fn Search.is_safe(self, problem: Problem) -> Bool {
     and @tally.saved() == @leeways
 }
 
-// Returns the best tours that it sees, which are never worse than `start`. A `boldness` above 1
-// makes it try longer detours. A single-minded search all but ignores the targets while any
-// station is outside its range, so that they don't take up the shifts.
+pub data Style {
+  boldness: F64 = 1.0,  // Above 1, it's readier to try extra driving.
+
+  // Whether it all but ignores the targets while any station is outside its range, so that they
+  // don't take up the shifts.
+  is_single_minded: Bool = false,
+
+  first_stage: Stage = 0,  // The later this is, the more it keeps of the tours' present shape.
+  vans: List<Size> = [],   // The vans that it works on, if that isn't all of them.
+}
+
+// Returns the best tours that it sees, which are never worse than `start`.
 pub fn improve(
   problem: Problem,
   neighbors: Neighbors,
   start: [Tour],
   work: i128,
-  boldness: F64,
+  style: Style,
   edit rng: Rng,
-  is_single_minded: Bool = false,
 ) -> List<Tour> {
   proved require tour.are_safe(start, problem) and start.size > 0 and neighbors.is_for(problem)
+  proved require every van in style.vans { van < start.size }
 
   claim never panics
   claim terminates
   claim tour.are_safe(result, problem)
 
   var search = Search(problem, start), move = Move(), work_left: i128 = 0
-  pace = boldness * driving_per_stop(start)
-  for stage in 0..stages {
+  paced = if style.vans.first() is some(van) { start[van..van + 1] } else { start }
+  pace = style.boldness * driving_per_stop(paced)
+  for stage in style.first_stage..stages {
     invariant search.is_safe(problem)
 
     if stage == first_polishing_stage { search = Search(problem, search.best) }
     var climate = climate_at(stage, pace)
-    if is_single_minded and stage < first_strict_stage and search.tally.out_of_range > 0 {
+    if style.is_single_minded and stage < first_strict_stage and search.tally.out_of_range > 0 {
       climate.bike_worth /= 50.0
     }
 
-    work_left += work / stages  // One move on a long tour may have overdrawn the last stage.
+    // One move on a long tour may have overdrawn the last stage.
+    work_left += work / (stages - style.first_stage)
     while work_left > 0 {
-      move.choose(problem, neighbors, search.tours, search.last_visitor, edit rng)
+      van = rng.choice(style.vans) else rng.below(start.size)
+      move.choose(problem, neighbors, search.tours, van, search.last_visitor, edit rng)
       var meter = Meter()
       search.try_move(problem, move, climate, edit rng, edit meter)
       work_left -= work_per_move + move.station_count()
@@ -178,17 +191,11 @@ fn Search.new(problem: Problem, tours: [Tour]) -> Search {
   claim never panics
   claim result.is_safe(problem)
 
-  var leeways = leeway.at_start(problem)
+  leeways = tour.leeways_left(problem, tours)
   var last_visitor = List<Size>.filled(problem.stations.size, 0)
   for van, planned in tours {
-    invariant leeways.size == problem.stations.size and moves.are_hints_for(last_visitor, problem)
-    invariant every at, left in leeways {
-      left.bikes == max_picked(problem, at) - picked_by(tours[..van], at)
-        and left.docks == max_dropped(problem, at) - dropped_by(tours[..van], at)
-    }
+    invariant moves.are_hints_for(last_visitor, problem)
 
-    proof first_tours_fit(problem, tours, van + 1)
-    planned.reserve(edit leeways)
     for stop in planned.stops { last_visitor[stop.station] = van }
   }
 

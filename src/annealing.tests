@@ -11,7 +11,7 @@ test "the search's running totals stay in step with its tours" (seed: Int) {
   var search = Search(town, first_draft.tours(town)), move = Move(), rng = random.new(seed)
   var meter = Meter()
   for _ in 0..100 {
-    move.choose(town, neighbors, search.tours, search.last_visitor, edit rng)
+    move.choose(town, neighbors, search.tours, rng.below(2), search.last_visitor, edit rng)
     search.try_move(
       town,
       move,
@@ -29,7 +29,7 @@ test "the search's running totals stay in step with its tours" (seed: Int) {
 fn improved(town: Problem, start: [Tour], seed: Int) -> List<Route> {
   neighbors = Neighbors.of(town) else panic("it's off target")
   var rng = random.new(seed)
-  improve(town, neighbors, start, work: 20_000, boldness: 1.0, edit rng).map(tour => tour.stops)
+  improve(town, neighbors, start, work: 20_000, Style {}, edit rng).map(tour => tour.stops)
 }
 
 test "the time for a stop matters to the search only when a shift runs out" (
@@ -53,6 +53,6 @@ test "a loan that no range needs is trimmed, even with no search" {
   neighbors = Neighbors.of(town) else panic("it's off target")
   generous = Tour.of([samples.pick(7, 0), samples.drop(7, 1)], driving: 10)
   var rng = random.new(1)
-  expect improve(town, neighbors, [generous], work: 0, boldness: 1.0, edit rng)[0].stops
+  expect improve(town, neighbors, [generous], work: 0, Style {}, edit rng)[0].stops
     == [samples.pick(3, 0), samples.drop(3, 1)]
 }

@@ -26,14 +26,40 @@ pub fn tours(problem: Problem) -> List<Tour> {
   drafted
 }
 
+// A van keeps the first stops of its tour, and then goes to `station` as soon as it has anything to
+// do there.
+pub data Detour { kept_stops: Size, station: Size }
+
+// Drafts the rest of one van's tour afresh, from the work that the others leave.
+pub fn with_detour(
+  problem: Problem,
+  take tours: List<Tour>,
+  van: Size,
+  detour: Detour,
+) -> List<Tour> {
+  proved require tour.are_safe(tours, problem) and van < tours.size
+
+  claim tour.are_safe(result, problem)
+  claim never panics
+
+  before = replace(edit tours[van], Tour.idle())
+  var leeways = tour.leeways_left(problem, tours)
+  kept = before.stops.first_items(detour.kept_stops)
+  tours[van] = greedy_tour(problem, van, leeway.goals(problem), edit leeways, kept, detour.station)
+  tours
+}
+
 type Position { place: Size, load: Bikes, driving: Minutes, clock: Minutes }
 
-// Takes the tour's bikes off `leeways`.
+// Takes the tour's bikes off `leeways`. It begins with the `kept` stops, and then goes to
+// `heading`.
 fn greedy_tour(
   problem: Problem,
   van_number: Size,
   goals: [Goal],
   edit leeways: List<Leeway>,
+  kept: [Stop] = [],
+  take heading: Size? = none,
 ) -> Tour {
   proved require goals.size == leeways.size
   proved require van_number < problem.vans.size and leeways.size == problem.stations.size
@@ -55,15 +81,15 @@ fn greedy_tour(
         + rules.handled(stops, problem.handling_seconds)
     invariant can_get_back(problem, van, now) and now.driving <= now.clock
 
-    for_range = if is_serving_ranges {
-      next_for_range(problem, van, goals, leeways, now)
-    } else {
-      none
+    var found = next_on_detour(problem, van, goals, leeways, now, kept.get(stops.size), heading)
+    if found is none and is_serving_ranges {
+      found = next_for_range(problem, van, goals, leeways, now)
+      is_serving_ranges = found is not none
     }
 
-    is_serving_ranges = for_range is not none
-    next = (for_range else next_for_target(problem, van, goals, leeways, now)) else break
+    next = (found else next_for_target(problem, van, goals, leeways, now)) else break
     stop = Stop { station: next.place, change: next.load - now.load }
+    if stops.size >= kept.size and heading == stop.station { heading = none }
     leeways[stop.station].use_up(stop.change)
     proof rules.one_more_stop(problem, van.base, stops, stop)
     stops.push(stop)
@@ -99,6 +125,28 @@ spec fn is_next(
         + problem.stop_minutes
         + rules.handling_time(next.load - now.load, problem.handling_seconds)
     and can_get_back(problem, van, next)
+}
+
+// Makes the stop that's `kept`, or if there's none, does what it can at the station `heading`.
+fn next_on_detour(
+  problem: Problem,
+  van: Van,
+  goals: [Goal],
+  leeways: [Leeway],
+  now: Position,
+  kept: Stop?,
+  heading: Size?,
+) -> Position? {
+  proved require now.load <= van.capacity
+    and now.driving <= now.clock
+    and goals.size == leeways.size
+
+  claim if result is some(next) { is_next(next, now, problem, van, leeways) }
+
+  station = try (kept?.station else heading)
+  left = try leeways.get(station)
+  change = left.limit(kept?.change else goals[station].excess(left))
+  now.after(Stop { station, change }, problem, van)
 }
 
 fn next_for_target(
@@ -152,7 +200,9 @@ fn next_for_range(
   for station, left in leeways {
     change = left.limit(goals[station].outside(left))
     if change == 0 { continue }
-    wanted.push(Stop { station, change })
+
+    // Trying each supplier for each station that's out of reach would be slow.
+    if now.can_visit(station, problem, van) { wanted.push(Stop { station, change }) }
     short = min(short + max(-change, 0), van.capacity)
     over = min(over + max(change, 0), van.capacity)
   }
@@ -254,6 +304,12 @@ inline fn best_next_stop(
 
 fn rate_of(change: Change, minutes: Int) -> F64 {
   F64(change.abs()) / F64(minutes + 1)  // A stop may take no time at all.
+}
+
+fn Position.can_visit(self, station: Size, problem: Problem, van: Van) -> Bool {
+  problem.travel.between(@place, station) is some(driving)
+    and problem.travel.between(station, van.base) is some(way_back)
+    and @clock + driving + problem.stop_minutes + way_back <= van.shift
 }
 
 // Makes as much of the stop as the van can, and still get back in time. Returns none if that's

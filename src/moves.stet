@@ -119,17 +119,17 @@ pub fn Move.choose(
   problem: Problem,
   neighbors: Neighbors,
   tours: [Tour],
+  van: Size,
   last_visitor: [Size],
   edit rng: Rng,
 ) {
-  proved require are_tours_of(tours, problem) and tours.size > 0
+  proved require are_tours_of(tours, problem) and van < tours.size
   proved require neighbors.is_for(problem) and are_hints_for(last_visitor, problem)
 
   claim @is_for(problem)
   claim never panics
 
   @count = 0
-  van = rng.below(tours.size)
   stops = tours[van].stops
   if problem.handling_seconds > 0 and not stops.is_empty() and rng.below(10) == 0 {
     @repeat(tours, van)

@@ -24,7 +24,7 @@ test "moves add, remove, reorder and trade stations, and never name a van twice"
   neighbors = neighbors_in(town)
   var move = Move(), rng = random.new(1), seen = Set<Text>()
   for _ in 0..2_000 {
-    move.choose(town, neighbors, tours, [0, 0, 1], edit rng)
+    move.choose(town, neighbors, tours, rng.below(2), [0, 0, 1], edit rng)
     expect move.changes().map(order => order.van) is [0] | [1] | [0, 1] | [1, 0]
     seen.add(move.changes().map(order => "{order.van}: {order.stations}").join(", "))
   }

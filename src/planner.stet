@@ -2,13 +2,14 @@
 import parallel
 import random
 import ./aims
-import ./annealing
+import ./annealing { Style }
 import ./first_draft
 import ./ledger { Ledger }
 import ./leeway
 import ./moves { Neighbors }
 import ./problem { Problem }
 import ./rules
+import ./scouting
 import ./tour { Tour }
 
 // There's one search for each of these. The calm ones do best in large towns, and the bold ones
@@ -19,6 +20,12 @@ const boldnesses: [F64; 4] = [0.8, 1.2, 3.0, 10.0]
 // Effort counts work and not seconds, for the same reason.
 pub const default_effort: u32 = 100
 const work_per_station = 5_000  // For each unit of effort.
+
+// The work goes to annealing the draft, to scouting for districts that it leaves unserved, and then
+// to fitting all the tours around what that finds.
+const annealing_percent = 85
+const scouting_percent = 10
+const settling_percent = 5
 
 pub fn plan(problem: Problem, effort: u32, seed: Int) -> Ledger {
   // There's always a plan.
@@ -68,23 +75,25 @@ fn find_tours(problem: Problem, effort: u32, seed: Int, head_start: [Tour]? = no
   neighbors = Neighbors.of(problem) else return draft
   var work = work_per_station * i128(effort) * problem.stations.size
   if leeway.is_lending(problem) { work /= 2 }  // Each stop then takes over twice as long to try.
-  results = parallel.filled_by(boldnesses.size, index => {
+  annealed = best_of_searches(problem, index => {
     var rng = random.stream(seed, index)
 
-    // Half go for the ranges alone, which is best where the shifts are barely long enough for
-    // those.
-    is_single_minded = index % 2 == 1
-    annealing.improve(
-      problem,
-      neighbors,
-      if not is_single_minded and head_start is some(tours) { tours } else { draft },
-      work,
-      boldnesses[index],
-      edit rng,
-      is_single_minded,
-    )
+    // Half go for the ranges alone, which is best where the shifts are barely long enough for them.
+    style = Style { boldness: boldnesses[index], is_single_minded: index % 2 == 1 }
+    start = if not style.is_single_minded and head_start is some(tours) { tours } else { draft }
+    annealing.improve(problem, neighbors, start, work * annealing_percent / 100, style, edit rng)
   })
 
-  results.min_by(tours => annealing.score(problem, tours))
+  best_of_searches(problem, index => {
+    var rng = random.stream(seed, boldnesses.size + index)
+    scouted =
+      scouting.improve(problem, neighbors, annealed, work * scouting_percent / 100, edit rng)
+    gentle = Style { first_stage: 60 }
+    annealing.improve(problem, neighbors, scouted, work * settling_percent / 100, gentle, edit rng)
+  })
+}
+
+inline fn best_of_searches(problem: Problem, search: pure fn(Int) -> List<Tour>) -> List<Tour> {
+  parallel.filled_by(boldnesses.size, search).min_by(tours => annealing.score(problem, tours))
     else panic("there's more than one search")
 }

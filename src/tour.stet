@@ -139,6 +139,37 @@ pub spec fn are_safe(tours: [Tour], problem: Problem) -> Bool {
   rules.are_safe(problem, tours.map(tour => tour.stops))
 }
 
+// What these tours leave for others to do.
+pub fn leeways_left(problem: Problem, tours: [Tour]) -> List<Leeway> {
+  proved require are_safe(tours, problem)
+
+  claim never panics
+  claim leave(tours, problem, result)
+
+  var leeways = leeway.at_start(problem)
+  for van, planned in tours {
+    invariant leeways.size == problem.stations.size
+    invariant every at, left in leeways {
+      left.bikes == rules.max_picked(problem, at) - picked_by(tours[..van], at)
+        and left.docks == rules.max_dropped(problem, at) - dropped_by(tours[..van], at)
+    }
+
+    proof first_tours_fit(problem, tours, van + 1)
+    planned.reserve(edit leeways)
+  }
+
+  leeways
+}
+
+proof fn first_tours_fit(problem: Problem, tours: [Tour], count: Int) {
+  require are_safe(tours, problem), 0 <= count <= tours.size
+
+  claim every at in 0..problem.stations.size {
+    picked_by(tours[..count], at) <= rules.max_picked(problem, at)
+      and dropped_by(tours[..count], at) <= rules.max_dropped(problem, at)
+  }
+}
+
 // Makes this the tour that visits `order`, leaving out the stations where the van could do nothing,
 // and takes its bikes off `leeways`. Returns whether it fits the shift. If it doesn't, the tour is
 // good only for saying what it took. At the station `sharing`, the van does only what its later

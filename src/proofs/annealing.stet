@@ -46,15 +46,6 @@ spec fn replaced(tours: [Tour], orders: [Order], trials: [Tour]) -> [Tour] {
   earlier.with_item_at(last.van, trials[orders.size - 1])
 }
 
-proof fn first_tours_fit(problem: Problem, tours: [Tour], count: Int) {
-  require tour.are_safe(tours, problem), 0 <= count <= tours.size
-
-  claim every at in 0..problem.stations.size {
-    picked_by(tours[..count], at) <= max_picked(problem, at)
-      and dropped_by(tours[..count], at) <= max_dropped(problem, at)
-  }
-}
-
 // Some of the tours do no more than all of them.
 proof fn can_release(problem: Problem, tours: [Tour], orders: [Order], leeways: [Leeway]) {
   require tour.leave(tours, problem, leeways), are_for_different_vans(orders, tours)

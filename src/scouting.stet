@@ -1,0 +1,94 @@
+// Sends vans to the parts of town that their tours leave unserved. A far district may repay the
+// drive only if a van makes many stops there, and the annealing, which adds a stop or two at a
+// time, never gets that far.
+import random { Rng }
+import ./annealing { Style }
+import ./first_draft { Detour }
+import ./leeway
+import ./moves { Neighbors }
+import ./problem { Problem, Stop, Van }
+import ./tour { Tour }
+
+// A redrafted tour gets this many moves for each of its stops, before it has to beat the old one.
+const moves_per_stop = 150
+
+// However long the tours are, there's work enough for this many of them.
+const fewest_tries = 8
+
+// Returns the best tours that it sees, which are never worse than `start`.
+pub fn improve(
+  problem: Problem,
+  neighbors: Neighbors,
+  start: [Tour],
+  work: i128,
+  edit rng: Rng,
+) -> List<Tour> {
+  proved require tour.are_safe(start, problem) and start.size > 0 and neighbors.is_for(problem)
+
+  claim never panics
+  claim terminates
+  claim tour.are_safe(result, problem)
+
+  var best = copy start, best_score = annealing.score(problem, start), work_left = work
+  while work_left > 0 and best_score.1 > 0 {
+    invariant tour.are_safe(best, problem)
+    decreases work_left
+
+    work_left -= work_to_set_up(problem, best)
+    van = rng.below(best.size)
+    detour = choose_detour(problem, best, van, edit rng) else continue
+    drafted = first_draft.with_detour(problem, copy best, van, detour)
+    stops = drafted[van].stops
+    work_left -= i128(stops.size) * problem.stations.size
+    if not stops.any(stop => stop.station == detour.station) { continue }
+
+    // Another van may have to take over some of what this one has given up.
+    helper = if rng.below(2) == 0 { van } else { rng.below(best.size) }
+    style = Style { first_stage: rng.between(20, 60), vans: [van, helper] }
+    move_count = i128(moves_per_stop) * stops.size
+    settling = min(move_count * (annealing.work_per_move + stops.size), work / fewest_tries)
+    settled = annealing.improve(problem, neighbors, drafted, settling, style, edit rng)
+    work_left -= settling
+    score = annealing.score(problem, settled)
+    if score < best_score { (best, best_score) = (settled, score) }
+  }
+
+  best
+}
+
+// Each try goes over all the stations and all the tours a few times.
+fn work_to_set_up(problem: Problem, tours: [Tour]) -> i128 {
+  20 * (problem.stations.size + tours.sum(t => i128(t.stops.size) + 5))
+}
+
+// Of a few stations that are left off target, it heads for the one that's furthest from the van's
+// present tour. Returns none if the van can't get to any.
+fn choose_detour(problem: Problem, tours: [Tour], van: Size, edit rng: Rng) -> Detour? {
+  proved require tour.are_safe(tours, problem) and van < tours.size
+
+  claim never panics
+
+  goals = leeway.goals(problem)
+  var unserved = List<Size>()
+  for at, left in tour.leeways_left(problem, tours) {
+    if goals[at].excess(left) != 0 and can_visit(problem, problem.vans[van], at) {
+      unserved.push(at)
+    }
+  }
+
+  stops = tours[van].stops
+  drawn = rng.sample(unserved, rng.between(1, 4))
+  station = try drawn.max_by(at => minutes_from(problem, stops, at) else 0)
+  Detour { kept_stops: if rng.below(2) == 0 { 0 } else { rng.below(stops.size + 1) }, station }
+}
+
+fn can_visit(problem: Problem, van: Van, station: Size) -> Bool {
+  problem.travel.between(van.base, station) is some(there)
+    and problem.travel.between(station, van.base) is some(back)
+    and there + problem.stop_minutes + back <= van.shift
+}
+
+// From the nearest of these stops.
+fn minutes_from(problem: Problem, stops: [Stop], station: Size) -> Size? {
+  stops.filter_map(stop => problem.travel.between(stop.station, station)).min()
+}
