@@ -133,8 +133,10 @@ pub fn improve(
       search.try_move(problem, move, climate, edit rng, edit meter)
       work_left -= work_per_move + move.station_count()
 
-      // Ranges mustn't add much to the time that planning takes without them.
-      if search.lending is not none { work_left -= meter.extra_work(move.station_count()) }
+      // Ranges mustn't add much to the time that planning takes without them. Handling makes even
+      // that slower, which leaves room for the few steps a stop that cutting back usually takes.
+      allowed = if problem.handling_seconds > 0 { 3 * i128(move.station_count()) } else { 0 }
+      if search.lending is not none { work_left -= meter.extra_work(allowed) }
     }
   }
 

@@ -3,6 +3,8 @@
 
 pub type Meter { steps: Size = 0 }
 
+const steps_per_stop = 3  // This many take about as long as following one stop.
+
 // No search has this much work to spend, so there's no need to count further.
 const full_scale = 1 << 56
 
@@ -10,6 +12,5 @@ pub fn Meter.new() -> Meter { Meter {} }
 
 pub fn Meter.add(edit self, steps: Size) { @steps = min(@steps + steps, full_scale) }
 
-// What the steps cost, measured in stops. An ordinary tour takes up to 3 for each of its `stops`,
-// which the planner has allowed for, and each 3 more take about as long as a stop.
-pub fn Meter.extra_work(self, stops: Int) -> Int { max(@steps / 3 - stops, 0) }
+// What the steps cost, measured in stops, if the first `allowed` of them are already paid for.
+pub fn Meter.extra_work(self, allowed: i128) -> i128 { max(@steps - allowed, 0) / steps_per_stop }
