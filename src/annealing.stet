@@ -2,7 +2,7 @@
 // don't, so as to get out of dead ends.
 import random { Rng }
 import ./leeway { Goal, Leeway }
-import ./meter { Meter }
+import ./meter { Meter, Work }
 import ./moves { Move, Neighbors, Order }
 import ./outlook { Outlook }
 import ./problem { Problem }
@@ -58,8 +58,7 @@ type Stage = Int where 0 <= it < stages
 const first_strict_stage = 85     // From here on, no bike is given up to save time.
 const first_polishing_stage = 97  // Here the search goes back to the best tours so far.
 
-// Work is counted in stops that are tried, so that long tours don't make the search slow.
-pub const work_per_move = 10
+pub const work_per_move = 10  // That's besides the stops that it tries.
 
 type Search {
   lending: Outlook?,  // It's none if no station lends.
@@ -101,7 +100,7 @@ pub fn improve(
   problem: Problem,
   neighbors: Neighbors,
   start: [Tour],
-  work: i128,
+  work: Work,
   style: Style,
   edit rng: Rng,
 ) -> List<Tour> {
@@ -116,7 +115,7 @@ pub fn improve(
   paced = if style.vans.first() is some(van) { start[van..van + 1] } else { start }
   pace = style.boldness * driving_per_stop(paced)
   for stage in style.first_stage..stages {
-    invariant search.is_safe(problem)
+    invariant search.is_safe(problem) and work_left <= 0
 
     if stage == first_polishing_stage { search = Search(problem, search.best) }
     var climate = climate_at(stage, pace)

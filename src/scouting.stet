@@ -5,6 +5,7 @@ import random { Rng }
 import ./annealing { Style }
 import ./first_draft { Detour }
 import ./leeway
+import ./meter { Work }
 import ./moves { Neighbors }
 import ./problem { Problem, Stop, Van }
 import ./tour { Tour }
@@ -20,7 +21,7 @@ pub fn improve(
   problem: Problem,
   neighbors: Neighbors,
   start: [Tour],
-  work: i128,
+  work: Work,
   edit rng: Rng,
 ) -> List<Tour> {
   proved require tour.are_safe(start, problem) and start.size > 0 and neighbors.is_for(problem)
@@ -58,6 +59,8 @@ pub fn improve(
 
 // Each try goes over all the stations and all the tours a few times.
 fn work_to_set_up(problem: Problem, tours: [Tour]) -> i128 {
+  claim tours.size <= result <= 1 << 120
+
   20 * (problem.stations.size + tours.sum(t => i128(t.stops.size) + 5))
 }
 
