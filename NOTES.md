@@ -1,7 +1,11 @@
 # Notes
 
 ## Open questions about the spec
-None.
+1. Is rule 16 meant for every effort and every size of plan? I took it to be about the search at
+   ordinary efforts. Where there's little to do without ranges, and lending makes tens of thousands
+   of stops or more, or the effort is near 0, drafting and printing the routes alone can take over
+   three times as long. Cutting those routes short would leave stations out of range, so they're
+   kept.
 
 ## Rules that must always hold
 1. After every stop, no van and no station holds fewer than zero bikes or more than its capacity,
@@ -26,8 +30,13 @@ None.
     range is only an aim: missing one neither stops the planner nor fails the check.
 13. Every minute in a ledger counts the handling at all of that van's earlier stops, whoever wrote
     the plan. So does the minute that it's back, which has to be within its shift.
-14. A problem with no `handling` line, or with `handling 0 seconds`, gets the answers that it got
-    before there was such a line, about as fast.
+14. `handling 0 seconds` gives the same plan as no `handling` line.
+15. Asking for ranges never gives a worse plan than leaving them out, with the same effort and seed.
+    Worse is by the five aims in their order, once the plan without them is replayed with them.
+16. However long the routes, planning with ranges takes at most about three times as long as
+    without.
+17. No fix for an unusual town makes ordinary cities' plans worse, or much slower where no station
+    starts outside its range.
 
 ## Other rules that a user would notice
 - Ranges come first and targets second, at any cost in driving that fits the shifts. One bike out

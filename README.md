@@ -162,16 +162,36 @@ The planner aims, in this order, for:
 4. the fewest stops;
 5. the fewest bikes picked and dropped.
 
-It builds greedy routes and improves them by simulated annealing, so a plan is good but not always
-the best. No pick counts on a drop having been made at that station, nor a drop on a pick, so the
-counts stay within capacity even if the vans run early or late.
+It builds greedy routes and improves them by simulated annealing. Then it tries sending vans to the
+places that are left unserved, in case a far district repays the drive. No pick counts on a drop
+having been made at that station, nor a drop on a pick, so the counts stay within capacity even if
+the vans run early or late.
+
+Asking for ranges never gives a worse plan than leaving them out, with the same effort and seed. The
+planner first plans the problem without its `keep` and `range` lines, and keeps that plan unless it
+finds a better one.
+
+A plan is good, but not always the best. Another seed or more effort may find what it can still miss:
+- A far district that's only a little better than the near work, or that pays only if the van begins
+  at one particular station, or if three or more vans change their routes at once.
+- A far district that deserves a small part of a route with hundreds of stops.
+- When handling fills a shift, a route that gains a bike or two only with both other stops and other
+  counts. That's rare in a town of a few stations.
+- In a large city, some of the driving that could be saved, and some bikes if the shifts are full.
+
+It never makes a `pick 0` stop to take a quicker way than a time that you gave.
 
 `--effort N` sets how long it searches: 100 is the default, and 0 gives the greedy routes. `--seed N`
 tries other random choices: 1 is the default, and the same seed gives the same plan. On four cores,
-the default effort takes about 1 s for 100 stations, 20 s for 2,000 and a minute for 5,000, and
-cities that large gain from more. It keeps a time for every pair of places, which is 200 MB for
-5,000. When stations lend, it takes up to about half as long again. When handling fills the shifts,
-it takes about twice as long, and longer still for a van with a thousand stops.
+the default effort takes about 1 s for 100 stations, 25 s for 2,000 and a little over a minute for
+5,000, and cities that large gain from more. It keeps a time for every pair of places, which is
+200 MB for 5,000. When handling fills the shifts, it takes about twice as long, and longer still for
+a van with a thousand stops.
+
+If a station starts outside its range, planning takes up to about three times as long as without
+ranges, however long the routes. The exception is where lending makes so much new work that just
+drafting the routes outlasts the search. That takes an effort near 0, or a plan with at least tens
+of thousands of stops.
 
 ## What's proved, and what's tested
 The proofs hold for any input, as long as memory lasts. They rule out a crash only where they say
@@ -198,9 +218,12 @@ unloading.
   station starts outside its range, that goes for every station.
 - Those two rules and the capacities still hold however early or late each van runs, provided that
   it makes its own stops in order. A late van may of course overrun its shift.
+- Take away a problem's ranges, plan it, and replay that plan with the ranges back. The plan for the
+  whole problem, with the same effort and seed, is never worse than that one by the five aims. That
+  deleting the `keep` and `range` lines changes nothing else in a problem is only tested.
 
 Routes with no stops would meet all of that. So how much a plan achieves, and that ranges come
-first, is only tested. [REVIEWS.md](REVIEWS.md) has cases where the planner falls short.
+first, is only tested.
 
 **Proved of reading a problem:**
 - If a file is accepted, the problem has just its stations, vans, roads, time for a stop and time
@@ -246,6 +269,10 @@ first, is only tested. [REVIEWS.md](REVIEWS.md) has cases where the planner fall
   every station in its range.
 - That the planner makes good use of a shift when bikes take time. Small problems are compared with
   the exhaustive search on all five aims, and a city of 400 stations with the greedy routes.
+- That far districts are served. In towns of several districts, the plan has to leave no more out of
+  range, and then off target, than a plan for any one district.
+- How long planning takes with ranges. It's timed with and without them, for vans from tiny to huge,
+  on long shifts and short.
 - That `handling 0 seconds` gives the same plan as no `handling` line.
 - That the claims mean what this page says. On small towns, the whole tool is compared with an
   auditor that shares no code with the program or its claims.

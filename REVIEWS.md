@@ -1,4 +1,6 @@
 # Reviews
+Bugs 1 to 3 are fixed. The owner settled questions 1 to 5 as the program stands, and question 6 by
+rule 15 in NOTES.md.
 
 ## 2027-01-07, at b45a6f0
 There are two bugs, both in how well the planner serves ranges. No ledger or verdict was wrong, and

@@ -19,7 +19,9 @@ town() {
       print "depot Yard\nstop", stop, "\nhandling", handling, "seconds"
       if (draw(3)) print "keep bikes 3 docks 3"
       shift = 2 * far + size * (stop + 1 + handling / 6) + draw(size)
-      for (v = draw(3) ? 0 : 1; v >= 0; v--) print "van V" v, "capacity 20 load 0 shift", shift, "base Yard"
+      for (v = draw(3) ? 0 : 1; v >= 0; v--) {
+        print "van V" v, "capacity 20 load 0 shift", shift, "base Yard"
+      }
       for (i = size + draw(4); i > 0; i--) {
         station(0, i, i % 2 ? 18 : 2)
         print "road Yard D0S" i, 1 + draw(2)

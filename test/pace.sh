@@ -7,7 +7,8 @@ set -e
 # Prints the milliseconds of processor time that planning takes. Unlike the time on the clock, that
 # hardly depends on what else the machine is doing.
 time_to_plan() {
-  ("$PROGRAM" plan "$@" > plan; times) | awk -F '[ms ]' 'NR == 2 { print int(60000 * $1 + 1000 * $2) }'
+  ("$PROGRAM" plan "$@" > plan; times) |
+    awk -F '[ms ]' 'NR == 2 { print int(60000 * $1 + 1000 * $2) }'
 }
 
 # Ranges may make it take about three times as long. A busy machine gets three tries.
