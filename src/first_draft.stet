@@ -51,6 +51,15 @@ pub fn with_detour(
 
 type Position { place: Size, load: Bikes, driving: Minutes, clock: Minutes }
 
+fn Position.at_start(van: Van) -> Position {
+  Position { place: van.base, load: van.load, driving: 0, clock: 0 }
+}
+
+// Whether the van's shift has time to drive straight there, stop, and drive back.
+pub fn can_visit(problem: Problem, van: Van, station: Size) -> Bool {
+  Position.at_start(van).can_visit(station, problem, van)
+}
+
 // Takes the tour's bikes off `leeways`. It begins with the `kept` stops, and then goes to
 // `heading`.
 fn greedy_tour(
@@ -68,7 +77,7 @@ fn greedy_tour(
   claim is_safe_route(problem, van_number, result.stops)
 
   van = problem.vans[van_number]
-  var stops = Route(), now = Position { place: van.base, load: van.load, driving: 0, clock: 0 }
+  var stops = Route(), now = Position.at_start(van)
   var is_serving_ranges = true
   while stops.size < max_stops_per_van {
     invariant is_taken_off(leeways, old leeways, stops)

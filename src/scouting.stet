@@ -7,7 +7,7 @@ import ./first_draft { Detour }
 import ./leeway
 import ./meter { Work }
 import ./moves { Neighbors }
-import ./problem { Problem, Stop, Van }
+import ./problem { Problem, Stop }
 import ./tour { Tour }
 
 // A redrafted tour gets this many moves for each of its stops, before it has to beat the old one.
@@ -74,7 +74,7 @@ fn choose_detour(problem: Problem, tours: [Tour], van: Size, edit rng: Rng) -> D
   goals = leeway.goals(problem)
   var unserved = List<Size>()
   for at, left in tour.leeways_left(problem, tours) {
-    if goals[at].excess(left) != 0 and can_visit(problem, problem.vans[van], at) {
+    if goals[at].excess(left) != 0 and first_draft.can_visit(problem, problem.vans[van], at) {
       unserved.push(at)
     }
   }
@@ -83,12 +83,6 @@ fn choose_detour(problem: Problem, tours: [Tour], van: Size, edit rng: Rng) -> D
   drawn = rng.sample(unserved, rng.between(1, 4))
   station = try drawn.max_by(at => minutes_from(problem, stops, at) else 0)
   Detour { kept_stops: if rng.below(2) == 0 { 0 } else { rng.below(stops.size + 1) }, station }
-}
-
-fn can_visit(problem: Problem, van: Van, station: Size) -> Bool {
-  problem.travel.between(van.base, station) is some(there)
-    and problem.travel.between(station, van.base) is some(back)
-    and there + problem.stop_minutes + back <= van.shift
 }
 
 // From the nearest of these stops.
