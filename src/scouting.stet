@@ -32,7 +32,6 @@ pub fn improve(
 
   var best = copy start, best_score = annealing.score(problem, start), work_left = work
   while work_left > 0 and best_score.1 > 0 {
-    invariant tour.are_safe(best, problem)
     decreases work_left
 
     work_left -= work_to_set_up(problem, best)

@@ -206,6 +206,7 @@ pub inline fn Tour.follow(
   Van { capacity, shift, .. } = van
   var load = van.load, place = van.base, moved: Size = 0, driving = 0
   for done, station in order {
+    // The leeways have lost just what the stops so far have moved.
     invariant is_taken_off(leeways, old leeways, @stops)
     invariant moves_bikes(problem.stations, @stops) and fits_van(van, @stops)
     invariant @stops.size <= done and moved <= done * (1 << 32) and 0 <= driving <= van.shift
