@@ -162,6 +162,11 @@ The planner aims, in this order, for:
 4. the fewest stops;
 5. the fewest bikes picked and dropped.
 
+Each aim outweighs all those after it, so one bike out of range counts for more than any number off
+target, and one off target for more than any driving that fits the shifts. Bikes are summed over
+the stations, so one station that's 6 short counts the same as three that are 2 short, even if it's
+empty.
+
 It builds greedy routes and improves them by simulated annealing. Then it tries sending vans to the
 places that are left unserved, in case a far district repays the drive. No pick counts on a drop
 having been made at that station, nor a drop on a pick, so the counts stay within capacity even if
