@@ -755,3 +755,219 @@ test "every command refuses a second handling line, or one in minutes" with scen
     expect run_command(command) == refusal(2, "bad:3: expected `handling N seconds`")
   })
 }
+
+// Red and Tan reach Quay in the same minute, and Tan needs the bikes that Red brings.
+const tied_town: Str = """
+  depot Yard
+  stop 1
+  station Quay capacity 6 stock 1 target 4
+  station Hill capacity 9 stock 2 target 4
+  van Red capacity 5 load 5 shift 20 base Yard
+  van Tan capacity 5 load 0 shift 20 base Yard
+  van Sky capacity 5 load 1 shift 20 base Hill
+  road Yard Quay 4
+  road Quay Hill 3
+
+  """
+
+const tied_routes: Str = """
+  route Tan
+    pick 2 Quay
+    drop 2 Hill
+  route Red
+    drop 5 Quay
+    drop 0 Quay
+
+  """
+
+test "vans that arrive together take turns in the problem's order, and not the plan's"
+    with scenarios {
+  stdout = """
+    route Red
+      drop 5 Quay
+      pick 0 Quay
+
+    route Tan
+      pick 2 Quay
+      drop 2 Hill
+
+    route Sky
+
+    ledger
+    minute  van  move    station  van load       station stock
+         4  Red  drop 5  Quay      5 ->  0 of 5   1 ->  6 of 6
+         4  Tan  pick 2  Quay      0 ->  2 of 5   6 ->  4 of 6
+         5  Red  pick 0  Quay      0 ->  0 of 5   4 ->  4 of 6
+         8  Tan  drop 2  Hill      2 ->  0 of 5   2 ->  4 of 9
+
+    van Red  2 stops  drives 8 min   back at minute 10 of 20  with 0 bikes
+    van Tan  2 stops  drives 14 min  back at minute 16 of 20  with 0 bikes
+    van Sky  0 stops  drives 0 min   back at minute 0 of 20   with 1 bike
+
+    bikes before: 3 docked + 6 in vans = 9
+    bikes after:  8 docked + 1 in vans = 9
+    off target:   5 bikes before, 0 after
+    driving:      22 min
+
+    """
+  red = "van Red capacity 5 load 5 shift 20 base Yard\n"
+  with_tool(() => {
+    write_file("tied", tied_town)
+    expect run_command("replay tied -", input: tied_routes) == CommandResult { stdout }
+
+    write_file("tied", tied_town.replace(red, "").replace("van Sky", red + "van Sky"))
+    expect run_command("check tied -", input: tied_routes)
+      == refusal(1, "-:2: at minute 4, Tan can't pick 2 at Quay: the station has 1 bike")
+  })
+}
+
+test "check reads a problem and a plan whose lines end in different ways" with scenarios {
+  stdout = """
+    The plan keeps every rule. It has no ledger.
+
+    bikes before: 3 docked + 6 in vans = 9
+    bikes after:  8 docked + 1 in vans = 9
+    off target:   5 bikes before, 0 after
+    driving:      22 min
+
+    """
+  routes = tied_routes.replace("Tan", "Tan # by hand").replace("\n", "\r\n")
+  with_tool(() => {
+    write_file("mac", "# Monday\r" + tied_town.replace("\n", "\r"))
+    expect run_command("check mac -", input: routes) == CommandResult { stdout }
+  })
+}
+
+test "replay refuses a route that its handling takes past the shift" with scenarios {
+  with_tool(() => {
+    write_file("timed", tied_town + "handling 61 seconds\n")
+    expect run_command("replay timed -", input: tied_routes)
+      == refusal(1, "-:3: Tan is back at minute 22, but its shift ends at minute 20")
+  })
+}
+
+test "replay refuses a stop that comes after the word ledger" with scenarios {
+  with_tool(() => {
+    write_file("tied", tied_town)
+    expect run_command("replay tied -", input: "route Red\n  drop 3 Quay\nledger\n  drop 2 Hill\n")
+      == refusal(2, "-:4: routes have to come before the ledger")
+  })
+}
+
+test "a van with no time to drive refills its base, so that another can borrow more"
+    with scenarios {
+  text = """
+    keep bikes 2 docks 0
+    station Hub capacity 20 stock 10 target 10
+    station Hill capacity 9 stock 0 target 8
+    van Red capacity 9 load 0 shift 20 base Hub
+    van Tan capacity 9 load 5 shift 0 base Hub
+    road Hub Hill 10
+    """
+  stdout = """
+    route Red
+      pick 5 Hub
+      drop 5 Hill
+
+    route Tan
+      drop 5 Hub
+
+    ledger
+    minute  van  move    station  van load       station stock
+         0  Red  pick 5  Hub       0 ->  5 of 9  10 ->  5 of 20
+         0  Tan  drop 5  Hub       5 ->  0 of 9   5 -> 10 of 20
+        10  Red  drop 5  Hill      5 ->  0 of 9   0 ->  5 of 9
+
+    van Red  2 stops  drives 20 min  back at minute 20 of 20  with 0 bikes
+    van Tan  1 stop   drives 0 min   back at minute 0 of 0    with 0 bikes
+
+    unbalanced Hill  has 5  wants 8  3 short
+
+    bikes before: 10 docked + 5 in vans = 15
+    bikes after:  15 docked + 0 in vans = 15
+    out of range: 2 bikes before, 0 after
+    off target:   8 bikes before, 3 after
+    driving:      20 min
+
+    """
+  with_tool(() => {
+    write_file("ranged", text)
+    expect run_command("plan ranged") == CommandResult { stdout }
+  })
+}
+
+test "the first draft borrows only the bikes that it has time to deliver" with scenarios {
+  text = """
+    handling 60 seconds
+    keep bikes 7 docks 0
+    station Park capacity 40 stock 30 target 30
+    station Hill capacity 20 stock 0 target 15
+    van Red capacity 20 load 0 shift 18 base Park
+    road Park Hill 5
+    """
+  stdout = """
+    route Red
+      pick 4 Park
+      drop 4 Hill
+
+    ledger
+    minute  van  move    station  van load        station stock
+         0  Red  pick 4  Park      0 ->  4 of 20  30 -> 26 of 40
+         9  Red  drop 4  Hill      4 ->  0 of 20   0 ->  4 of 20
+
+    van Red  2 stops  drives 10 min  back at minute 18 of 18  with 0 bikes
+
+    unbalanced Park  has 26  wants 30  4 short
+    unbalanced Hill  has 4   wants 15  11 short
+
+    outside Hill  has 4  range 7 to 20  3 short
+
+    bikes before: 30 docked + 0 in vans = 30
+    bikes after:  30 docked + 0 in vans = 30
+    out of range: 7 bikes before, 3 after
+    off target:   15 bikes before, 15 after
+    driving:      10 min
+
+    """
+  with_tool(() => {
+    write_file("ranged", text)
+    expect run_command("plan ranged --effort 0") == CommandResult { stdout }
+  })
+}
+
+test "a station with no way back is left outside its range" with scenarios {
+  text = """
+    depot Yard
+    keep bikes 2 docks 0
+    station Near capacity 9 stock 2 target 5
+    station Pit capacity 9 stock 0 target 6
+    van Red capacity 9 load 9 shift 60 base Yard
+    road Yard Near 5
+    oneway Yard Pit 1
+    """
+  stdout = """
+    route Red
+      drop 3 Near
+
+    ledger
+    minute  van  move    station  van load       station stock
+         5  Red  drop 3  Near      9 ->  6 of 9   2 ->  5 of 9
+
+    van Red  1 stop  drives 10 min  back at minute 10 of 60  with 6 bikes
+
+    unbalanced Pit  has 0  wants 6  6 short
+
+    outside Pit  has 0  range 2 to 9  2 short
+
+    bikes before: 2 docked + 9 in vans = 11
+    bikes after:  5 docked + 6 in vans = 11
+    out of range: 2 bikes before, 2 after
+    off target:   9 bikes before, 6 after
+    driving:      10 min
+
+    """
+  with_tool(() => {
+    write_file("ranged", text)
+    expect run_command("plan ranged") == CommandResult { stdout }
+  })
+}
