@@ -3,12 +3,13 @@
 import random { Rng }
 import ./leeway { Goal, Leeway }
 import ./meter { Meter, Work }
-import ./moves { Move, Neighbors, Order }
+import ./moves { Move, Neighbors }
 import ./outlook { Outlook }
 import ./problem { Problem }
 import ./rules { dropped_at, is_safe_route, max_dropped, max_picked, picked_at }
 import ./tally { Tally }
 import ./tour { Tour, dropped_by, picked_by }
+import ./work_order { Order }
 
 part proofs/annealing
 
@@ -314,31 +315,9 @@ inline fn try_order(
   claim if lending is some(view) { view.station_count() == goals.size }
   claim if result { is_safe_route(problem, order.van, trial.stops) }
 
-  Order { van, stations, sharing, haste, wishes } = order
-
-  // The commonest cases get their own copies of the loop, with no tests for the others.
-  fits = if haste.stops != 0 or not wishes.is_empty() {
-    trial.follow(
-      problem,
-      van,
-      stations,
-      goals,
-      edit leeways,
-      edit lending,
-      edit meter,
-      sharing,
-      haste,
-      wishes,
-    )
-  } else if lending is none and sharing is none {
-    var no_lending: Outlook? = none
-    trial.follow(problem, van, stations, goals, edit leeways, edit no_lending, edit meter)
-  } else {
-    trial.follow(problem, van, stations, goals, edit leeways, edit lending, edit meter, sharing)
-  }
-
+  fits = trial.follow(problem, order, goals, edit leeways, edit lending, edit meter)
   if fits or problem.handling_seconds == 0 { return fits }
-  trial.cut_back(problem, van, goals, edit leeways, edit rng, edit meter)
+  trial.cut_back(problem, order.van, goals, edit leeways, edit rng, edit meter)
 }
 
 fn Climate.accepts(

@@ -6,6 +6,7 @@ import ./problem { Bikes, Change, Problem, Route, Stop, Van }
 import ./rules { fits_van, is_safe_route, moves_bikes }
 import ./tour { Tour }
 import ./travel { Minutes }
+import ./work_order { best_change }
 
 // No real shift has room for this many. It keeps a problem with billions of bikes and roads that
 // take no time from filling the memory.
@@ -298,7 +299,7 @@ inline fn best_next_stop(
   for station, left in leeways {
     invariant if best is some(found) { is_next(found, now, problem, van, leeways) }
 
-    change = tour.best_change(left.limit(wish(station)), now.load, van.capacity)
+    change = best_change(left.limit(wish(station)), now.load, van.capacity)
     if change == 0 { continue }
     driving = problem.travel.between(now.place, station) else continue
     minutes = driving + problem.stop_minutes + handling.minutes(change, problem.handling_seconds)
@@ -324,7 +325,7 @@ fn Position.can_visit(self, station: Size, problem: Problem, van: Van) -> Bool {
 // Makes as much of the stop as the van can, and still get back in time. Returns none if that's
 // nothing.
 fn Position.after(self, stop: Stop, problem: Problem, van: Van) -> Position? {
-  wish = tour.best_change(stop.change, @load, van.capacity)
+  wish = best_change(stop.change, @load, van.capacity)
   if wish == 0 { return none }
   driving = try problem.travel.between(@place, stop.station)
   clock = @clock + driving + problem.stop_minutes

@@ -6,7 +6,8 @@ import random { Rng }
 import ./handling
 import ./leeway
 import ./problem { Change, Problem, Seconds, Stop }
-import ./tour { Haste, Sharing, Tour }
+import ./tour { Tour }
+import ./work_order { Haste, Order, Sharing }
 
 const neighbors_per_place = 40
 
@@ -61,14 +62,6 @@ fn Neighbors.pick(self, place: Size, edit rng: Rng) -> Size {
   close = @nearest[place]
   if close.is_empty() or rng.below(10) == 0 { return @with_leeway[rng.below(@with_leeway.size)] }
   close[rng.below(1 + rng.below(close.size))]
-}
-
-pub data Order {
-  van: Size = 0,
-  stations: List<Size> = [],
-  sharing: Sharing? = none,
-  haste: Haste = Haste {},
-  wishes: List<Change> = [],  // One for each station, if the move chooses the counts too.
 }
 
 // New orders for one van, or for two different ones. The first gets first pick of the bikes.
@@ -133,7 +126,8 @@ pub fn Move.choose(
   stops = tours[van].stops
   if problem.handling_seconds > 0 and not stops.is_empty() and rng.below(10) == 0 {
     @repeat(tours, van)
-    return @orders[0].shift_minutes(stops, problem.handling_seconds, edit rng)
+    @orders[0].counts = :given(shifted_counts(stops, problem.handling_seconds, edit rng))
+    return
   }
 
   gap = Gap { van, index: rng.below(stops.size + 1) }
@@ -163,26 +157,30 @@ pub fn Move.choose(
     }
   }
 
-  if neighbors.is_lending {
-    @share_a_lender(station, edit rng)
-  } else if @count == 2 and rng.below(2) == 0 {
-    @share_a_station(edit rng)
-  }
-
-  if problem.handling_seconds > 0 { @hurry_some_stops(edit rng) }
+  @adjust_counts(problem, neighbors.is_lending, station, edit rng)
 }
 
-// Keeps the counts of the van's present `stops`, apart from a few that get more time or less. Those
+// May have the first van share a station, and either van hurry some of its stops.
+fn Move.adjust_counts(edit self, problem: Problem, is_lending: Bool, station: Size, edit rng: Rng) {
+  var sharing = @choose_sharing(is_lending, station, edit rng)
+  for edit order in @orders[..@count] {
+    haste = if problem.handling_seconds > 0 { choose_haste(order, edit rng) } else { none }
+    if sharing is none and haste is none { continue }
+    order.counts = :adjusted(sharing.take(), haste)
+  }
+}
+
+// Keeps the counts of a van's present `stops`, apart from a few that get more time or less. Those
 // then move all the bikes that their minutes have room for.
-fn Order.shift_minutes(edit self, stops: [Stop], seconds: Seconds, edit rng: Rng) {
+fn shifted_counts(stops: [Stop], seconds: Seconds, edit rng: Rng) -> List<Change> {
   proved require stops.size > 0
 
-  for stop in stops { @wishes.push(stop.change) }
+  var counts = stops.map(stop => stop.change)
   minutes = if rng.below(2) == 0 { 1 } else { rng.between(1, 6) }
   var at = rng.below(stops.size)
   for _ in 0..rng.between(1, 4) {
     change = stops[at].change
-    @wishes[at] = if rng.below(4) == 0 {
+    counts[at] = if rng.below(4) == 0 {
       Change.of(change + 2 * rng.below(2) - 1) else change
     } else {
       handling.refitted(change, i8(minutes * rng.between(-1, 1)), seconds)
@@ -190,18 +188,18 @@ fn Order.shift_minutes(edit self, stops: [Stop], seconds: Seconds, edit rng: Rng
 
     at = (at + 1 + rng.below(1 + rng.below(stops.size))) % stops.size  // Usually one soon after.
   }
+
+  counts
 }
 
 // On a short tour, a new order may be better only once its minutes are shared out another way. Done
 // often on a long one, this lengthens the driving in towns that have time to spare.
-fn Move.hurry_some_stops(edit self, edit rng: Rng) {
-  for edit order in @orders[..@count] {
-    if order.stations.is_empty() or rng.below(min(order.stations.size, 10)) > 0 { continue }
-    order.haste = Haste {
-      from: rng.below(order.stations.size),
-      stops: u8.wrap(rng.next()) | 1,  // The first, and half of the rest.
-      share: if rng.below(3) == 0 { 0 } else { u8.wrap(rng.next()) },
-    }
+fn choose_haste(order: Order, edit rng: Rng) -> Haste? {
+  if order.stations.is_empty() or rng.below(min(order.stations.size, 10)) > 0 { return none }
+  Haste {
+    from: rng.below(order.stations.size),
+    stops: u8.wrap(rng.next()) | 1,  // The first, and half of the rest.
+    share: if rng.below(3) == 0 { 0 } else { u8.wrap(rng.next()) },
   }
 }
 
@@ -227,30 +225,33 @@ pub fn Move.repeat(edit self, tours: [Tour], van: Size) {
   @replace_run(tours[van].stops, Gap { van, index: 0 }, 0, [])
 }
 
-// Without this, the first van could take all of a station's bikes and leave the second with none
-// to deliver.
-fn Move.share_a_station(edit self, edit rng: Rng) {
-  station = rng.choice(@orders[0].stations) else return
-  if @orders[1].stations.has(station) { @orders[0].sharing = Sharing { station } }
-}
-
-// If two vans compete for a lender, it's most likely the `station` that the move is about.
-fn Move.share_a_lender(edit self, station: Size, edit rng: Rng) {
+// May choose a station for the first van to share. If two vans compete for a lender, it's most
+// likely the `station` that the move is about.
+fn Move.choose_sharing(self, is_lending: Bool, station: Size, edit rng: Rng) -> Sharing? {
   if @count == 1 {
-    if rng.below(4) == 0 { @share_a_visit(edit rng) }
-  } else if @orders[1].stations.has(station) and rng.below(3) > 0 {
-    @orders[0].sharing = Sharing { station, is_relay: rng.below(3) == 0 }
+    if is_lending and rng.below(4) == 0 { @share_a_visit(edit rng) } else { none }
+  } else if is_lending and @orders[1].stations.has(station) and rng.below(3) > 0 {
+    Sharing { station, is_relay: rng.below(3) == 0 }
   } else if rng.below(2) == 0 {
     @share_a_station(edit rng)
+  } else {
+    none
   }
 }
 
+// Without this, the first van could take all of a station's bikes and leave the second with none
+// to deliver.
+fn Move.share_a_station(self, edit rng: Rng) -> Sharing? {
+  station = try rng.choice(@orders[0].stations)
+  if @orders[1].stations.has(station) { Sharing { station } } else { none }
+}
+
 // Without this, a van would always borrow all that it needs from the first lender on its way.
-fn Move.share_a_visit(edit self, edit rng: Rng) {
-  edit order = @orders[0]
-  if order.stations.is_empty() { return }
-  at = rng.below(order.stations.size)
-  order.sharing = Sharing { station: order.stations[at], only_at: at }
+fn Move.share_a_visit(self, edit rng: Rng) -> Sharing? {
+  stations = @orders[0].stations
+  if stations.is_empty() { return none }
+  at = rng.below(stations.size)
+  Sharing { station: stations[at], only_at: at }
 }
 
 // Finds one of the van's stops at this station, if it has any.
@@ -305,9 +306,9 @@ fn Move.bring_together(edit self, tours: [Tour], gap: Gap, other: Gap, edit rng:
     if gap.index == low { low_size = 0 } else { high_size = 0 }
   }
 
-  order.add_either_way(stops[high..high + high_size], edit rng)
+  add_either_way(edit order, stops[high..high + high_size], edit rng)
   order.add(stops[low + low_size..high])
-  order.add_either_way(stops[low..low + low_size], edit rng)
+  add_either_way(edit order, stops[low..low + low_size], edit rng)
   order.add(stops[high + high_size..])
 }
 
@@ -335,12 +336,12 @@ fn Move.trade_runs(edit self, tours: [Tour], gap: Gap, other: Gap, edit rng: Rng
 
   edit first = @start(gap.van)
   first.add(ours[..gap.index])
-  first.add_either_way(theirs[other.index..their_end], edit rng)
+  add_either_way(edit first, theirs[other.index..their_end], edit rng)
   first.add(ours[our_end..])
 
   edit second = @start(other.van)
   second.add(theirs[..other.index])
-  second.add_either_way(ours[gap.index..our_end], edit rng)
+  add_either_way(edit second, ours[gap.index..our_end], edit rng)
   second.add(theirs[their_end..])
 }
 
@@ -355,24 +356,10 @@ fn Move.start(edit self, van: Size) -> edit Order {
   @count += 1
   @orders[@count - 1].van = van
   @orders[@count - 1].stations.clear()
-  @orders[@count - 1].sharing = none
-  @orders[@count - 1].haste = Haste {}
-  @orders[@count - 1].wishes.clear()
+  @orders[@count - 1].counts = :usual
   @orders[@count - 1]
 }
 
-fn Order.add(edit self, stops: [Stop]) {
-  claim @stations == old @stations + stops.map(stop => stop.station)
-
-  for stop in stops { @stations.push(stop.station) }
-}
-
-fn Order.add_reversed(edit self, stops: [Stop]) {
-  claim @stations == old @stations + stops.reversed().map(stop => stop.station)
-
-  for stop in reverse stops { @stations.push(stop.station) }
-}
-
-fn Order.add_either_way(edit self, stops: [Stop], edit rng: Rng) {
-  if rng.below(4) == 0 { @add_reversed(stops) } else { @add(stops) }
+fn add_either_way(edit order: Order, stops: [Stop], edit rng: Rng) {
+  if rng.below(4) == 0 { order.add_reversed(stops) } else { order.add(stops) }
 }

@@ -1,6 +1,5 @@
-// The planner's own view of a route. It chooses only the order of the stations, and the loads
-// follow from that order: at each one, the van moves as many bikes as help, unless it's sharing
-// that station with another van, or a station further on is outside its range, or there isn't time.
+// The search's own view of a route, and how a van makes one by following an order. The count at
+// each stop depends on the order, on what the other tours leave, and on the time in the shift.
 import random { Rng }
 import ./cutback { Job }
 import ./handling
@@ -8,96 +7,9 @@ import ./leeway { Goal, Leeway, is_taken_off }
 import ./meter { Meter }
 import ./outlook { Outlook }
 import ./problem { Bikes, Change, Problem, Route, Stop, Van }
-import ./rules { dropped_at, fits_van, is_between, is_safe_route, moves_bikes, picked_at }
+import ./rules { dropped_at, fits_van, is_safe_route, moves_bikes, picked_at }
 import ./travel { Minutes }
-
-// Returns as much of a pick or a drop as the van can make.
-pub fn best_change(wish: Change, load: Bikes, capacity: Bikes) -> Change {
-  require load <= capacity
-
-  // The van can take it, and it's no more than was wished for.
-  claim 0 <= load + result <= capacity
-  claim min(wish, 0) <= result <= max(wish, 0)
-
-  // It stops short only because the van is full or empty.
-  claim result == wish or load + result == if wish > 0 { capacity } else { 0 }
-
-  wish.clamp(-load, capacity - load)
-}
-
-// Cuts a pick down to the bikes that the van can drop at the stations `ahead`, or a drop down to
-// the room that it can fill there.
-fn needed_part(
-  change: Change,
-  load: Bikes,
-  capacity: Bikes,
-  ahead: [Size],
-  goals: [Goal],
-  leeways: [Leeway],
-) -> Change {
-  proved require goals.size == leeways.size and every station in ahead { station < leeways.size }
-
-  claim is_between(result, 0, change)
-
-  if change == 0 { return 0 }
-  var needed: Bikes = 0
-  for station in reverse ahead {
-    excess = goals[station].toward_target(leeways[station]).net()
-    wanted = if change > 0 { -excess } else { excess }
-    needed = (needed + wanted).clamp(0, capacity)
-  }
-
-  if change > 0 {
-    (needed - load).clamp(0, change)
-  } else {
-    (capacity - load - needed).clamp(change, 0)
-  }
-}
-
-// A station where a van leaves what it doesn't need, for another van or for its own next visit.
-pub data Sharing {
-  station: Size,
-  only_at: Size? = none,  // A position in the order, if it's for just one of the van's visits.
-
-  // Whether it borrows even for the targets ahead, in the hope that the next van will make that
-  // good.
-  is_relay: Bool = false,
-}
-
-// What the van has to do there for the sake of the stations `ahead`, and no more.
-fn Sharing.change(
-  self,
-  load: Bikes,
-  capacity: Bikes,
-  ahead: [Size],
-  goals: [Goal],
-  leeways: [Leeway],
-) -> Change {
-  proved require goals.size == leeways.size and @station < goals.size
-  proved require every later in ahead { later < goals.size }
-
-  claim never panics
-  claim leeways[@station].allows(result)
-
-  left = leeways[@station]
-  offer = if @is_relay { left } else { goals[@station].toward_target(left) }
-  for_targets = needed_part(offer.bikes, load, capacity, ahead, goals, leeways)
-    + needed_part(-offer.docks, load, capacity, ahead, goals, leeways)
-  needs = outlook.bare_needs(ahead, goals, leeways, capacity)
-  left.limit(needs.bend(for_targets, outside: 0, load, capacity))
-}
-
-// Stops that a van leaves early. Handling is rounded up, so a few odd bikes can cost a
-// whole minute at one stop, and nothing at another.
-pub data Haste {
-  from: Size = 0,  // A position in the order.
-  stops: u8 = 0,   // It has a bit for each position from there on.
-  share: u8 = 0,   // How much more than a minute each of them gives up, in 256ths of its time.
-}
-
-fn Haste.is_at(self, at: Size) -> Bool {
-  @stops != 0 and 0 <= at - @from < 8 and ((@stops >> (at - @from)) & 1) == 1
-}
+import ./work_order { Order, best_change }
 
 // `moved` counts each bike that's picked up and each that's dropped.
 pub type Tour { pub readonly stops: Route, pub readonly moved: Size, pub readonly driving: Minutes }
@@ -170,71 +82,94 @@ proof fn first_tours_fit(problem: Problem, tours: [Tour], count: Int) {
   }
 }
 
-// Makes this the tour that visits `order`, leaving out the stations where the van could do nothing,
-// and takes its bikes off `leeways`. Returns whether it fits the shift. If it doesn't, the tour is
-// good only for saying what it took. At the station `sharing`, the van does only what its later
-// stops need.
+// Makes this the tour that carries out `order`, and takes its bikes off `leeways`. Returns whether
+// it fits the shift. If it doesn't, the tour is good only for saying what it took.
+//
+// The usual count at a stop is all that brings the station nearer its target. When stations lend,
+// that's bent to serve the station's own range first, and then the ranges further on.
 pub inline fn Tour.follow(
   edit self,
   problem: Problem,
-  van_number: Size,
-  order: [Size],
+  order: Order,
   goals: [Goal],
   edit leeways: [Leeway],
   edit lending: Outlook?,  // It's none if no station lends.
   edit meter: Meter,
-  sharing: Sharing? = none,
-  haste: Haste = Haste {},
-  wishes: [Change] = [],  // What to pick up or drop at each station, if that's already chosen.
 ) -> Bool {
   proved require goals.size == leeways.size
   proved require if lending is some(view) { view.station_count() == goals.size }
-  proved require van_number < problem.vans.size and leeways.size == problem.stations.size
-  proved require every station in order { station < problem.stations.size }
+  proved require order.van < problem.vans.size and leeways.size == problem.stations.size
+  proved require every station in order.stations { station < problem.stations.size }
 
   claim never panics
   claim is_taken_off(leeways, old leeways, @stops)
   claim moves_bikes(problem.stations, @stops) and @stops.size <= max_stops
   claim if lending is some(view) { view.station_count() == goals.size }
-  claim if result { is_safe_route(problem, van_number, @stops) }
+  claim if result { is_safe_route(problem, order.van, @stops) }
 
+  Order { van, stations, counts } = order
+  if edit lending is some(view) {
+    // Given counts have no use for the outlook, but they pay for it like any others. Sparing them
+    // that would change the plan that a seed gives.
+    capacity = problem.vans[van].capacity
+    view.survey(stations, goals, leeways, capacity)
+    @drive(problem, van, stations, edit leeways, (here, left) => {
+      if here.is_after_stop {
+        view.revise(here.at - 1, stations, goals, left, capacity, edit meter)
+      }
+
+      goal = goals[here.station]
+      own = left[here.station]
+      usual =
+        view.needs_after(here.at).bend(goal.excess(own), goal.outside(own), here.load, capacity)
+      order.wish_at(here.at, usual, here.load, problem, goals, left)
+    })
+  } else if counts is :usual {
+    // This is the commonest case, so it gets a copy of the loop with no tests for the others.
+    @drive(problem, van, stations, edit leeways, (here, left) => left[here.station].net())
+  } else {
+    @drive(problem, van, stations, edit leeways, (here, left) => {
+      order.wish_at(here.at, left[here.station].net(), here.load, problem, goals, left)
+    })
+  }
+}
+
+// A van comes to the station at position `at` in its order.
+data Arrival {
+  at: Size,
+  station: Size,
+  load: Bikes,
+  is_after_stop: Bool,  // Whether it moved any bikes at the position before.
+}
+
+// Visits the stations in turn, and at each does as much of `wish` as the van can. A station where
+// that's nothing is left out. Returns whether the tour fits the shift. A wish has to be within the
+// station's leeway.
+inline fn Tour.drive(
+  edit self,
+  problem: Problem,
+  van_number: Size,
+  stations: [Size],
+  edit leeways: [Leeway],
+  wish: fn(Arrival, [Leeway]) -> Change,
+) -> Bool {
   van = problem.vans[van_number]
   @stops.clear()
-  if order.size > max_stops { return false }
-  if edit lending is some(view) { view.survey(order, goals, leeways, van.capacity) }
+  if stations.size > max_stops { return false }
 
   Van { capacity, shift, .. } = van
-  var load = van.load, place = van.base, moved: Size = 0, driving = 0
-  for done, station in order {
+  var load = van.load, place = van.base, moved: Size = 0, driving = 0, is_after_stop = false
+  for at, station in stations {
     // The leeways have lost just what the stops so far have moved.
     invariant is_taken_off(leeways, old leeways, @stops)
     invariant moves_bikes(problem.stations, @stops) and fits_van(van, @stops)
-    invariant @stops.size <= done and moved <= done * (1 << 32) and 0 <= driving <= van.shift
+    invariant @stops.size <= at and moved <= at * (1 << 32) and 0 <= driving <= van.shift
     invariant load == van.load + @stops.sum(stop => stop.change)
     invariant rules.has_reached(problem, van.base, @stops, place, driving)
 
-    left = leeways[station]
-    wish = if wishes.get(done) is some(chosen) {
-      left.limit(chosen)
-    } else if sharing is some(share)
-        and share.station == station
-        and (share.only_at else done) == done {
-      ahead = order[done + 1..]
-      until_back = ahead[..ahead.find(station) else ahead.size]
-      share.change(load, van.capacity, until_back, goals, leeways)
-    } else if lending is some(view) {
-      goal = goals[station]
-      needs = view.needs_after(done)
-      left.limit(needs.bend(goal.excess(left), goal.outside(left), load, van.capacity))
-    } else {
-      left.net()
-    }
-
-    var change = best_change(wish, load, capacity)
-    if haste.is_at(done) {
-      change = handling.shortened(change, haste.share, problem.handling_seconds)
-    }
-
+    wished = wish(Arrival { at, station, load, is_after_stop }, leeways)
+    change = best_change(wished, load, capacity)
+    is_after_stop = change != 0
     if change == 0 { continue }
     driving += problem.travel.between(place, station) else return false
     if driving > shift { return false }
@@ -242,10 +177,6 @@ pub inline fn Tour.follow(
     load += change
     moved += change.abs()
     leeways[station].use_up(change)
-    if edit lending is some(view) {
-      view.revise(done, order, goals, leeways, van.capacity, edit meter)
-    }
-
     proof rules.one_more_stop(problem, van.base, @stops, Stop { station, change })
     @stops.push(Stop { station, change })
   }
@@ -300,19 +231,10 @@ pub fn Tour.cut_back(
   jobs.reverse()
   meter.add(2 * jobs.size)  // For listing the jobs, and for following them afterward.
   cutback.save(edit jobs, overtime, van, seconds, edit rng, edit meter)
-  order = @stops.map(stop => stop.station)
-  wishes = jobs.map(job => job.change)
-  var no_lending: Outlook? = none
-  @follow(
-    problem,
-    van_number,
-    order,
-    goals,
-    edit leeways,
-    edit no_lending,
-    edit meter,
-    wishes: wishes,
-  )
+  stations = @stops.map(stop => stop.station)
+  @drive(problem, van_number, stations, edit leeways, (here, left) => {
+    left[here.station].limit(jobs[here.at].change)
+  })
 }
 
 // What the driving and the stops themselves leave of the shift.

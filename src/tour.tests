@@ -1,36 +1,28 @@
 import ./problem_file
 import ./samples { drop, pick }
+import ./work_order { Counts, Haste, Sharing }
 
 fn nets(leeways: [Leeway]) -> List<Change> { leeways.map(left => left.net()) }
 
-fn Tour.try_order(
+// Calls `follow` with a new outlook, if the town needs one, and a new meter.
+fn Tour.visit(
   edit self,
   town: Problem,
   van: Size,
-  order: [Size],
+  stations: [Size],
   edit leeways: List<Leeway>,
-  sharing: Sharing? = none,
-  haste: Haste = Haste {},
+  counts: Counts = :usual,
 ) -> Bool {
   var lending: Outlook? = if leeway.is_lending(town) { Outlook(town.stations.size) } else { none }
   var meter = Meter()
-  @follow(
-    town,
-    van,
-    order,
-    leeway.goals(town),
-    edit leeways,
-    edit lending,
-    edit meter,
-    sharing,
-    haste,
-  )
+  order = Order { van, stations, counts }
+  @follow(town, order, leeway.goals(town), edit leeways, edit lending, edit meter)
 }
 
 test "a van moves all that helps, and skips a station where nothing does" {
   town = problem_file.parse(samples.town)
   var leeways = leeway.at_start(town), tour = Tour.idle()
-  expect tour.try_order(town, 0, [2, 0, 1, 0], edit leeways)
+  expect tour.visit(town, 0, [2, 0, 1, 0], edit leeways)
   expect tour == Tour { stops: [pick(8, 0), drop(8, 1)], moved: 16, driving: 20 }
   expect nets(leeways) == [0, -1, -4]
 }
@@ -38,8 +30,8 @@ test "a van moves all that helps, and skips a station where nothing does" {
 test "a second van gets only the work that's left" {
   town = problem_file.parse(samples.town)
   var leeways = leeway.at_start(town), red = Tour.idle(), blue = Tour.idle()
-  expect red.try_order(town, 0, [0, 1], edit leeways)
-  expect blue.try_order(town, 1, [1, 2], edit leeways)
+  expect red.visit(town, 0, [0, 1], edit leeways)
+  expect blue.visit(town, 1, [1, 2], edit leeways)
   expect blue.stops == [drop(1, 1), drop(2, 2)]
 
   red.release(edit leeways)
@@ -66,14 +58,14 @@ test "a van that's sharing a station moves only what its later stops need" {
     (1, [1, 2], [drop(1, 1), pick(2, 2)]),
   )
   var leeways = leeway.at_start(town), tour = Tour.idle()
-  expect tour.try_order(town, van, order, edit leeways, sharing: Sharing { station: order[0] })
+  expect tour.visit(town, van, order, edit leeways, :adjusted(Sharing { station: order[0] }, none))
   expect tour.stops == stops
 }
 
 test "a tour that doesn't fit the shift says so, and can be released" {
   town = problem_file.parse(samples.town)
   var leeways = leeway.at_start(town), tour = Tour.idle()
-  expect not tour.try_order(town, 1, [0, 1], edit leeways)
+  expect not tour.visit(town, 1, [0, 1], edit leeways)
   tour.release(edit leeways)
   expect leeways == leeway.at_start(town)
 }
@@ -104,7 +96,7 @@ test "stations lend, or take in, just what the ranges further on need" {
     (2, [0, 1, 0, 1], [pick(4, 0), drop(4, 1), pick(2, 0), drop(2, 1)]),
   )
   var leeways = leeway.at_start(town), tour = Tour.idle()
-  expect tour.try_order(town, van, order, edit leeways)
+  expect tour.visit(town, van, order, edit leeways)
   expect tour.stops == stops
 }
 
@@ -130,7 +122,7 @@ test "a van that's short of time gives up loans first, then targets, and ranges 
     road Even Full 0
     """)
   var leeways = leeway.at_start(town), tour = Tour.idle(), rng = random.new(seed), meter = Meter()
-  expect not tour.try_order(town, 0, order, edit leeways)
+  expect not tour.visit(town, 0, order, edit leeways)
   expect tour.cut_back(town, 0, leeway.goals(town), edit leeways, edit rng, edit meter)
   expect tour.stops == stops
   tour.release(edit leeways)
@@ -138,8 +130,8 @@ test "a van that's short of time gives up loans first, then targets, and ranges 
 }
 
 test "a van in a hurry leaves a stop's odd bikes, unless they're all that it came for" {
-  (haste, stops): (Haste, Route) = each(
-    (Haste {}, [pick(7, 0), drop(2, 1), drop(5, 2)]),
+  (haste, stops): (Haste?, Route) = each(
+    (none, [pick(7, 0), drop(2, 1), drop(5, 2)]),
     (Haste { from: 0, stops: 0b001 }, [pick(6, 0), drop(2, 1), drop(4, 2)]),
     (Haste { from: 1, stops: 0b011 }, [pick(7, 0), drop(2, 1), drop(3, 2)]),
     (Haste { from: 0, stops: 0b001, share: 128 }, [pick(3, 0), drop(2, 1), drop(1, 2)]),
@@ -154,6 +146,19 @@ test "a van in a hurry leaves a stop's odd bikes, unless they're all that it cam
     road Hub West 1
     """)
   var leeways = leeway.at_start(town), tour = Tour.idle()
-  expect tour.try_order(town, 0, [0, 1, 2], edit leeways, haste: haste)
+  expect tour.visit(town, 0, [0, 1, 2], edit leeways, :adjusted(none, haste))
+  expect tour.stops == stops
+}
+
+test "given counts are kept, as far as the van and the stations allow" {
+  (counts, stops): (List<Change>, Route) = each(
+    ([5, -3], [pick(5, 0), drop(3, 1)]),
+    ([9, -9], [pick(8, 0), drop(8, 1)]),
+    ([2, -9], [pick(2, 0), drop(2, 1)]),
+    ([4, 1], [pick(4, 0)]),
+  )
+  town = problem_file.parse(samples.town)
+  var leeways = leeway.at_start(town), tour = Tour.idle()
+  expect tour.visit(town, 0, [0, 1], edit leeways, :given(counts))
   expect tour.stops == stops
 }
