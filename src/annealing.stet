@@ -1,8 +1,8 @@
 // Improves tours by simulated annealing: it keeps each move that helps, and at first some that
 // don't, so as to get out of dead ends.
 import random { Rng }
+import ./budget { Meter, Work }
 import ./leeway { Goal, Leeway }
-import ./meter { Meter, Work }
 import ./moves { Move, Neighbors }
 import ./outlook { Outlook }
 import ./problem { Problem }
@@ -58,8 +58,6 @@ const stages = 100
 type Stage = Int where 0 <= it < stages
 const first_strict_stage = 85     // From here on, no bike is given up to save time.
 const first_polishing_stage = 97  // Here the search goes back to the best tours so far.
-
-pub const work_per_move = 10  // That's besides the stops that it tries.
 
 type Search {
   lending: Outlook?,  // It's none if no station lends.
@@ -131,12 +129,7 @@ pub fn improve(
       move.choose(problem, neighbors, search.tours, van, search.last_visitor, edit rng)
       var meter = Meter()
       search.try_move(problem, move, climate, edit rng, edit meter)
-      work_left -= work_per_move + move.station_count()
-
-      // Ranges mustn't add much to the time that planning takes without them. Handling makes even
-      // that slower, which leaves room for the few steps a stop that cutting back usually takes.
-      allowed = if problem.handling_seconds > 0 { 3 * i128(move.station_count()) } else { 0 }
-      if search.lending is not none { work_left -= meter.extra_work(allowed) }
+      work_left -= budget.for_move(problem, search.lending is not none, move.station_count(), meter)
     }
   }
 

@@ -1,9 +1,9 @@
 // Chooses which bikes a van leaves alone when it hasn't time to handle them all. It keeps each of
 // its stops, since it's for the search to try leaving one out.
 import random { Rng }
+import ./budget { Meter }
 import ./handling
 import ./leeway { Goal, Leeway }
-import ./meter { Meter }
 import ./problem { Bikes, Change, Seconds, Van }
 
 // A pick or a drop. Its first `for_range` bikes bring the station nearer its range, its first
@@ -125,7 +125,7 @@ fn find_cut(jobs: [Job], load: Int, capacity: Bikes, price: Int, edit meter: Met
   for at, job in jobs.first_items(if needs_partner { partner_reach } else { jobs.size }) {
     invariant (aboard - load).abs() <= at * (1 << 32) and most <= bikes and (at == 0 or most > 0)
 
-    meter.add(1)
+    meter.count_look()
     if (job.change > 0) != is_pick {
       (other, spare) = job.last_bikes()
       if spare > 0 and purpose.worth + other.worth <= price {

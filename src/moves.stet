@@ -72,7 +72,7 @@ pub fn Move.new() -> Move { Move {} }
 
 pub fn Move.changes(self) -> [Order] { @orders[..@count] }
 
-pub fn Move.station_count(self) -> Int {
+pub fn Move.station_count(self) -> Size {
   @orders[0].stations.size + if @count == 2 { @orders[1].stations.size } else { 0 }
 }
 

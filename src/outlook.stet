@@ -1,7 +1,7 @@
 // Looks along a van's order of stations, to see what it needs for those that are outside their
 // ranges. That's all that a station is ever asked to lend, or to take in.
+import ./budget { Meter }
 import ./leeway { Goal, Leeway }
-import ./meter { Meter }
 import ./problem { Bikes }
 
 // The bikes and the room that a van should leave a station with.
@@ -98,7 +98,7 @@ pub inline fn Outlook.revise(
   claim @covers(order) and @station_count() == (old self).station_count()
 
   for earlier in reverse at..@steps[at].back_at {
-    meter.add(1)
+    meter.count_look()
     station = order[earlier + 1]
     needs = @steps[earlier + 1].needs.before_stop(goals[station], leeways[station], capacity)
     if replace(edit @steps[earlier].needs, needs) == needs { break }

@@ -3,6 +3,7 @@ import parallel
 import random
 import ./aims
 import ./annealing { Style }
+import ./budget { Budget }
 import ./first_draft
 import ./ledger { Ledger }
 import ./leeway
@@ -17,14 +18,7 @@ import ./tour { Tour }
 // so that a seed gives the same plan however many there are.
 const boldnesses: [F64; 4] = [0.8, 1.2, 3.0, 10.0]
 
-// Effort counts work and not seconds, for the same reason.
 pub const default_effort: u32 = 100
-const work_per_station = 5_000  // For each unit of effort.
-
-// After annealing, a little more work goes to scouting for districts that are left unserved, and
-// then to fitting all the tours around what that finds.
-const scouting_percent = 8
-const settling_percent = 4
 
 pub fn plan(problem: Problem, effort: u32, seed: Int) -> Ledger {
   // There's always a plan.
@@ -72,30 +66,21 @@ fn find_tours(problem: Problem, effort: u32, seed: Int, head_start: [Tour]? = no
   draft = first_draft.tours(problem)
   if problem.vans.is_empty() { return draft }
   neighbors = Neighbors.of(problem) else return draft
-  var work = work_per_station * i128(effort) * problem.stations.size
-
-  // When stations lend, each stop takes over twice as long to try. The draft may be far longer than
-  // without ranges too, and it has looked at every station for each of its stops.
-  if leeway.is_lending(problem) {
-    drafting = min(draft.sum(tour => i128(tour.stops.size)), 1 << 56) * problem.stations.size
-    work = max(work / 2 - drafting, 0)
-  }
-
+  work = Budget(problem, effort, tour.count_stops(draft))
   annealed = best_of_searches(problem, index => {
     var rng = random.stream(seed, index)
 
     // Half go for the ranges alone, which is best where the shifts are barely long enough for them.
     style = Style { boldness: boldnesses[index], is_single_minded: index % 2 == 1 }
     start = if not style.is_single_minded and head_start is some(tours) { tours } else { draft }
-    annealing.improve(problem, neighbors, start, work, style, edit rng)
+    annealing.improve(problem, neighbors, start, work.annealing, style, edit rng)
   })
 
   best_of_searches(problem, index => {
     var rng = random.stream(seed, boldnesses.size + index)
-    scouted =
-      scouting.improve(problem, neighbors, annealed, work * scouting_percent / 100, edit rng)
+    scouted = scouting.improve(problem, neighbors, annealed, work.scouting, edit rng)
     gentle = Style { first_stage: 60 }
-    annealing.improve(problem, neighbors, scouted, work * settling_percent / 100, gentle, edit rng)
+    annealing.improve(problem, neighbors, scouted, work.settling, gentle, edit rng)
   })
 }
 

@@ -3,18 +3,12 @@
 // time, never gets that far.
 import random { Rng }
 import ./annealing { Style }
+import ./budget { Work }
 import ./first_draft { Detour }
 import ./leeway
-import ./meter { Work }
 import ./moves { Neighbors }
 import ./problem { Problem, Stop }
 import ./tour { Tour }
-
-// A redrafted tour gets this many moves for each of its stops, before it has to beat the old one.
-const moves_per_stop = 150
-
-// However long the tours are, there's work enough for this many of them.
-const fewest_tries = 8
 
 // Returns the best tours that it sees, which are never worse than `start`.
 pub fn improve(
@@ -34,19 +28,18 @@ pub fn improve(
   while work_left > 0 and best_score.1 > 0 {
     decreases work_left
 
-    work_left -= work_to_set_up(problem, best)
+    work_left -= budget.for_setting_up(problem, tour.count_stops(best))
     van = rng.below(best.size)
     detour = choose_detour(problem, best, van, edit rng) else continue
     drafted = first_draft.with_detour(problem, copy best, van, detour)
     stops = drafted[van].stops
-    work_left -= i128(stops.size) * problem.stations.size
+    work_left -= budget.for_draft(problem, stops.size)
     if not stops.any(stop => stop.station == detour.station) { continue }
 
     // Another van may have to take over some of what this one has given up.
     helper = if rng.below(2) == 0 { van } else { rng.below(best.size) }
     style = Style { first_stage: rng.between(20, 60), vans: [van, helper] }
-    move_count = i128(moves_per_stop) * stops.size
-    settling = min(move_count * (annealing.work_per_move + stops.size), work / fewest_tries)
+    settling = budget.for_redrafted(stops.size, work)
     settled = annealing.improve(problem, neighbors, drafted, settling, style, edit rng)
     work_left -= settling
     score = annealing.score(problem, settled)
@@ -54,13 +47,6 @@ pub fn improve(
   }
 
   best
-}
-
-// Each try goes over all the stations and all the tours a few times.
-fn work_to_set_up(problem: Problem, tours: [Tour]) -> i128 {
-  claim tours.size <= result <= 1 << 120
-
-  20 * (problem.stations.size + tours.sum(t => i128(t.stops.size) + 5))
 }
 
 // Of a few stations that are left off target, it heads for the one that's furthest from the van's

@@ -1,10 +1,10 @@
 // The search's own view of a route, and how a van makes one by following an order. The count at
 // each stop depends on the order, on what the other tours leave, and on the time in the shift.
 import random { Rng }
+import ./budget { Meter }
 import ./cutback { Job }
 import ./handling
 import ./leeway { Goal, Leeway, is_taken_off }
-import ./meter { Meter }
 import ./outlook { Outlook }
 import ./problem { Bikes, Change, Problem, Route, Stop, Van }
 import ./rules { dropped_at, fits_van, is_safe_route, moves_bikes, picked_at }
@@ -23,6 +23,11 @@ pub fn Tour.of(take stops: Route, driving: Minutes) -> Tour {
   require stops.size <= max_stops
 
   Tour { moved: stops.sum(stop => stop.change.abs()), stops, driving }
+}
+
+// No memory could hold as many as the limit, which is only there to keep sums of work in range.
+pub fn count_stops(tours: [Tour]) -> Size {
+  Int(min(tours.sum(tour => i128(tour.stops.size)), 1 << 56))
 }
 
 pub spec fn picked_by(tours: [Tour], station: Int) -> Int {
@@ -229,7 +234,7 @@ pub fn Tour.cut_back(
   }
 
   jobs.reverse()
-  meter.add(2 * jobs.size)  // For listing the jobs, and for following them afterward.
+  meter.count_cut_back(jobs.size)
   cutback.save(edit jobs, overtime, van, seconds, edit rng, edit meter)
   stations = @stops.map(stop => stop.station)
   @drive(problem, van_number, stations, edit leeways, (here, left) => {
