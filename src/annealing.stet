@@ -56,6 +56,14 @@ data Climate { temperature: F64, bike_worth: F64, range_worth: F64 }
 
 const stages = 100
 type Stage = Int where 0 <= it < stages
+
+// Tours that are worth keeping skip the first stages, which would break them up. At the first of
+// these, the temperature is still a third of an average leg, and so is a bike's worth, so a tour
+// can take another order. By the second, the temperature is a tenth of a leg and a bike is worth
+// more than a whole one, so a tour keeps its work and only settles.
+pub const reordering_stage = 20
+pub const settling_stage = 60
+
 const first_strict_stage = 85     // From here on, no bike is given up to save time.
 const first_polishing_stage = 97  // Here the search goes back to the best tours so far.
 
@@ -91,7 +99,17 @@ pub data Style {
   is_single_minded: Bool = false,
 
   first_stage: Stage = 0,  // The later this is, the more it keeps of the tours' present shape.
-  vans: List<Size> = [],   // The vans that it works on, if that isn't all of them.
+  focus: Focus? = none,    // It's none if the search works on all the vans.
+}
+
+// Every move starts from the tour of `van` or of its `helper`, which may be the same van. The pace
+// comes from `van` alone, since it's that tour that needs shaping. The helper only takes over some
+// of its work, and may be idle, or busy among stations that are much closer together.
+pub data Focus { van: Size, helper: Size }
+
+fn Style.choose_van(self, van_count: Size, edit rng: Rng) -> Size {
+  focus = @focus else return rng.below(van_count)
+  if rng.below(2) == 0 { focus.van } else { focus.helper }
 }
 
 // Returns the best tours that it sees, which are never worse than `start`.
@@ -104,14 +122,16 @@ pub fn improve(
   edit rng: Rng,
 ) -> List<Tour> {
   proved require tour.are_safe(start, problem) and start.size > 0 and neighbors.is_for(problem)
-  proved require every van in style.vans { van < start.size }
+  proved require if style.focus is some(focus) {
+    focus.van < start.size and focus.helper < start.size
+  }
 
   claim never panics
   claim terminates
   claim tour.are_safe(result, problem)
 
   var search = Search(problem, start), move = Move(), work_left: i128 = 0
-  paced = if style.vans.first() is some(van) { start[van..van + 1] } else { start }
+  paced = if style.focus is some(focus) { start[focus.van..focus.van + 1] } else { start }
   pace = style.boldness * driving_per_stop(paced)
   for stage in style.first_stage..stages {
     invariant search.is_safe(problem) and work_left <= 0
@@ -125,7 +145,7 @@ pub fn improve(
     // One move on a long tour may have overdrawn the last stage.
     work_left += work / (stages - style.first_stage)
     while work_left > 0 {
-      van = rng.choice(style.vans) else rng.below(start.size)
+      van = style.choose_van(start.size, edit rng)
       move.choose(problem, neighbors, search.tours, van, search.last_visitor, edit rng)
       var meter = Meter()
       search.try_move(problem, move, climate, edit rng, edit meter)

@@ -57,7 +57,6 @@ pub proof fn ranges_never_make_a_plan_worse(problem: Problem, effort: u32, seed:
   }
 }
 
-// Half of the searches begin with `head_start`, if there is one, in place of the first draft.
 fn find_tours(problem: Problem, effort: u32, seed: Int, head_start: [Tour]? = none) -> List<Tour> {
   proved require if head_start is some(tours) { tour.are_safe(tours, problem) }
 
@@ -67,20 +66,41 @@ fn find_tours(problem: Problem, effort: u32, seed: Int, head_start: [Tour]? = no
   if problem.vans.is_empty() { return draft }
   neighbors = Neighbors.of(problem) else return draft
   work = Budget(problem, effort, tour.count_stops(draft))
-  annealed = best_of_searches(problem, index => {
-    var rng = random.stream(seed, index)
+  searches = Searches { problem, neighbors, work, seed }
+  searches.scout(searches.anneal(draft, head_start))
+}
 
-    // Half go for the ranges alone, which is best where the shifts are barely long enough for them.
+// What the searches have in common. In each phase they run side by side, and the best one wins.
+type Searches { problem: read Problem, neighbors: Neighbors, work: Budget, seed: Int }
+  claim @problem.vans.size > 0 and @neighbors.is_for(@problem)
+
+// Half of the searches go for the ranges alone, which is best where the shifts are barely long
+// enough for them. The other half begin with `head_start`, if there is one, in place of the draft.
+fn Searches.anneal(self, draft: [Tour], head_start: [Tour]?) -> List<Tour> {
+  proved require tour.are_safe(draft, @problem)
+  proved require if head_start is some(tours) { tour.are_safe(tours, @problem) }
+
+  claim tour.are_safe(result, @problem)
+
+  best_of_searches(@problem, index => {
+    var rng = random.stream(@seed, index)
     style = Style { boldness: boldnesses[index], is_single_minded: index % 2 == 1 }
     start = if not style.is_single_minded and head_start is some(tours) { tours } else { draft }
-    annealing.improve(problem, neighbors, start, work.annealing, style, edit rng)
+    annealing.improve(@problem, @neighbors, start, @work.annealing, style, edit rng)
   })
+}
 
-  best_of_searches(problem, index => {
-    var rng = random.stream(seed, boldnesses.size + index)
-    scouted = scouting.improve(problem, neighbors, annealed, work.scouting, edit rng)
-    gentle = Style { first_stage: 60 }
-    annealing.improve(problem, neighbors, scouted, work.settling, gentle, edit rng)
+// Looks for districts that are left unserved, and then settles all the tours around what it finds.
+fn Searches.scout(self, annealed: [Tour]) -> List<Tour> {
+  proved require tour.are_safe(annealed, @problem)
+
+  claim tour.are_safe(result, @problem)
+
+  best_of_searches(@problem, index => {
+    var rng = random.stream(@seed, boldnesses.size + index)
+    scouted = scouting.improve(@problem, @neighbors, annealed, @work.scouting, edit rng)
+    gentle = Style { first_stage: annealing.settling_stage }
+    annealing.improve(@problem, @neighbors, scouted, @work.settling, gentle, edit rng)
   })
 }
 

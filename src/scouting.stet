@@ -2,7 +2,7 @@
 // drive only if a van makes many stops there, and the annealing, which adds a stop or two at a
 // time, never gets that far.
 import random { Rng }
-import ./annealing { Style }
+import ./annealing { Focus, Style }
 import ./budget { Work }
 import ./first_draft { Detour }
 import ./leeway
@@ -38,7 +38,10 @@ pub fn improve(
 
     // Another van may have to take over some of what this one has given up.
     helper = if rng.below(2) == 0 { van } else { rng.below(best.size) }
-    style = Style { first_stage: rng.between(20, 60), vans: [van, helper] }
+
+    // There's no telling how much of the draft's order is worth keeping, so the tries differ.
+    first_stage = rng.between(annealing.reordering_stage, annealing.settling_stage)
+    style = Style { first_stage, focus: Focus { van, helper } }
     settling = budget.for_redrafted(stops.size, work)
     settled = annealing.improve(problem, neighbors, drafted, settling, style, edit rng)
     work_left -= settling
