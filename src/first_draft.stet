@@ -27,26 +27,25 @@ pub fn tours(problem: Problem) -> List<Tour> {
   drafted
 }
 
-// A van keeps the first stops of its tour, and then goes to `station` as soon as it has anything to
-// do there.
-pub data Detour { kept_stops: Size, station: Size }
+// A van makes the `kept` stops first, and then goes to `station` as soon as it has anything to do
+// there.
+pub data Detour { kept: Route, station: Size }
 
 // Drafts the rest of one van's tour afresh, from the work that the others leave.
 pub fn with_detour(
   problem: Problem,
   take tours: List<Tour>,
   van: Size,
-  detour: Detour,
+  take detour: Detour,
 ) -> List<Tour> {
   proved require tour.are_safe(tours, problem) and van < tours.size
 
   claim tour.are_safe(result, problem)
   claim never panics
 
-  before = replace(edit tours[van], Tour.idle())
+  tours[van] = Tour.idle()
   var leeways = tour.leeways_left(problem, tours)
-  kept = before.stops.first_items(detour.kept_stops)
-  tours[van] = greedy_tour(problem, van, leeway.goals(problem), edit leeways, kept, detour.station)
+  tours[van] = greedy_tour(problem, van, leeway.goals(problem), edit leeways, detour)
   tours
 }
 
@@ -61,15 +60,13 @@ pub fn can_visit(problem: Problem, van: Van, station: Size) -> Bool {
   Position.at_start(van).can_visit(station, problem, van)
 }
 
-// Takes the tour's bikes off `leeways`. It begins with the `kept` stops, and then goes to
-// `heading`.
+// Takes the tour's bikes off `leeways`. Any detour comes first, then the ranges, then the targets.
 fn greedy_tour(
   problem: Problem,
   van_number: Size,
   goals: [Goal],
   edit leeways: List<Leeway>,
-  kept: [Stop] = [],
-  take heading: Size? = none,
+  take detour: Detour? = none,
 ) -> Tour {
   proved require goals.size == leeways.size
   proved require van_number < problem.vans.size and leeways.size == problem.stations.size
@@ -91,15 +88,19 @@ fn greedy_tour(
         + rules.handled(stops, problem.handling_seconds)
     invariant can_get_back(problem, van, now) and now.driving <= now.clock
 
-    var found = next_on_detour(problem, van, goals, leeways, now, kept.get(stops.size), heading)
+    here = Crossroads { problem, van, goals, leeways, now }
+    var found = if detour is some(way) { here.next_on_detour(way, stops.size) } else { none }
     if found is none and is_serving_ranges {
-      found = next_for_range(problem, van, goals, leeways, now)
+      found = here.next_outside_range() else here.next_supplier()
       is_serving_ranges = found is not none
     }
 
-    next = (found else next_for_target(problem, van, goals, leeways, now)) else break
+    next = (found else here.next_off_target()) else break
     stop = Stop { station: next.place, change: next.load - now.load }
-    if stops.size >= kept.size and heading == stop.station { heading = none }
+    if detour is some(way) and stops.size >= way.kept.size and way.station == stop.station {
+      detour = none
+    }
+
     leeways[stop.station].use_up(stop.change)
     proof rules.one_more_stop(problem, van.base, stops, stop)
     stops.push(stop)
@@ -115,196 +116,158 @@ spec fn can_get_back(problem: Problem, van: Van, now: Position) -> Bool {
     and now.clock + way_back <= van.shift
 }
 
-// The van drives on from `now`, and moves bikes that a station has leeway for.
-spec fn is_next(
-  next: Position,
-  now: Position,
-  problem: Problem,
-  van: Van,
+// A van that has come as far as `now`, and all that it needs to choose its next stop. Each `next_`
+// method makes one kind of choice, and returns where the van stands after that stop.
+type Crossroads {
+  problem: read Problem,
+  van: read Van,
+  goals: [Goal],
   leeways: [Leeway],
-) -> Bool {
-  leeways.get(next.place) is some(left)
-    and next.load != now.load
-    and next.load <= van.capacity
-    and left.allows(next.load - now.load)
-    and problem.travel.between(now.place, next.place) is some(minutes)
-    and next.driving == now.driving + minutes
+  now: Position,
+}
+  claim @now.load <= @van.capacity and @now.driving <= @now.clock and @goals.size == @leeways.size
+
+// The van drives on to `next`, and moves bikes that the station there has leeway for.
+spec fn Crossroads.leads_to(self, next: Position) -> Bool {
+  change = next.load - @now.load
+  @leeways.get(next.place) is some(left)
+    and change != 0
+    and next.load <= @van.capacity
+    and left.allows(change)
+    and @problem.travel.between(@now.place, next.place) is some(minutes)
+    and next.driving == @now.driving + minutes
     and next.clock
-      == now.clock
+      == @now.clock
         + minutes
-        + problem.stop_minutes
-        + rules.handling_time(next.load - now.load, problem.handling_seconds)
-    and can_get_back(problem, van, next)
+        + @problem.stop_minutes
+        + rules.handling_time(change, @problem.handling_seconds)
+    and can_get_back(@problem, @van, next)
 }
 
-// Makes the stop that's `kept`, or if there's none, does what it can at the station `heading`.
-fn next_on_detour(
-  problem: Problem,
-  van: Van,
-  goals: [Goal],
-  leeways: [Leeway],
-  now: Position,
-  kept: Stop?,
-  heading: Size?,
-) -> Position? {
-  proved require now.load <= van.capacity
-    and now.driving <= now.clock
-    and goals.size == leeways.size
+// Makes as much of the stop as the station's leeway, the van and its shift allow.
+fn Crossroads.after(self, station: Size, wish: Int) -> Position? {
+  claim if result is some(next) { @leads_to(next) }
 
-  claim if result is some(next) { is_next(next, now, problem, van, leeways) }
-
-  station = try (kept?.station else heading)
-  left = try leeways.get(station)
-  change = left.limit(kept?.change else goals[station].excess(left))
-  now.after(Stop { station, change }, problem, van)
+  left = try @leeways.get(station)
+  @now.after(Stop { station, change: left.limit(wish) }, @problem, @van)
 }
 
-fn next_for_target(
-  problem: Problem,
-  van: Van,
-  goals: [Goal],
-  leeways: [Leeway],
-  now: Position,
-) -> Position? {
-  proved require now.load <= van.capacity
-    and now.driving <= now.clock
-    and goals.size == leeways.size
-
-  claim if result is some(next) { is_next(next, now, problem, van, leeways) }
-
-  best_next_stop(problem, van, leeways, now, at => goals[at].excess(leeways[at]), _ => true)
+// The stop that the detour keeps after `stops_made` others, or else the detour's own station.
+fn Crossroads.next_on_detour(self, detour: Detour, stops_made: Size) -> Position? {
+  if detour.kept.get(stops_made) is some(kept) { return @after(kept.station, kept.change) }
+  left = try @leeways.get(detour.station)
+  @after(detour.station, @goals[detour.station].excess(left))
 }
 
-fn next_outside(
-  problem: Problem,
-  van: Van,
-  goals: [Goal],
-  leeways: [Leeway],
-  now: Position,
-) -> Position? {
-  proved require now.load <= van.capacity
-    and now.driving <= now.clock
-    and goals.size == leeways.size
-
-  claim if result is some(next) { is_next(next, now, problem, van, leeways) }
-
-  best_next_stop(problem, van, leeways, now, at => goals[at].outside(leeways[at]), _ => true)
+// A station that's off its target.
+fn Crossroads.next_off_target(self) -> Position? {
+  @best_stop(at => @goals[at].excess(@leeways[at]), _ => true)
 }
 
-// Goes to a station that's outside its range, or else to one that has the bikes or the docks for
-// that.
-fn next_for_range(
-  problem: Problem,
-  van: Van,
-  goals: [Goal],
-  leeways: [Leeway],
-  now: Position,
-) -> Position? {
-  proved require now.load <= van.capacity
-    and now.driving <= now.clock
-    and goals.size == leeways.size
+// A station that's outside its range, and that the van can help with the load that it has.
+fn Crossroads.next_outside_range(self) -> Position? {
+  @best_stop(at => @goals[at].outside(@leeways[at]), _ => true)
+}
 
-  claim if result is some(next) { is_next(next, now, problem, van, leeways) }
+// A station that has bikes for those below their ranges, or docks to make room for those above. It
+// supplies only what the van then has time to use.
+fn Crossroads.next_supplier(self) -> Position? {
+  demand = @demand()
+  supply = if @now.load == 0 { demand.short } else { -demand.over }
+  supplied = try @best_stop(_ => supply, next => @leaves_time_for_any(next, demand.in_reach))
+  @after(supplied.place, try @usable_supply(supplied))
+}
 
-  var wanted = List<Stop>(), short: Bikes = 0, over: Bikes = 0
-  for station, left in leeways {
-    change = left.limit(goals[station].outside(left))
+// What the stations that are outside their ranges need.
+data Demand {
+  short: Bikes = 0,           // The bikes that they lack, up to a vanload.
+  over: Bikes = 0,            // The bikes that they have too many, likewise.
+  in_reach: List<Stop> = [],  // A stop for each one that the van has time to get to.
+}
+
+fn Crossroads.demand(self) -> Demand {
+  var demand = Demand {}
+  for station, left in @leeways {
+    change = left.limit(@goals[station].outside(left))
     if change == 0 { continue }
+    demand.short = min(demand.short + max(-change, 0), @van.capacity)
+    demand.over = min(demand.over + max(change, 0), @van.capacity)
 
     // Trying each supplier for each station that's out of reach would be slow.
-    if now.can_visit(station, problem, van) { wanted.push(Stop { station, change }) }
-    short = min(short + max(-change, 0), van.capacity)
-    over = min(over + max(change, 0), van.capacity)
+    if @now.can_visit(station, @problem, @van) { demand.in_reach.push(Stop { station, change }) }
   }
 
-  direct = next_outside(problem, van, goals, leeways, now)
-  if direct is not none { return direct }
-  supplied = try best_next_stop(
-    problem,
-    van,
-    leeways,
-    now,
-    _ => if now.load == 0 { short } else { -over },
-    next => {
-      // It's worth going if there's time to use even one bike or dock.
-      token = Stop { station: next.place, change: (next.load - now.load).sign() }
-      quickest = now.after(token, problem, van) else return false
-      hurried = Position { ..next, clock: quickest.clock }
-      wanted.any(stop => hurried.after(stop, problem, van) is not none)
-    },
-  )
+  demand
+}
 
-  var most: Change = supplied.load - now.load
-  var usable = usable_part(most, problem, van, goals, leeways, supplied)
+// A supplier is worth going to if there's time to use even one of its bikes or docks.
+fn Crossroads.leaves_time_for_any(self, supplied: Position, wanted: [Stop]) -> Bool {
+  token = Stop { station: supplied.place, change: (supplied.load - @now.load).sign() }
+  quickest = @now.after(token, @problem, @van) else return false
+  hurried = Position { ..supplied, clock: quickest.clock }
+  wanted.any(stop => hurried.after(stop, @problem, @van) is not none)
+}
 
-  // A shorter stop here leaves more time to use what it supplies, so the best is between those two.
-  while problem.handling_seconds > 0 and (most - usable).abs() > 1 {
+// The most of the pick or drop that leads to `supplied` that the van has time to use for ranges. A
+// shorter stop leaves more time to use what it supplies, so with handling this takes a bisection.
+fn Crossroads.usable_supply(self, supplied: Position) -> Change? {
+  proved require @leads_to(supplied)
+
+  var most: Change = supplied.load - @now.load
+  var usable = @part_used(supplied)
+  while @problem.handling_seconds > 0 and (most - usable).abs() > 1 {
     invariant rules.is_between(usable, 0, most)
-    invariant rules.is_between(most, 0, supplied.load - now.load)
     decreases (most - usable).abs()
 
     change = (usable + most) / 2
-    start = try now.after(Stop { station: supplied.place, change }, problem, van)
-    if usable_part(change, problem, van, goals, copy leeways, start) == change {
+    if @part_used(try @after(supplied.place, change)) == change {
       usable = change
     } else {
       most = change
     }
   }
 
-  now.after(Stop { station: supplied.place, change: usable }, problem, van)
+  usable
 }
 
-// Cuts the pick or drop that led to `start` down to what the van has time to use for ranges.
-fn usable_part(
-  change: Change,
-  problem: Problem,
-  van: Van,
-  goals: [Goal],
-  take leeways: List<Leeway>,
-  start: Position,
-) -> Change {
-  proved require start.load <= van.capacity
-    and start.driving <= start.clock
-    and goals.size == leeways.size
+// Goes on from `supplied` to stations that are outside their ranges, and returns how much of the
+// pick or drop that led there they use.
+fn Crossroads.part_used(self, supplied: Position) -> Change {
+  proved require @leads_to(supplied)
 
-  claim rules.is_between(result, 0, change)
+  claim rules.is_between(result, 0, supplied.load - @now.load)
 
-  var now = start, least = start.load, most = start.load
+  var leeways = copy @leeways, now = supplied, least = supplied.load, most = supplied.load
   for _ in 0..max_stops_per_van {
-    next = next_outside(problem, van, goals, leeways, now) else break
+    next = Crossroads { ..self, leeways, now }.next_outside_range() else break
     leeways[next.place].use_up(next.load - now.load)
     (least, most) = (min(least, next.load), max(most, next.load))
     now = next
   }
 
-  change.clamp(start.load - most, start.load - least)
+  (supplied.load - @now.load).clamp(supplied.load - most, supplied.load - least)
 }
 
-// Returns where the van stands after the best of the stops that `is_useful` passes. `wish` says
-// what to pick up or drop at each station.
-inline fn best_next_stop(
-  problem: Problem,
-  van: Van,
-  leeways: [Leeway],
-  now: Position,
+// Of the stops that `is_useful` passes, makes the one that moves the most bikes per minute. `wish`
+// says what to pick up or drop at each station.
+inline fn Crossroads.best_stop(
+  self,
   wish: fn(Size) -> Int,
   is_useful: fn(Position) -> Bool,
 ) -> Position? {
-  proved require now.load <= van.capacity and now.driving <= now.clock
+  claim if result is some(next) { @leads_to(next) }
 
-  claim if result is some(next) { is_next(next, now, problem, van, leeways) }
-
+  Crossroads { problem, van, leeways, now, .. } = self
   var best: Position? = none, best_rate = 0.0
   for station, left in leeways {
-    invariant if best is some(found) { is_next(found, now, problem, van, leeways) }
+    invariant if best is some(found) { @leads_to(found) }
 
     change = best_change(left.limit(wish(station)), now.load, van.capacity)
     if change == 0 { continue }
     driving = problem.travel.between(now.place, station) else continue
     minutes = driving + problem.stop_minutes + handling.minutes(change, problem.handling_seconds)
     if rate_of(change, minutes) <= best_rate { continue }
-    next = now.after(Stop { station, change }, problem, van) else continue
+    next = @after(station, change) else continue
     rate = rate_of(next.load - now.load, next.clock - now.clock)  // The shift may cut it short.
     if rate > best_rate and is_useful(next) { (best, best_rate) = (next, rate) }
   }

@@ -70,7 +70,8 @@ fn choose_detour(problem: Problem, tours: [Tour], van: Size, edit rng: Rng) -> D
   stops = tours[van].stops
   drawn = rng.sample(unserved, rng.between(1, 4))
   station = try drawn.max_by(at => minutes_from(problem, stops, at) else 0)
-  Detour { kept_stops: if rng.below(2) == 0 { 0 } else { rng.below(stops.size + 1) }, station }
+  kept_count = if rng.below(2) == 0 { 0 } else { rng.below(stops.size + 1) }
+  Detour { kept: stops[..kept_count], station }
 }
 
 // From the nearest of these stops.
