@@ -2,9 +2,12 @@
 import ./ledger { Ledger }
 import ./ledger_format as format
 import ./problem { Problem }
+import ./report
+import ./score { Score }
 
 // In order of importance, and lower is better. The first three are the totals that a plan prints,
-// and then come its stops, and the bikes that it picks and drops.
+// and then come its stops, and the bikes that it picks and drops. Only claims use this. It spells
+// out the order for itself, so that they would catch a slip in the order of a Score's fields.
 pub spec fn of(problem: Problem, planned: Ledger) -> (Int, Int, Int, Int, Int) {
   visits = planned.timetable.visits
   (
@@ -27,27 +30,19 @@ pub fn better(problem: Problem, take first: Ledger, take second: Ledger) -> Ledg
   if measure(problem, second) < measure(problem, first) { second } else { first }
 }
 
-fn measure(problem: Problem, planned: Ledger) -> (i128, i128, i128, i128, i128) {
+fn measure(problem: Problem, planned: Ledger) -> Score {
   proved require planned.is_true_of(problem)
 
   claim never panics
-  claim result == of(problem, planned)
-
-  var out_of_range: i128 = 0, off_target: i128 = 0
-  for at, station in problem.stations {
-    stock = planned.stocks[at]
-    off_target += (stock - station.target).abs()
-    if station.range is some(range) {
-      out_of_range += max(range.low - stock, 0) + max(stock - range.high, 0)
-    }
-  }
+  claim (result.out_of_range, result.off_target, result.driving, result.stops, result.moved)
+    == of(problem, planned)
 
   visits = planned.timetable.visits
-  (
-    out_of_range,
-    off_target,
-    planned.timetable.trips.sum(trip => i128(trip.driving)),
-    visits.size,
-    visits.sum(visit => i128(visit.stop.change.abs())),
-  )
+  Score {
+    out_of_range: report.out_of_range(problem.stations, planned.stocks),
+    off_target: report.off_target(problem.stations, planned.stocks),
+    driving: planned.timetable.trips.sum(trip => i128(trip.driving)),
+    stops: visits.size,
+    moved: visits.sum(visit => i128(visit.stop.change.abs())),
+  }
 }

@@ -7,47 +7,40 @@ import ./moves { Move, Neighbors }
 import ./outlook { Outlook }
 import ./problem { Problem }
 import ./rules { dropped_at, is_safe_route, max_dropped, max_picked, picked_at }
+import ./score { Score }
 import ./tally { Tally }
 import ./tour { Tour, dropped_by, picked_by }
 import ./work_order { Order }
 
 part proofs/annealing
 
-// What the tours take: the minutes of driving, the stops, and the bikes picked and dropped.
-type Labor = (i128, i128, i128)
-
-// Lower is better. The bikes out of range come first, then those off target, and then the labor.
-pub type Score = (i128, i128, Labor)
-
-spec fn is_labor_of(total: Labor, tours: [Tour]) -> Bool {
-  total.0 == tours.sum(t => t.driving)
-    and total.1 == tours.sum(t => t.stops.size)
-    and total.2 == tours.sum(t => t.moved)
+// The score has the driving, the stops and the bikes moved that these tours take.
+spec fn has_labor_of(total: Score, tours: [Tour]) -> Bool {
+  total.driving == tours.sum(t => t.driving)
+    and total.stops == tours.sum(t => t.stops.size)
+    and total.moved == tours.sum(t => t.moved)
 }
 
-fn labor_of(tours: [Tour]) -> Labor {
-  claim is_labor_of(result, tours)
+fn score_of(counts: Tally, tours: [Tour]) -> Score {
+  claim has_labor_of(result, tours)
   claim never panics
 
-  (
-    tours.sum(t => i128(t.driving)),
-    tours.sum(t => i128(t.stops.size)),
-    tours.sum(t => i128(t.moved)),
-  )
-}
-
-fn score_of(counts: Tally, labor: Labor) -> Score {
-  (counts.out_of_range, counts.off_target, labor)
+  Score {
+    out_of_range: counts.out_of_range,
+    off_target: counts.off_target,
+    driving: tours.sum(t => i128(t.driving)),
+    stops: tours.sum(t => i128(t.stops.size)),
+    moved: tours.sum(t => i128(t.moved)),
+  }
 }
 
 pub fn score(problem: Problem, tours: [Tour]) -> Score {
   proved require tour.are_safe(tours, problem) and tours.size > 0
 
-  claim is_labor_of(result.2, tours)
+  claim has_labor_of(result, tours)
   claim never panics
 
-  search = Search(problem, tours)
-  score_of(search.tally, search.labor)
+  Search(problem, tours).score
 }
 
 // All are in minutes of driving. A move that wastes `temperature` minutes is kept about one time
@@ -74,7 +67,7 @@ type Search {
   tally: Tally,
   last_visitor: List<Size>,
   trials: [Tour; 2],  // The tours that the latest move leads to.
-  labor: Labor,  // Of `tours`. It's kept up to date, so that a large fleet doesn't slow each move.
+  score: Score,  // Of `tours`. It's kept up to date, so that a large fleet doesn't slow each move.
   best: List<Tour>,
   best_score: Score,
 }
@@ -84,7 +77,7 @@ spec fn Search.is_safe(self, problem: Problem) -> Bool {
     and tour.leave(@tours, problem, @leeways)
     and tour.are_safe(@best, problem)
     and moves.are_hints_for(@last_visitor, problem)
-    and is_labor_of(@labor, @tours)
+    and has_labor_of(@score, @tours)
     and @tally.goals == leeway.goals(problem)
     and (@lending?.station_count() else @leeways.size) == @leeways.size
     and @tally.counted == @leeways
@@ -215,8 +208,7 @@ fn Search.new(problem: Problem, tours: [Tour]) -> Search {
   }
 
   counts = Tally(leeway.goals(problem), leeways)
-  labor = labor_of(tours)
-  best_score = score_of(counts, labor)
+  at_start = score_of(counts, tours)
   Search {
     lending: if leeway.is_lending(problem) { Outlook(problem.stations.size) } else { none },
     tours,
@@ -224,9 +216,9 @@ fn Search.new(problem: Problem, tours: [Tour]) -> Search {
     tally: counts,
     last_visitor,
     trials: [Tour.idle(), Tour.idle()],
-    labor,
+    score: at_start,
     best: tours,
-    best_score,
+    best_score: at_start,
   }
 }
 
@@ -345,7 +337,7 @@ fn Climate.accepts(
 }
 
 fn Search.keep_trials(edit self, orders: [Order]) {
-  proved require are_for_different_vans(orders, @tours) and is_labor_of(@labor, @tours)
+  proved require are_for_different_vans(orders, @tours) and has_labor_of(@score, @tours)
   proved require every trial in @trials[..orders.size] {
     every stop in trial.stops { stop.station < @last_visitor.size }
   }
@@ -355,24 +347,25 @@ fn Search.keep_trials(edit self, orders: [Order]) {
   claim never panics
   claim @last_visitor.size == old @last_visitor.size
     and every van in @last_visitor { van < @tours.size }
-  claim is_labor_of(@labor, @tours)
+  claim has_labor_of(@score, @tours)
   claim @leeways == old @leeways and (@best == old @best or @best == @tours)
   claim @tours == replaced(old @tours, orders, old @trials)
 
   for at, order in orders {
-    proof labor_is_small(@labor, @tours)
+    proof labor_is_small(@score, @tours)
     edit kept = @tours[order.van]
     edit trial = @trials[at]
-    @labor.0 += trial.driving - kept.driving
-    @labor.1 += trial.stops.size - kept.stops.size
-    @labor.2 += trial.moved - kept.moved
+    @score.driving += trial.driving - kept.driving
+    @score.stops += trial.stops.size - kept.stops.size
+    @score.moved += trial.moved - kept.moved
     swap(edit kept, edit trial)
     for stop in kept.stops { @last_visitor[stop.station] = order.van }
   }
 
-  reached = score_of(@tally, @labor)
-  if reached < @best_score {
+  @score.out_of_range = @tally.out_of_range
+  @score.off_target = @tally.off_target
+  if @score < @best_score {
     @best = @tours
-    @best_score = reached
+    @best_score = @score
   }
 }

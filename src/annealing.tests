@@ -19,8 +19,10 @@ test "the search's running totals stay in step with its tours" (seed: Int) {
       edit rng,
       edit meter,
     )
-    reached = score_of(search.tally, search.labor)
+    reached = search.score
     recounted = Search(town, search.tours)
+    expect (search.tally.out_of_range, search.tally.off_target)
+      == (reached.out_of_range, reached.off_target)
     expect reached == score(town, search.tours) and search.leeways == recounted.leeways
     expect search.best_score == score(town, search.best) and search.best_score <= reached
   }

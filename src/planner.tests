@@ -337,8 +337,11 @@ test "a van borrows from a shared lender only what it can't get further on" {
   expect plan(town, effort: 10, seed: each(1..=5)).stocks == [4, 4, 4, 4, 4]
 }
 
-// The bikes out of range and off target, the driving, the stops, and the bikes picked and dropped.
-type Aims = (Int, Int, Int, Int, Int)
+// The five aims, in README.md's order. This isn't the program's Score, so a slip in that shows
+// here.
+data Aims { out_of_range: Int, off_target: Int, driving: Int, stops: Int, moved: Int }
+
+Aims is Ordered
 
 // A point in the exhaustive search below, which runs the vans one after another. Each station has
 // a stock for the timing where its picks all come first, and one for where its drops do.
@@ -393,12 +396,6 @@ fn best_aims(town: Problem) -> Aims {
   best
 }
 
-// The fewest bikes that can be left off target, and the least driving that does it.
-fn best_possible(town: Problem) -> (Int, Int) {
-  best = best_aims(town)
-  (best.1, best.2)
-}
-
 fn Progress.setting_out(self, town: Problem, van: Int) -> Progress {
   Progress { ..self, van, place: town.vans[van].base, load: town.vans[van].load, clock: 0 }
 }
@@ -406,7 +403,13 @@ fn Progress.setting_out(self, town: Problem, van: Int) -> Progress {
 fn Progress.aims(self, town: Problem, stops: Int) -> Aims {
   stocks = List.filled_by(@lowest.size, at => @lowest[at] + @highest[at] - town.stations[at].stock)
   moved = @highest.sum() - @lowest.sum()
-  (bikes_out_of_range(town, stocks), bikes_off_target(town, stocks), @driving, stops, moved)
+  Aims {
+    out_of_range: bikes_out_of_range(town, stocks),
+    off_target: bikes_off_target(town, stocks),
+    driving: @driving,
+    stops,
+    moved,
+  }
 }
 
 fn bikes_out_of_range(town: Problem, stocks: [Int]) -> Int {
@@ -446,24 +449,18 @@ fn village(seed: Int) -> Problem {
   problem_file.parse(text)
 }
 
-fn outcome_of_search(town: Problem) -> (Int, Int) {
-  planned = plan(town, default_effort, seed: 1)
-  left = bikes_off_target(town, planned.stocks.map(stock => Int(stock)))
-  (left, planned.timetable.trips.sum(trip => trip.driving))
-}
-
 // The search doesn't promise the best plan, so this guards against its getting worse.
 test "in villages, the search does as well as trying everything" {
   set_time_limit(120s)
   town = village(each(0..20))
-  expect outcome_of_search(town) == best_possible(town)
+  expect aims_of_search(town) == best_aims(town)
 }
 
 // These are the hardest of villages 0 to 1,499, which the search all solves.
 test "the bold searches solve villages where calm ones got stuck" {
   set_time_limit(120s)
   town = village(each(70, 254, 539, 544, 784, 940, 967, 1067, 1231, 1374, 1431, 1497))
-  expect outcome_of_search(town) == best_possible(town)
+  expect aims_of_search(town) == best_aims(town)
 }
 
 fn village_with_ranges(seed: Int) -> Problem {
@@ -480,13 +477,13 @@ fn aims_of_search(town: Problem) -> Aims { aims_met(town, plan(town, default_eff
 fn aims_met(town: Problem, planned: Ledger) -> Aims {
   stocks = planned.stocks.map(stock => Int(stock))
   visits = planned.timetable.visits
-  (
-    bikes_out_of_range(town, stocks),
-    bikes_off_target(town, stocks),
-    planned.timetable.trips.sum(trip => trip.driving),
-    visits.size,
-    visits.sum(visit => visit.stop.change.abs()),
-  )
+  Aims {
+    out_of_range: bikes_out_of_range(town, stocks),
+    off_target: bikes_off_target(town, stocks),
+    driving: planned.timetable.trips.sum(trip => trip.driving),
+    stops: visits.size,
+    moved: visits.sum(visit => visit.stop.change.abs()),
+  }
 }
 
 test "in villages with ranges, the search meets all five aims as well as trying everything" {
@@ -543,7 +540,7 @@ test "a plan is never worse than the one for the same file without its keep and 
 
 test "slow stops are no reason to drive further, if there's time for them" {
   set_time_limit(120s)
-  (left, driving) = outcome_of_search(problem_file.parse(samples.district(4, stop_minutes: 0)))
-  slow = outcome_of_search(problem_file.parse(samples.district(4, stop_minutes: 60)))
-  expect slow.0 == left and slow.1 * 100 <= driving * 105
+  quick = aims_of_search(problem_file.parse(samples.district(4, stop_minutes: 0)))
+  slow = aims_of_search(problem_file.parse(samples.district(4, stop_minutes: 60)))
+  expect slow.off_target == quick.off_target and slow.driving * 100 <= quick.driving * 105
 }

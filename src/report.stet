@@ -295,20 +295,20 @@ fn census_words(when: Str, docked: Int, carried: Int) -> List<Text> {
   ["bikes", when, "{docked}", "docked", "+", "{carried}", "in", "vans", "=", "{docked + carried}"]
 }
 
-fn off_target(stations: [Station], stocks: [Bikes]) -> Int {
+pub fn off_target(stations: [Station], stocks: [Bikes]) -> i128 {
   claim result
     == range_list(0, stations.size).sum(at => ((stocks.get(at) else 0) - stations[at].target).abs())
 
-  var total = 0
+  var total: i128 = 0
   for at, station in stations { total += (stocks[at] - station.target).abs() }
   total
 }
 
-fn out_of_range(stations: [Station], stocks: [Bikes]) -> Int {
+pub fn out_of_range(stations: [Station], stocks: [Bikes]) -> i128 {
   claim result
     == range_list(0, stations.size).sum(at => bikes_outside(stations[at], stocks.get(at) else 0))
 
-  var total = 0
+  var total: i128 = 0
   for at, station in stations { total += bikes_outside(station, stocks[at]) }
   total
 }
@@ -318,7 +318,7 @@ fn bikes_outside(station: Station, stock: Bikes) -> Bikes {
   (stock - stock.clamp(range.low, range.high)).abs()
 }
 
-fn bikes_noun(bikes: Int) -> Text {
+fn bikes_noun(bikes: i128) -> Text {
   if bikes == 1 { "bike" } else { "bikes" }
 }
 

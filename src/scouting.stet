@@ -25,7 +25,7 @@ pub fn improve(
   claim tour.are_safe(result, problem)
 
   var best = copy start, best_score = annealing.score(problem, start), work_left = work
-  while work_left > 0 and best_score.1 > 0 {
+  while work_left > 0 and best_score.off_target > 0 {
     decreases work_left
 
     work_left -= budget.for_setting_up(problem, tour.count_stops(best))

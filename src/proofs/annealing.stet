@@ -85,10 +85,12 @@ proof fn trials_take_over(
   claim tour.are_safe(replaced(tours, orders, trials), problem)
 }
 
-proof fn labor_is_small(total: Labor, tours: [Tour]) {
-  require is_labor_of(total, tours), tours.size <= 1 << 56
+proof fn labor_is_small(total: Score, tours: [Tour]) {
+  require has_labor_of(total, tours), tours.size <= 1 << 56
 
-  claim 0 <= total.0 <= 1 << 112 and 0 <= total.1 <= 1 << 112 and 0 <= total.2 <= 1 << 112
+  claim 0 <= total.driving <= 1 << 112
+    and 0 <= total.stops <= 1 << 112
+    and 0 <= total.moved <= 1 << 112
 
   sum_bounds(tours, t => t.moved, 0, 1 << 56)
 }
