@@ -45,13 +45,7 @@ pub fn check(problem: Problem, text: Str) -> Passed {
     }
   }
 
-  plan = plan_file.parse(problem, text)
-  prove every routes: List<Route> {
-    if says_routes(routes_part(in_file(text)), routes, problem) { routes == plan.routes }
-  } by {
-    has_one_meaning(problem, routes_part(in_file(text)), routes, plan.routes)
-  }
-
+  plan = read_plan(problem, text)
   replayed = check_routes(problem, plan)
   check_ledger(problem, plan, replayed)
   Passed { ledger: replayed, had_ledger: not plan.ledger.is_empty() }
@@ -91,6 +85,20 @@ pub fn replay(problem: Problem, text: Str) -> Ledger {
     }
   }
 
+  check_routes(problem, read_plan(problem, text))
+}
+
+fn read_plan(problem: Problem, text: Str) -> PlanFile {
+  from text
+  proved require problem.has_good_names()
+
+  // The file can't be taken to give any routes but these.
+  claim if succeeds {
+    every routes: List<Route> {
+      if says_routes(routes_part(in_file(text)), routes, problem) { routes == result.routes }
+    }
+  }
+
   plan = plan_file.parse(problem, text)
   prove every routes: List<Route> {
     if says_routes(routes_part(in_file(text)), routes, problem) { routes == plan.routes }
@@ -98,7 +106,7 @@ pub fn replay(problem: Problem, text: Str) -> Ledger {
     has_one_meaning(problem, routes_part(in_file(text)), routes, plan.routes)
   }
 
-  check_routes(problem, plan)
+  plan
 }
 
 fn check_routes(problem: Problem, plan: PlanFile) -> Ledger {

@@ -97,15 +97,7 @@ fn check_plan(problem: Problem, file: cli.FileOrDash) -> Text {
     any read_text(_, _) returned contents { judged == contents }
   }
 
-  text = read_text(file.path(), file.text())
-  passed = checker.check(problem, text) catch e {
-    fail match e {
-      Mistake(mistake) => bad_line(file.text(), mistake)
-      Rejection(rejection) => rejected(file.text(), rejection)
-    }
-  }
-
-  verdict_text(problem, passed)
+  verdict_text(problem, judge_file(file, text => checker.check(problem, text)))
 }
 
 fn verdict_text(problem: Problem, passed: checker.Passed) -> Text {
@@ -122,15 +114,18 @@ fn replay_plan(problem: Problem, file: cli.FileOrDash) -> Text {
     any read_text(_, _) returned contents { judged == contents }
   }
 
+  report.plan_text(problem, judge_file(file, text => checker.replay(problem, text)))
+}
+
+// Reads a plan file for `judge`, and turns its refusal into the command's failure.
+fn judge_file<T: Owned>(file: cli.FileOrDash, judge: fn(Str) -> T fails Mistake | Rejection) -> T {
   text = read_text(file.path(), file.text())
-  replayed = checker.replay(problem, text) catch e {
+  judge(text) catch e {
     fail match e {
       Mistake(mistake) => bad_line(file.text(), mistake)
       Rejection(rejection) => rejected(file.text(), rejection)
     }
   }
-
-  report.plan_text(problem, replayed)
 }
 
 fn read_problem(file: cli.File) -> Problem {

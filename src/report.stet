@@ -328,10 +328,6 @@ fn unbalanced(stations: [Station], stocks: [Bikes]) -> List<Size> {
   require stocks.size == stations.size
 
   // Every station that's off its target is listed once, and no other is.
-  claim every at, station in stations {
-    result.count(listed => listed == at) == if stocks[at] == station.target { 0 } else { 1 }
-  }
-
   claim result == range_list(0, stations.size).filter(at => stocks[at] != stations[at].target)
 
   var off = List<Size>()
