@@ -8,6 +8,23 @@ fn with_tool(scene: fn()) {
   scenarios.run(main, autostart: false, files: [("town", samples.town), ("plan", plan)], scene)
 }
 
+// Checks all that `plan` prints for this problem.
+fn expect_plan(problem: Str, stdout: Str, options: Str = "") {
+  with_tool(() => {
+    write_file("given", problem)
+    expect run_command("plan given {options}") == CommandResult { stdout }
+  })
+}
+
+// Checks that `replay` prints this whole plan, when it's given just the plan's routes.
+fn expect_replay(problem: Str, stdout: Str) {
+  with_tool(() => {
+    write_file("given", problem)
+    expect run_command("replay given -", input: stdout.cut_text("ledger").0)
+      == CommandResult { stdout }
+  })
+}
+
 fn refusal(exit_code: u8, message: Str) -> CommandResult {
   CommandResult { exit_code, stderr: "rebalance: {message}\n" }
 }
@@ -188,37 +205,32 @@ test "one station is enough, even with no vans, no roads or nothing to move" wit
 }
 
 test "a time that the file gives stands, even where other roads are quicker" with scenarios {
-  with_tool(() => {
-    write_file(
-      "slow",
-      """
-        depot Yard
-        station Mid capacity 10 stock 5 target 5
-        station Far capacity 10 stock 0 target 4
-        van Red capacity 4 load 4 shift 60 base Yard
-        road Yard Far 100
-        road Yard Mid 1
-        road Mid Far 1
-        """,
-    )
-    stdout = """
-      route Red
+  text = """
+    depot Yard
+    station Mid capacity 10 stock 5 target 5
+    station Far capacity 10 stock 0 target 4
+    van Red capacity 4 load 4 shift 60 base Yard
+    road Yard Far 100
+    road Yard Mid 1
+    road Mid Far 1
+    """
+  stdout = """
+    route Red
 
-      ledger
-      minute  van  move  station  van load  station stock
+    ledger
+    minute  van  move  station  van load  station stock
 
-      van Red  0 stops  drives 0 min  back at minute 0 of 60  with 4 bikes
+    van Red  0 stops  drives 0 min  back at minute 0 of 60  with 4 bikes
 
-      unbalanced Far  has 0  wants 4  4 short
+    unbalanced Far  has 0  wants 4  4 short
 
-      bikes before: 5 docked + 4 in vans = 9
-      bikes after:  5 docked + 4 in vans = 9
-      off target:   4 bikes before, 4 after
-      driving:      0 min
+    bikes before: 5 docked + 4 in vans = 9
+    bikes after:  5 docked + 4 in vans = 9
+    off target:   4 bikes before, 4 after
+    driving:      0 min
 
-      """
-    expect run_command("plan slow") == CommandResult { stdout }
-  })
+    """
+  expect_plan(text, stdout)
 }
 
 test "a reader that goes away ends the tool with 141" with scenarios {
@@ -287,11 +299,7 @@ const best_hub_plan: Str = """
   """
 
 test "without --effort, the search is long enough to meet the hub's targets" with scenarios {
-  command = each("plan hub", "plan hub --seed 7")
-  with_tool(() => {
-    write_file("hub", hub)
-    expect run_command(command) == CommandResult { stdout: best_hub_plan }
-  })
+  expect_plan(hub, best_hub_plan, each("", "--seed 7"))
 }
 
 test "seeds can give different plans, and each repeats its own" with scenarios {
@@ -317,10 +325,7 @@ test "plan searches with the options given, or else with effort 100 and seed 1" 
   text = samples.district(4, stop_minutes: 0)
   district = problem_file.parse(text)
   stdout = report.plan_text(district, planner.plan(district, u32(effort), seed))
-  with_tool(() => {
-    write_file("district", text)
-    expect run_command("plan district {options}") == CommandResult { stdout }
-  })
+  expect_plan(text, stdout, options)
 }
 
 const kept_town: Str = """
@@ -433,10 +438,7 @@ test "a station on its target lends just what an empty one needs" with scenarios
     driving:      15 min
 
     """
-  with_tool(() => {
-    write_file("ranged", text)
-    expect run_command("plan ranged") == CommandResult { stdout }
-  })
+  expect_plan(text, stdout)
 }
 
 test "a station takes in spare bikes, to make room for a full one's" with scenarios {
@@ -474,10 +476,7 @@ test "a station takes in spare bikes, to make room for a full one's" with scenar
     driving:      15 min
 
     """
-  with_tool(() => {
-    write_file("ranged", text)
-    expect run_command("plan ranged") == CommandResult { stdout }
-  })
+  expect_plan(text, stdout)
 }
 
 test "a far station's range comes before a near one's target" with scenarios {
@@ -510,10 +509,7 @@ test "a far station's range comes before a near one's target" with scenarios {
     driving:      20 min
 
     """
-  with_tool(() => {
-    write_file("ranged", text)
-    expect run_command("plan ranged") == CommandResult { stdout }
-  })
+  expect_plan(text, stdout)
 }
 
 test "a lender stops at its range, and a station with none doesn't lend" with scenarios {
@@ -561,10 +557,7 @@ test "a lender stops at its range, and a station with none doesn't lend" with sc
     driving:      20 min
 
     """
-  with_tool(() => {
-    write_file("ranged", text)
-    expect run_command("plan ranged") == CommandResult { stdout }
-  })
+  expect_plan(text, stdout)
 }
 
 const handled_town: Str = """
@@ -599,10 +592,7 @@ test "plan counts the time to handle each bike" with scenarios {
     driving:      15 min
 
     """
-  with_tool(() => {
-    write_file("timed", handled_town)
-    expect run_command("plan timed") == CommandResult { stdout }
-  })
+  expect_plan(handled_town, stdout)
 }
 
 test "replay rounds handling up at each stop, and counts none at the base" with scenarios {
@@ -631,14 +621,10 @@ test "replay rounds handling up at each stop, and counts none at the base" with 
     driving:      15 min
 
     """
-  with_tool(() => {
-    write_file(
-      "timed",
-      handled_town.replace("30 seconds", "20 seconds").replace("load 0", "load 3"),
-    )
-    expect run_command("replay timed -", input: stdout.cut_text("ledger").0)
-      == CommandResult { stdout }
-  })
+  expect_replay(
+    handled_town.replace("30 seconds", "20 seconds").replace("load 0", "load 3"),
+    stdout,
+  )
 }
 
 test "a van that handles fewer bikes overtakes another" with scenarios {
@@ -667,15 +653,9 @@ test "a van that handles fewer bikes overtakes another" with scenarios {
     driving:      30 min
 
     """
-  with_tool(() => {
-    write_file(
-      "timed",
-      handled_town.replace("stop 2\nhandling 30 seconds\n", "")
-        + "van Tan capacity 10 load 0 shift 90 base Yard\nhandling 60 seconds\n",
-    )
-    expect run_command("replay timed -", input: stdout.cut_text("ledger").0)
-      == CommandResult { stdout }
-  })
+  text = handled_town.replace("stop 2\nhandling 30 seconds\n", "")
+    + "van Tan capacity 10 load 0 shift 90 base Yard\nhandling 60 seconds\n"
+  expect_replay(text, stdout)
 }
 
 test "bikes that are lent take time too" with scenarios {
@@ -701,17 +681,11 @@ test "bikes that are lent take time too" with scenarios {
     driving:      15 min
 
     """
-  with_tool(() => {
-    write_file(
-      "timed",
-      handled_town
-          .replace("30 seconds", "45 seconds")
-          .replace("stock 17", "stock 10")
-          .replace("stock 1 ", "stock 0 ")
-        + "keep bikes 3 docks 2\n",
-    )
-    expect run_command("plan timed") == CommandResult { stdout }
-  })
+  text = handled_town
+    .replace("30 seconds", "45 seconds")
+    .replace("stock 17", "stock 10")
+    .replace("stock 1 ", "stock 0 ")
+  expect_plan(text + "keep bikes 3 docks 2\n", stdout)
 }
 
 test "a ledger that leaves out handling is right only if that takes no time" with scenarios {
@@ -890,10 +864,7 @@ test "a van with no time to drive refills its base, so that another can borrow m
     driving:      20 min
 
     """
-  with_tool(() => {
-    write_file("ranged", text)
-    expect run_command("plan ranged") == CommandResult { stdout }
-  })
+  expect_plan(text, stdout)
 }
 
 test "the first draft borrows only the bikes that it has time to deliver" with scenarios {
@@ -929,10 +900,7 @@ test "the first draft borrows only the bikes that it has time to deliver" with s
     driving:      10 min
 
     """
-  with_tool(() => {
-    write_file("ranged", text)
-    expect run_command("plan ranged --effort 0") == CommandResult { stdout }
-  })
+  expect_plan(text, stdout, "--effort 0")
 }
 
 test "a station with no way back is left outside its range" with scenarios {
@@ -966,8 +934,5 @@ test "a station with no way back is left outside its range" with scenarios {
     driving:      10 min
 
     """
-  with_tool(() => {
-    write_file("ranged", text)
-    expect run_command("plan ranged") == CommandResult { stdout }
-  })
+  expect_plan(text, stdout)
 }
