@@ -2,6 +2,7 @@ import ./first_draft
 import ./problem { Route }
 import ./problem_file
 import ./samples
+import ./towns
 
 test "the search's running totals stay in step with its tours" (seed: Int) {
   town = problem_file.parse(
@@ -38,8 +39,8 @@ test "the time for a stop matters to the search only when a shift runs out" (
   seed: Int,
   stop_minutes: u16,
 ) {
-  quick = problem_file.parse(samples.district(seed, stop_minutes: 0))
-  slow = problem_file.parse(samples.district(seed, stop_minutes))
+  quick = problem_file.parse(towns.grid(seed, stop_minutes: 0))
+  slow = problem_file.parse(towns.grid(seed, stop_minutes))
   start = first_draft.tours(slow)
   expect improved(slow, start, seed) == improved(quick, start, seed)
 }

@@ -1,48 +1,15 @@
+import ./exhaustive { Aims, aims_met, best_aims }
 import ./problem { ServiceRange, Station, Van }
 import ./problem_file
 import ./samples { drop, pick }
-import ./travel { Road, TravelTimes }
+import ./towns { Few, Margins, Shares, TownSketch }
+import ./travel { TravelTimes }
 
 fn plan_for(text: Str) -> Ledger { plan(problem_file.parse(text), effort: 1, seed: 1) }
 
-test "a small van makes several trips" {
-  expect plan_for("""
-    station Hill capacity 9 stock 7 target 0
-    station Quay capacity 9 stock 0 target 7
-    van Red capacity 4 load 0 shift 20 base Hill
-    road Hill Quay 5
-    """).routes
-    == [[pick(4, 0), drop(4, 1), pick(3, 0), drop(3, 1)]]
-}
+fn aims_of_search(town: Problem) -> Aims { aims_met(town, plan(town, default_effort, seed: 1)) }
 
-test "a station that's too far, or has no way back, is left as it is" {
-  expect plan_for("""
-    station Near capacity 9 stock 0 target 2
-    station Far capacity 9 stock 0 target 9
-    station Pit capacity 9 stock 0 target 9
-    station Island capacity 9 stock 0 target 9
-    depot Yard
-    van Red capacity 9 load 9 shift 11 base Yard
-    road Yard Near 5
-    road Yard Far 6
-    oneway Yard Pit 1
-    """).routes
-    == [[drop(2, 0)]]
-}
-
-// Each van has time for just one of East and West, and room for all of Hub's surplus.
-test "a van leaves the bikes that it can't deliver for one that can" {
-  expect plan_for("""
-    station Hub capacity 20 stock 20 target 10
-    station East capacity 10 stock 0 target 5
-    station West capacity 10 stock 0 target 5
-    van Red capacity 10 load 0 shift 20 base Hub
-    van Blue capacity 10 load 0 shift 20 base Hub
-    road Hub East 10
-    road Hub West 10
-    """).stocks
-    == [10, 5, 5]
-}
+// The rules that every plan keeps.
 
 test "there's a plan even with no vans, or no stations" {
   expect plan_for("station Hill capacity 9 stock 7 target 0").stocks == [7]
@@ -53,43 +20,6 @@ test "there's a plan even with no vans, or no stations" {
   yard = Problem { ..empty, vans: [red], travel: TravelTimes(1, []) }
   expect plan(yard, effort: 1, seed: 1).loads == [2]
   expect plan(empty, effort: 1, seed: 1).routes.is_empty()
-}
-
-type Few = Int where 0 <= it <= 9
-type Place = Int where 0 <= it < 6
-type Shift = Int where 0 <= it <= 60
-type StationSketch { stock: Few, target: Few, spare_docks: Few }
-type VanSketch { load: Few, room: Few, shift: Shift, base: Place }
-
-// Five stations and a depot, whose roads may be missing, one-way or slower than a detour.
-type TownSketch {
-  stations: [StationSketch; 5],
-  vans: [VanSketch; 3],
-  minutes: [[Few?; 6]; 6],
-  stop_minutes: Few,
-  handling_seconds: u8?,
-}
-
-fn TownSketch.problem(self) -> Problem {
-  var roads = List<Road>()
-  for from, row in @minutes {
-    for to, given in row {
-      if from != to and given is some(minutes) { roads.push(Road { from, to, minutes }) }
-    }
-  }
-
-  Problem {
-    stations: @stations.map(s => {
-      capacity = max(s.stock, s.target) + s.spare_docks
-      Station { name: "", capacity, stock: s.stock, target: s.target }
-    }),
-    vans: @vans.map(v => {
-      Van { name: "", capacity: v.load + v.room, load: v.load, shift: v.shift, base: v.base }
-    }),
-    travel: TravelTimes(6, roads),
-    stop_minutes: @stop_minutes,
-    handling_seconds: @handling_seconds else 0,
-  }
 }
 
 // Since each stop goes toward the target, the plan also holds if vans run early or late.
@@ -107,26 +37,12 @@ test "any town gets a plan, whose every stop brings a station nearer its target"
   }
 }
 
-// How far each station's range, if it has one, reaches below and above its target.
-type Margins = [(Few, Few)?; 5]
-
-fn with_ranges(take town: Problem, margins: [(Few, Few)?]) -> Problem {
-  town.stations = List.filled_by(town.stations.size, at => {
-    s = town.stations[at]
-    (below, above) = margins[at] else return s
-    low = max(s.target - below, 0)
-    Station { ..s, range: ServiceRange { low, high: min(s.target + above, s.capacity) } }
-  })
-
-  town
-}
-
 test "however the vans' stops are timed, none breaks a range or a capacity" (
   sketch: TownSketch,
   margins: Margins,
   seed: Int,
 ) {
-  town = with_ranges(sketch.problem(), margins)
+  town = towns.with_ranges(sketch.problem(), margins)
   routes = plan(town, effort: each(0, 1), seed).routes
   var rng = random.new(seed), turns = List<Int>()
   for van, route in routes { turns.grow_by(route.size, van) }
@@ -153,8 +69,66 @@ test "however the vans' stops are timed, none breaks a range or a capacity" (
 
 test "ranges change nothing if every station starts inside its own" (sketch: TownSketch) {
   town = sketch.problem()
-  roomy = with_ranges(town, List<(Few, Few)?>.filled(5, (9, 9)))
+  roomy = towns.with_ranges(town, List<(Few, Few)?>.filled(5, (9, 9)))
   expect plan(roomy, effort: 1, seed: 1).routes == plan(town, effort: 1, seed: 1).routes
+}
+
+test "a plan is never worse than the one for the same file without its keep and range lines" (
+  seed: Int,
+) {
+  text = towns.grid(seed, stop_minutes: 2).replace("4294967295", each("60", "4294967295"))
+  town = problem_file.parse(text + "keep bikes 3 docks 2\nrange S0 9 to 12")
+  effort: u32 = each(0, 1)
+  unranged = plan(problem_file.parse(text), effort, seed)
+  expect aims_met(town, plan(town, effort, seed))
+    <= aims_met(town, ledger.replay(town, unranged.routes))
+}
+
+test "the search is never worse than the draft, and a seed repeats its plan" (
+  sketch: TownSketch,
+  seed: Int,
+) {
+  town = sketch.problem()
+  tours = find_tours(town, 1, seed)
+  expect annealing.score(town, tours) <= annealing.score(town, find_tours(town, 0, seed))
+  expect tours == find_tours(town, 1, seed)
+}
+
+// Targets and driving.
+
+test "a small van makes several trips" {
+  expect plan_for("""
+    station Hill capacity 9 stock 7 target 0
+    station Quay capacity 9 stock 0 target 7
+    van Red capacity 4 load 0 shift 20 base Hill
+    road Hill Quay 5
+    """).routes
+    == [[pick(4, 0), drop(4, 1), pick(3, 0), drop(3, 1)]]
+}
+
+test "a station that's too far, or has no way back, is left as it is" {
+  expect plan_for("""
+    station Near capacity 9 stock 0 target 2
+    station Far capacity 9 stock 0 target 9
+    station Pit capacity 9 stock 0 target 9
+    station Island capacity 9 stock 0 target 9
+    depot Yard
+    van Red capacity 9 load 9 shift 11 base Yard
+    road Yard Near 5
+    road Yard Far 6
+    oneway Yard Pit 1
+    """).routes
+    == [[drop(2, 0)]]
+}
+
+test "a far station is served even for one bike, if the shift allows" {
+  expect plan_for("""
+    station Near capacity 9 stock 0 target 2
+    station Far capacity 9 stock 0 target 1
+    van Red capacity 3 load 3 shift 2000 base Near
+    road Near Far 1000
+    """).stocks
+    == [2, 1]
 }
 
 test "the search finds the short way round, where the greedy draft zigzags" {
@@ -175,15 +149,39 @@ test "the search finds the short way round, where the greedy draft zigzags" {
   expect plan(town, effort: 1, seed: 1).timetable.trips[0].driving == 11
 }
 
-test "a far station is served even for one bike, if the shift allows" {
-  expect plan_for("""
-    station Near capacity 9 stock 0 target 2
-    station Far capacity 9 stock 0 target 1
-    van Red capacity 3 load 3 shift 2000 base Near
-    road Near Far 1000
-    """).stocks
-    == [2, 1]
+test "slow stops are no reason to drive further, if there's time for them" {
+  set_time_limit(120s)
+  quick = aims_of_search(problem_file.parse(towns.grid(4, stop_minutes: 0)))
+  slow = aims_of_search(problem_file.parse(towns.grid(4, stop_minutes: 60)))
+  expect slow.off_target == quick.off_target and slow.driving * 100 <= quick.driving * 105
 }
+
+// Each van has time for just one of East and West, and room for all of Hub's surplus.
+test "a van leaves the bikes that it can't deliver for one that can" {
+  expect plan_for("""
+    station Hub capacity 20 stock 20 target 10
+    station East capacity 10 stock 0 target 5
+    station West capacity 10 stock 0 target 5
+    van Red capacity 10 load 0 shift 20 base Hub
+    van Blue capacity 10 load 0 shift 20 base Hub
+    road Hub East 10
+    road Hub West 10
+    """).stocks
+    == [10, 5, 5]
+}
+
+test "vans share a station's bikes, or its docks, so that every target is met" (
+  shares: Shares,
+  spare_room: Few,
+  is_hub_full: Bool,
+  seed: Int,
+) {
+  set_time_limit(120s)
+  town = towns.hub_and_spokes(shares, spare_room, is_hub_full)
+  expect plan(town, default_effort, seed).stocks == town.stations.map(station => station.target)
+}
+
+// Ranges and lending.
 
 test "one bike toward a range outweighs billions toward a target" {
   expect plan_for("""
@@ -212,87 +210,13 @@ test "even the first draft puts ranges first, and borrows only what it can deliv
   expect plan(town, effort: 0, seed: 1).routes == [[pick(3, 0), drop(3, 2), pick(2, 0), drop(2, 2)]]
 }
 
-// There are 10 minutes for handling, and Hill is 8 bikes below its range.
-const hurried_town: Str = """
-  handling 60 seconds
-  keep bikes 8 docks 0
-  station Park capacity 40 stock 30 target 30
-  station Hill capacity 20 stock 0 target 15
-  van Red capacity 20 load 0 shift 20 base Park
-  road Park Hill 5
-  """
-
-test "the first draft moves as many bikes as it has time for" {
-  town = problem_file.parse(hurried_town.replace("load 0", "load 20").replace("keep", "# keep"))
-  expect plan(town, effort: 0, seed: 1).routes == [[drop(10, 1)]]
-}
-
-test "the first draft leaves itself time to deliver what it borrows" {
-  town = problem_file.parse(hurried_town.replace("bikes 8", "bikes {each(5..=15)}"))
-  expect plan(town, effort: 0, seed: 1).routes == [[pick(5, 0), drop(5, 1)]]
-}
-
-// There are 6 minutes for handling. All 8 of Hub's bikes would take 4 of them, and leave time to
-// drop only 4. But 7 take just 3.
-test "a van leaves a bike that would cost a whole minute, if that lets it move more" {
-  town = problem_file.parse("""
-    handling 25 seconds
-    station Hub capacity 9 stock 8 target 0
-    station Hill capacity 9 stock 0 target 7
-    van Red capacity 10 load 2 shift 16 base Hub
-    road Hub Hill 5
-    """)
-  expect plan(town, effort: 1, seed: each(1..=5)).routes == [[pick(7, 0), drop(7, 1)]]
-}
-
-test "the search is never worse than the draft, and a seed repeats its plan" (
-  sketch: TownSketch,
-  seed: Int,
-) {
-  town = sketch.problem()
-  tours = find_tours(town, 1, seed)
-  expect annealing.score(town, tours) <= annealing.score(town, find_tours(town, 0, seed))
-  expect tours == find_tours(town, 1, seed)
-}
-
-type Share = Int where 1 <= it <= 500
-type Shares = List<Share> where 2 <= it.size <= 4
-
-// There's a van for each outlying station, with time for just one. Either the hub has the bikes
-// that they lack, and the vans start empty, or it lacks the bikes that they have over, and the vans
-// start full. Any one van could do all of the hub's part.
-fn hub_and_spokes(shares: Shares, spare_room: Few, is_hub_full: Bool) -> Problem {
-  total = shares.sum(share => Int(share))
-  capacity = total + spare_room
-  (hub_stock, load) = if is_hub_full { (total, 0) } else { (0, capacity) }
-  var text = "station Hub capacity {total} stock {hub_stock} target {total - hub_stock}\n"
-  for at, share in shares {
-    stock = if is_hub_full { 0 } else { share }
-    text.add("station S{at} capacity {share} stock {stock} target {share - stock}\n")
-    text.add("van V{at} capacity {capacity} load {load} shift 20 base Hub\nroad Hub S{at} 10\n")
-  }
-
-  problem_file.parse(text)
-}
-
-test "vans share a station's bikes, or its docks, so that every target is met" (
-  shares: Shares,
-  spare_room: Few,
-  is_hub_full: Bool,
-  seed: Int,
-) {
-  set_time_limit(120s)
-  town = hub_and_spokes(shares, spare_room, is_hub_full)
-  expect plan(town, default_effort, seed).stocks == town.stations.map(station => station.target)
-}
-
 test "vans share a station that's on its target, so that every range is met" (
   shares: Shares,
   spare_room: Few,
   is_hub_full: Bool,
   seed: Int,
 ) {
-  var town = hub_and_spokes(shares, spare_room, is_hub_full)
+  var town = towns.hub_and_spokes(shares, spare_room, is_hub_full)
   wanted = town.stations.map(station => station.target)
   town.stations = town.stations.map(s => if s.name == "Hub" {
     Station { ..s, target: s.stock, range: ServiceRange { low: 0, high: s.capacity } }
@@ -337,210 +261,74 @@ test "a van borrows from a shared lender only what it can't get further on" {
   expect plan(town, effort: 10, seed: each(1..=5)).stocks == [4, 4, 4, 4, 4]
 }
 
-// The five aims, in README.md's order. This isn't the program's Score, so a slip in that shows
-// here.
-data Aims { out_of_range: Int, off_target: Int, driving: Int, stops: Int, moved: Int }
+// Handling.
 
-Aims is Ordered
+// There are 10 minutes for handling, and Hill is 8 bikes below its range.
+const hurried_town: Str = """
+  handling 60 seconds
+  keep bikes 8 docks 0
+  station Park capacity 40 stock 30 target 30
+  station Hill capacity 20 stock 0 target 15
+  van Red capacity 20 load 0 shift 20 base Park
+  road Park Hill 5
+  """
 
-// A point in the exhaustive search below, which runs the vans one after another. Each station has
-// a stock for the timing where its picks all come first, and one for where its drops do.
-data Progress {
-  van: Int = 0,
-  place: Int = 0,
-  load: Int = 0,
-  clock: Int = 0,
-  lowest: List<Int>,
-  highest: List<Int>,
-  driving: Int = 0,
+test "the first draft moves as many bikes as it has time for" {
+  town = problem_file.parse(hurried_town.replace("load 0", "load 20").replace("keep", "# keep"))
+  expect plan(town, effort: 0, seed: 1).routes == [[drop(10, 1)]]
 }
 
-// Tries every order of stops, and every number of bikes that goes toward a target, or that a range
-// lets a station lend or take in.
-fn best_aims(town: Problem) -> Aims {
-  stocks = town.stations.map(station => Int(station.stock))
-  may_lend = bikes_out_of_range(town, stocks) > 0
-  start = Progress { lowest: stocks, highest: stocks }
-
-  // This goes breadth first, so that each point is first reached by its fewest stops.
-  var waiting = Deque<(Progress, Int)>(), seen = Set<Progress>(), best = start.aims(town, 0)
-  waiting.push_back((start.setting_out(town, 0), 0))
-  while waiting.pop_front() is some((now, stops)) {
-    if not seen.add(now) { continue }
-    van = town.vans[now.van]
-    if town.travel.between(now.place, van.base) is some(back) and now.clock + back <= van.shift {
-      home = Progress { ..now, driving: now.driving + back }
-      if home.aims(town, stops) < best { best = home.aims(town, stops) }
-      if now.van + 1 < town.vans.size {
-        waiting.push_front((home.setting_out(town, now.van + 1), stops))
-      }
-    }
-
-    for at, station in town.stations {
-      minutes = town.travel.between(now.place, at) else continue
-      range = if may_lend { station.range } else { none }
-      most = max(now.lowest[at] - (range?.low else station.target), 0)
-      least = min(now.highest[at] - (range?.high else station.target), 0)
-      for change in least..=most {
-        load = now.load + change
-        lifting = (change.abs() * town.handling_seconds).ceil_div(60)
-        clock = now.clock + minutes + town.stop_minutes + lifting
-        if change == 0 or clock > van.shift or not 0 <= load <= van.capacity { continue }
-        var next = Progress { ..now, place: at, load, clock, driving: now.driving + minutes }
-        if change > 0 { next.lowest[at] -= change } else { next.highest[at] -= change }
-        waiting.push_back((next, stops + 1))
-      }
-    }
-  }
-
-  best
+test "the first draft leaves itself time to deliver what it borrows" {
+  town = problem_file.parse(hurried_town.replace("bikes 8", "bikes {each(5..=15)}"))
+  expect plan(town, effort: 0, seed: 1).routes == [[pick(5, 0), drop(5, 1)]]
 }
 
-fn Progress.setting_out(self, town: Problem, van: Int) -> Progress {
-  Progress { ..self, van, place: town.vans[van].base, load: town.vans[van].load, clock: 0 }
+// There are 6 minutes for handling. All 8 of Hub's bikes would take 4 of them, and leave time to
+// drop only 4. But 7 take just 3.
+test "a van leaves a bike that would cost a whole minute, if that lets it move more" {
+  town = problem_file.parse("""
+    handling 25 seconds
+    station Hub capacity 9 stock 8 target 0
+    station Hill capacity 9 stock 0 target 7
+    van Red capacity 10 load 2 shift 16 base Hub
+    road Hub Hill 5
+    """)
+  expect plan(town, effort: 1, seed: each(1..=5)).routes == [[pick(7, 0), drop(7, 1)]]
 }
 
-fn Progress.aims(self, town: Problem, stops: Int) -> Aims {
-  stocks = List.filled_by(@lowest.size, at => @lowest[at] + @highest[at] - town.stations[at].stock)
-  moved = @highest.sum() - @lowest.sum()
-  Aims {
-    out_of_range: bikes_out_of_range(town, stocks),
-    off_target: bikes_off_target(town, stocks),
-    driving: @driving,
-    stops,
-    moved,
-  }
-}
-
-fn bikes_out_of_range(town: Problem, stocks: [Int]) -> Int {
-  var total = 0
-  for at, station in town.stations {
-    range = station.range else continue
-    total += max(range.low - stocks[at], 0) + max(stocks[at] - range.high, 0)
-  }
-
-  total
-}
-
-fn bikes_off_target(town: Problem, stocks: [Int]) -> Int {
-  var total = 0
-  for at, station in town.stations { total += (stocks[at] - station.target).abs() }
-  total
-}
-
-// Four stations on a grid of streets, and two vans that compete for them.
-fn village(seed: Int) -> Problem {
-  var rng = random.new(seed), text = "stop {rng.below(3)}\n", corners = List<(Int, Int)>()
-  for at in 0..4 {
-    text.add("station S{at} capacity 5 stock {rng.below(6)} target {rng.below(6)}\n")
-    (x, y) = (rng.below(7), rng.below(7))
-    for other, (other_x, other_y) in corners {
-      text.add("road S{at} S{other} {(x - other_x).abs() + (y - other_y).abs()}\n")
-    }
-
-    corners.push((x, y))
-  }
-
-  for at in 0..2 {
-    text.add("van V{at} capacity {rng.between(2, 4)} load {rng.below(3)}")
-    text.add(" shift {rng.between(10, 30)} base S{rng.below(4)}\n")
-  }
-
-  problem_file.parse(text)
-}
+// Against the exhaustive search.
 
 // The search doesn't promise the best plan, so this guards against its getting worse.
 test "in villages, the search does as well as trying everything" {
   set_time_limit(120s)
-  town = village(each(0..20))
+  town = towns.village(each(0..20))
   expect aims_of_search(town) == best_aims(town)
 }
 
-// These are the hardest of villages 0 to 1,499, which the search all solves.
+// These are the hardest of villages 0 to 1,499, in all of which the search finds the fewest bikes
+// off target and the least driving.
 test "the bold searches solve villages where calm ones got stuck" {
   set_time_limit(120s)
-  town = village(each(70, 254, 539, 544, 784, 940, 967, 1067, 1231, 1374, 1431, 1497))
+  town = towns.village(each(70, 254, 539, 544, 784, 940, 967, 1067, 1231, 1374, 1431, 1497))
   expect aims_of_search(town) == best_aims(town)
-}
-
-fn village_with_ranges(seed: Int) -> Problem {
-  var rng = random.stream(seed, 1), margins = List<(Few, Few)?>()
-  for _ in 0..4 {
-    if rng.below(5) == 0 { margins.push(none) } else { margins.push((rng.below(3), rng.below(3))) }
-  }
-
-  with_ranges(village(seed), margins)
-}
-
-fn aims_of_search(town: Problem) -> Aims { aims_met(town, plan(town, default_effort, seed: 1)) }
-
-fn aims_met(town: Problem, planned: Ledger) -> Aims {
-  stocks = planned.stocks.map(stock => Int(stock))
-  visits = planned.timetable.visits
-  Aims {
-    out_of_range: bikes_out_of_range(town, stocks),
-    off_target: bikes_off_target(town, stocks),
-    driving: planned.timetable.trips.sum(trip => trip.driving),
-    stops: visits.size,
-    moved: visits.sum(visit => visit.stop.change.abs()),
-  }
 }
 
 test "in villages with ranges, the search meets all five aims as well as trying everything" {
   set_time_limit(120s)
-  town = village_with_ranges(each(0..30))
+  town = towns.village_with_ranges(each(0..30))
   expect aims_of_search(town) == best_aims(town)
 }
 
 test "when bikes take time, the search still meets all five aims as well as trying everything" {
   set_time_limit(120s)
   seed = each(0..30)
-  var town = if seed % 2 == 0 { village(seed) } else { village_with_ranges(seed) }
+  var town = if seed % 2 == 0 { towns.village(seed) } else { towns.village_with_ranges(seed) }
   town.handling_seconds = [20, 30, 45, 60, 150][seed % 5]
   expect aims_of_search(town) == best_aims(town)
 }
 
-// A full station, an empty one, and perhaps a third. The van has time to drive round two of them,
-// and only a few minutes more for their bikes.
-fn hurried_village(seed: Int) -> Problem {
-  var rng = random.new(seed), text = "depot Yard\nstop 3\n"
-  for at in 0..rng.between(2, 3) {
-    half = rng.between(10, 15)
-    stock = [2 * half, 0, rng.below(2 * half)][at]
-    text.add("station S{at} capacity {2 * half} stock {stock} target {half}\nroad Yard S{at} 4\n")
-    for other in 0..at { text.add("road S{at} S{other} {rng.between(3, 5)}\n") }
-  }
-
-  if rng.below(4) > 0 {
-    text.add("keep bikes {rng.between(3, 10)} docks {rng.between(3, 10)}\n")
-  }
-
-  capacity = rng.between(8, 20)
-  text.add("van Red capacity {capacity} load {capacity * rng.below(2)}")
-  text.add(" shift {rng.between(21, 27)} base Yard\nhandling {5 * rng.between(4, 9)} seconds")
-  problem_file.parse(text)
-}
-
 test "with a few minutes for many bikes, the search meets all five aims as well as trying everything" {
   set_time_limit(120s)
-  town = hurried_village(each(0..150))
+  town = towns.hurried_village(each(0..150))
   expect aims_met(town, plan(town, effort: 20, seed: 1)) == best_aims(town)
-}
-
-test "a plan is never worse than the one for the same file without its keep and range lines" (
-  seed: Int,
-) {
-  text = samples.district(seed, stop_minutes: 2).replace("4294967295", each("60", "4294967295"))
-  town = problem_file.parse(text + "keep bikes 3 docks 2\nrange S0 9 to 12")
-  effort: u32 = each(0, 1)
-  unranged = plan(problem_file.parse(text), effort, seed)
-  expect aims_met(town, plan(town, effort, seed))
-    <= aims_met(town, ledger.replay(town, unranged.routes))
-}
-
-test "slow stops are no reason to drive further, if there's time for them" {
-  set_time_limit(120s)
-  quick = aims_of_search(problem_file.parse(samples.district(4, stop_minutes: 0)))
-  slow = aims_of_search(problem_file.parse(samples.district(4, stop_minutes: 60)))
-  expect slow.off_target == quick.off_target and slow.driving * 100 <= quick.driving * 105
 }

@@ -1,5 +1,4 @@
-// Helpers that several modules' tests share.
-import random
+// A small town, its plan, and other helpers that several modules' tests share.
 import ./problem { Change, Stop }
 
 pub fn pick(bikes: Change, station: Size) -> Stop { Stop { station, change: bikes } }
@@ -55,19 +54,3 @@ pub const town_ledger: Text = """
 
   {town_outcome}
   """
-
-// 36 stations on a grid of streets, and two vans whose shifts are too long to matter.
-pub fn district(seed: Int, stop_minutes: u16) -> Text {
-  var rng = random.new(seed), text = "stop {stop_minutes}\n"
-  for at in 0..36 {
-    text.add("station S{at} capacity 20 stock {rng.below(21)} target 10\n")
-    if at % 6 > 0 { text.add("road S{at} S{at - 1} {rng.between(2, 5)}\n") }
-    if at >= 6 { text.add("road S{at} S{at - 6} {rng.between(2, 5)}\n") }
-  }
-
-  for at in 0..2 {
-    text.add("van V{at} capacity 20 load 10 shift 4294967295 base S{rng.below(36)}\n")
-  }
-
-  text
-}

@@ -5,6 +5,7 @@ import ../planner
 import ../problem_file
 import ../report
 import ../samples
+import ../towns
 
 test "plan prints what it can do, even if targets are missed, and check accepts it" with scenarios {
   with_tool(() => {
@@ -156,13 +157,13 @@ test "seeds can give different plans, and each repeats its own" with scenarios {
   })
 }
 
-// The district is large enough that another effort or seed seldom ends in the same plan.
+// The grid is large enough that another effort or seed seldom ends in the same plan.
 test "plan searches with the options given, or else with effort 100 and seed 1" with scenarios {
   set_time_limit(120s)
   (options, effort, seed) =
     each(("", 100, 1), ("--effort 0", 0, 1), ("--effort 2", 2, 1), ("--seed -7 --effort 3", 3, -7))
-  text = samples.district(4, stop_minutes: 0)
-  district = problem_file.parse(text)
-  stdout = report.plan_text(district, planner.plan(district, u32(effort), seed))
+  text = towns.grid(4, stop_minutes: 0)
+  town = problem_file.parse(text)
+  stdout = report.plan_text(town, planner.plan(town, u32(effort), seed))
   expect_plan(text, stdout, options)
 }
