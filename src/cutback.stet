@@ -4,15 +4,22 @@ import random { Rng }
 import ./budget { Meter }
 import ./handling
 import ./leeway { Goal, Leeway }
-import ./problem { Bikes, Change, Seconds, Van }
+import ./problem { Bikes, Change, Seconds, Stop, Van }
 
 // A pick or a drop. Its first `for_range` bikes bring the station nearer its range, its first
 // `for_target` bring it nearer its target, and any others are a loan.
-pub type Job { pub readonly change: Change, for_range: Bikes, for_target: Bikes }
+pub type Job {
+  pub readonly station: Size,
+  pub readonly change: Change,
+  for_range: Bikes,
+  for_target: Bikes,
+}
 
 // `left` is the station's leeway before the stop.
-pub fn Job.new(change: Change, goal: Goal, left: Leeway) -> Job {
+pub fn Job.new(stop: Stop, goal: Goal, left: Leeway) -> Job {
+  Stop { station, change } = stop
   Job {
+    station,
     change,
     for_range: (goal.outside(left) * change.sign()).clamp(0, change.abs()),
     for_target: (goal.excess(left) * change.sign()).clamp(0, change.abs()),
@@ -68,6 +75,8 @@ pub fn save(
 
   claim never panics
   claim terminates
+  claim jobs.size == old jobs.size
+    and every at, job in jobs { job.station == (old jobs)[at].station }
 
   start = rng.below(jobs.size)
   var late = overtime

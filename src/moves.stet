@@ -162,12 +162,11 @@ pub fn Move.choose(
 
 // May have the first van share a station, and either van hurry some of its stops.
 fn Move.adjust_counts(edit self, problem: Problem, is_lending: Bool, station: Size, edit rng: Rng) {
-  var sharing = @choose_sharing(is_lending, station, edit rng)
-  for edit order in @orders[..@count] {
-    haste = if problem.handling_seconds > 0 { choose_haste(order, edit rng) } else { none }
-    if sharing is none and haste is none { continue }
-    order.counts = :adjusted(sharing.take(), haste)
+  if @choose_sharing(is_lending, station, edit rng) is some(sharing) {
+    @orders[0].counts = :adjusted(sharing, none)
   }
+
+  if problem.handling_seconds > 0 { @hurry_some_stops(edit rng) }
 }
 
 // Keeps the counts of a van's present `stops`, apart from a few that get more time or less. Those
@@ -194,12 +193,17 @@ fn shifted_counts(stops: [Stop], seconds: Seconds, edit rng: Rng) -> List<Change
 
 // On a short tour, a new order may be better only once its minutes are shared out another way. Done
 // often on a long one, this lengthens the driving in towns that have time to spare.
-fn choose_haste(order: Order, edit rng: Rng) -> Haste? {
-  if order.stations.is_empty() or rng.below(min(order.stations.size, 10)) > 0 { return none }
-  Haste {
-    from: rng.below(order.stations.size),
-    stops: u8.wrap(rng.next()) | 1,  // The first, and half of the rest.
-    share: if rng.below(3) == 0 { 0 } else { u8.wrap(rng.next()) },
+fn Move.hurry_some_stops(edit self, edit rng: Rng) {
+  for edit order in @orders[..@count] {
+    if order.stations.is_empty() or rng.below(min(order.stations.size, 10)) > 0 { continue }
+    haste = Haste {
+      from: rng.below(order.stations.size),
+      stops: u8.wrap(rng.next()) | 1,  // The first, and half of the rest.
+      share: if rng.below(3) == 0 { 0 } else { u8.wrap(rng.next()) },
+    }
+
+    sharing = if order.counts is :adjusted(chosen, _) { chosen } else { none }
+    order.counts = :adjusted(sharing, haste)
   }
 }
 
@@ -360,6 +364,6 @@ fn Move.start(edit self, van: Size) -> edit Order {
   @orders[@count - 1]
 }
 
-fn add_either_way(edit order: Order, stops: [Stop], edit rng: Rng) {
+inline fn add_either_way(edit order: Order, stops: [Stop], edit rng: Rng) {
   if rng.below(4) == 0 { order.add_reversed(stops) } else { order.add(stops) }
 }

@@ -112,84 +112,118 @@ pub inline fn Tour.follow(
   claim if lending is some(view) { view.station_count() == goals.size }
   claim if result { is_safe_route(problem, order.van, @stops) }
 
-  Order { van, stations, counts } = order
-  if edit lending is some(view) {
-    // Given counts have no use for the outlook, but they pay for it like any others. Sparing them
-    // that would change the plan that a seed gives.
-    capacity = problem.vans[van].capacity
-    view.survey(stations, goals, leeways, capacity)
-    @drive(problem, van, stations, edit leeways, (here, left) => {
-      if here.is_after_stop {
-        view.revise(here.at - 1, stations, goals, left, capacity, edit meter)
-      }
-
-      goal = goals[here.station]
-      own = left[here.station]
-      usual =
-        view.needs_after(here.at).bend(goal.excess(own), goal.outside(own), here.load, capacity)
-      order.wish_at(here.at, usual, here.load, problem, goals, left)
-    })
-  } else if counts is :usual {
-    // This is the commonest case, so it gets a copy of the loop with no tests for the others.
-    @drive(problem, van, stations, edit leeways, (here, left) => left[here.station].net())
-  } else {
-    @drive(problem, van, stations, edit leeways, (here, left) => {
-      order.wish_at(here.at, left[here.station].net(), here.load, problem, goals, left)
-    })
-  }
-}
-
-// A van comes to the station at position `at` in its order.
-data Arrival {
-  at: Size,
-  station: Size,
-  load: Bikes,
-  is_after_stop: Bool,  // Whether it moved any bikes at the position before.
-}
-
-// Visits the stations in turn, and at each does as much of `wish` as the van can. A station where
-// that's nothing is left out. Returns whether the tour fits the shift. A wish has to be within the
-// station's leeway.
-inline fn Tour.drive(
-  edit self,
-  problem: Problem,
-  van_number: Size,
-  stations: [Size],
-  edit leeways: [Leeway],
-  wish: fn(Arrival, [Leeway]) -> Change,
-) -> Bool {
-  van = problem.vans[van_number]
-  @stops.clear()
+  van = problem.vans[order.van]
+  stations = order.stations
+  var now = @set_out(van)
   if stations.size > max_stops { return false }
 
-  Van { capacity, shift, .. } = van
-  var load = van.load, place = van.base, moved: Size = 0, driving = 0, is_after_stop = false
-  for at, station in stations {
-    // The leeways have lost just what the stops so far have moved.
-    invariant is_taken_off(leeways, old leeways, @stops)
-    invariant moves_bikes(problem.stations, @stops) and fits_van(van, @stops)
-    invariant @stops.size <= at and moved <= at * (1 << 32) and 0 <= driving <= van.shift
-    invariant load == van.load + @stops.sum(stop => stop.change)
-    invariant rules.has_reached(problem, van.base, @stops, place, driving)
+  // This is the commonest case, so it has a loop with no tests for the others.
+  if lending is none and order.counts is :usual {
+    for at, station in stations {
+      invariant is_taken_off(leeways, old leeways, @stops)
+      invariant @has_come_to(now, problem, van)
+      invariant @stops.size <= at and now.moved <= at * (1 << 32)
 
-    wished = wish(Arrival { at, station, load, is_after_stop }, leeways)
-    change = best_change(wished, load, capacity)
-    is_after_stop = change != 0
-    if change == 0 { continue }
-    driving += problem.travel.between(place, station) else return false
-    if driving > shift { return false }
-    place = station
-    load += change
-    moved += change.abs()
-    leeways[station].use_up(change)
-    proof rules.one_more_stop(problem, van.base, @stops, Stop { station, change })
-    @stops.push(Stop { station, change })
+      wish = leeways[station].net()
+      if @call_at(station, wish, edit now, problem, van, edit leeways) is :out_of_reach {
+        return false
+      }
+    }
+
+    return @come_home(now, problem, van)
   }
 
-  driving += problem.travel.between(place, van.base) else return false
+  // Given counts have no use for the outlook, but they pay for it like any others. Sparing them
+  // that would change the plan that a seed gives.
+  if edit lending is some(view) { view.survey(stations, goals, leeways, van.capacity) }
+  for at, station in stations {
+    invariant is_taken_off(leeways, old leeways, @stops)
+    invariant @has_come_to(now, problem, van)
+    invariant @stops.size <= at and now.moved <= at * (1 << 32)
+
+    (goal, left) = (goals[station], leeways[station])
+    usual = if lending is some(view) {
+      view.needs_after(at).bend(goal.excess(left), goal.outside(left), now.load, now.capacity)
+    } else {
+      left.net()
+    }
+
+    wish = left.limit(order.wish_at(at, usual, now.load, problem, goals, leeways))
+    match @call_at(station, wish, edit now, problem, van, edit leeways) {
+      :stopped => if edit lending is some(view) {
+        view.revise(at, stations, goals, leeways, van.capacity, edit meter)
+      }
+      :nothing_to_do => {}
+      :out_of_reach => return false
+    }
+  }
+
+  @come_home(now, problem, van)
+}
+
+// How far a van has got with its tour. It has the van's limits too, which keeps them in registers.
+type Progress {
+  capacity: Bikes,
+  shift: Minutes,
+  place: Size,
+  load: Bikes,
+  driving: Minutes = 0,
+  moved: Size = 0,
+} where load <= capacity
+
+// The tour's stops so far bring the van to `now`.
+spec fn Tour.has_come_to(self, now: Progress, problem: Problem, van: Van) -> Bool {
+  now.capacity == van.capacity
+    and now.shift == van.shift
+    and moves_bikes(problem.stations, @stops)
+    and fits_van(van, @stops)
+    and now.load == van.load + @stops.sum(stop => stop.change)
+    and rules.has_reached(problem, van.base, @stops, now.place, now.driving)
+}
+
+// Empties the tour, which is then made by `call_at` for each station, and `come_home`.
+fn Tour.set_out(edit self, van: Van) -> Progress {
+  @stops.clear()
+  Progress { capacity: van.capacity, shift: van.shift, place: van.base, load: van.load }
+}
+
+type Call = stopped | nothing_to_do | out_of_reach
+
+// Makes as much of the pick or drop as the van can, and takes it off `leeways`, which must allow
+// it.
+inline fn Tour.call_at(
+  edit self,
+  station: Size,
+  wish: Change,
+  edit now: Progress,
+  problem: Problem,
+  van: Van,
+  edit leeways: [Leeway],
+) -> Call {
+  proved require @has_come_to(now, problem, van) and station < problem.stations.size
+
+  claim @has_come_to(now, problem, van)
+
+  change = best_change(wish, now.load, now.capacity)
+  if change == 0 { return :nothing_to_do }
+  driving = now.driving + (problem.travel.between(now.place, station) else return :out_of_reach)
+  if driving > now.shift { return :out_of_reach }
+  now.place = station
+  now.load += change
+  now.driving = driving
+  now.moved += change.abs()
+  leeways[station].use_up(change)
+  proof rules.one_more_stop(problem, van.base, @stops, Stop { station, change })
+  @stops.push(Stop { station, change })
+  :stopped
+}
+
+// Returns whether the van is back at its base within its shift.
+inline fn Tour.come_home(edit self, now: Progress, problem: Problem, van: Van) -> Bool {
+  driving = now.driving + (problem.travel.between(now.place, van.base) else return false)
   lifting = handling.total_minutes(@stops, problem.handling_seconds)
-  if lifting > shift - driving - @stops.size * problem.stop_minutes { return false }
-  @moved = moved
+  if lifting > van.shift - driving - @stops.size * problem.stop_minutes { return false }
+  @moved = now.moved
   @driving = driving
   true
 }
@@ -228,18 +262,30 @@ pub fn Tour.cut_back(
   var jobs = List<Job>()
   for at, stop in reverse @stops {
     invariant is_taken_off(old leeways, leeways, @stops[at..]) and jobs.size == @stops.size - at
+    invariant every job in jobs { job.station < leeways.size }
 
     leeways[stop.station].give_back(stop.change)
-    jobs.push(Job(stop.change, goals[stop.station], leeways[stop.station]))
+    jobs.push(Job(stop, goals[stop.station], leeways[stop.station]))
   }
 
   jobs.reverse()
   meter.count_cut_back(jobs.size)
   cutback.save(edit jobs, overtime, van, seconds, edit rng, edit meter)
-  stations = @stops.map(stop => stop.station)
-  @drive(problem, van_number, stations, edit leeways, (here, left) => {
-    left[here.station].limit(jobs[here.at].change)
-  })
+
+  spec released = leeways
+  var now = @set_out(van)
+  for at, job in jobs {
+    invariant is_taken_off(leeways, released, @stops)
+    invariant @has_come_to(now, problem, van)
+    invariant @stops.size <= at and now.moved <= at * (1 << 32)
+
+    wish = leeways[job.station].limit(job.change)
+    if @call_at(job.station, wish, edit now, problem, van, edit leeways) is :out_of_reach {
+      return false
+    }
+  }
+
+  @come_home(now, problem, van)
 }
 
 // What the driving and the stops themselves leave of the shift.

@@ -36,27 +36,25 @@ pub inline fn Order.wish_at(
   problem: Problem,
   goals: [Goal],
   leeways: [Leeway],
-) -> Change {
+) -> Int {
   proved require @van < problem.vans.size and load <= problem.vans[@van].capacity
   proved require at < @stations.size and goals.size == leeways.size
   proved require every station in @stations { station < leeways.size }
 
   claim never panics
-  claim leeways[@stations[at]].allows(result)
 
-  station = @stations[at]
-  left = leeways[station]
   match @counts {
-    :usual => left.limit(usual)
-    :given(changes) => left.limit(changes.get(at) else usual)
+    :usual => usual
+    :given(changes) => changes.get(at) else usual
     :adjusted(sharing, haste) => {
+      station = @stations[at]
       capacity = problem.vans[@van].capacity
       wish = if sharing is some(share) and share.is_at(at, station) {
         ahead = @stations[at + 1..]
         until_back = ahead[..ahead.find(station) else ahead.size]
         share.change(load, capacity, until_back, goals, leeways)
       } else {
-        left.limit(usual)
+        leeways[station].limit(usual)
       }
 
       if haste is some(hurry) and hurry.is_at(at) {
