@@ -3,7 +3,7 @@
 # runs in an empty folder.
 set -e
 
-. "$(dirname "$0")/cities.sh"
+. "$(dirname "$0")/helpers.sh"
 
 # Prints a problem with a handling line added.
 handled() {
@@ -21,10 +21,8 @@ for problem in plain ranged; do
 
   # At 45 seconds a bike, that plan overruns the shifts. The search then beats the first draft.
   handled $problem 45 > timed
-  code=0
-  "$PROGRAM" replay timed before 2> complaint || code=$?
-  [ "$code" -eq 1 ]
-  grep -q 'is back at minute' complaint
+  expect_exit 1 "$PROGRAM" replay timed before
+  expect_text err 'is back at minute'
   plan_and_check timed --effort 0
   draft_left=$left
   plan_and_check timed --effort 20
@@ -72,7 +70,5 @@ awk -v most=$most 'BEGIN {
   print "route Giant"
   for (i = 0; i < 50; i++) print "pick " most " Full\ndrop " most " Full"
 }' > to-and-fro
-code=0
-"$PROGRAM" check slowest to-and-fro 2> complaint || code=$?
-[ "$code" -eq 1 ]
-grep -q 'Giant is back at minute 30744573441866028400, but' complaint
+expect_exit 1 "$PROGRAM" check slowest to-and-fro
+expect_text err 'Giant is back at minute 30744573441866028400, but'

@@ -2,7 +2,7 @@
 # Times the built program, $PROGRAM, with ranges and without. It runs in an empty folder.
 set -e
 
-. "$(dirname "$0")/cities.sh"
+. "$(dirname "$0")/helpers.sh"
 
 # Prints the milliseconds of processor time that planning takes. Unlike the time on the clock, that
 # hardly depends on what else the machine is doing.

@@ -2,7 +2,7 @@
 # Plans and checks cities with ranges, using the built program, $PROGRAM. It runs in an empty folder.
 set -e
 
-. "$(dirname "$0")/cities.sh"
+. "$(dirname "$0")/helpers.sh"
 
 # A city of 400 stations is short of bikes. Without ranges dozens are left empty, and with them none
 # is left empty or full. That holds even on roads so slow that the shifts can't serve the targets too.
@@ -20,11 +20,10 @@ grep -q '^out of range: .* 0 after' verdict
 
 # In a city of 2,000 stations, the ranges are met at no cost to the targets.
 city 40 50 40 streets > grid
-no_room_for=$(awk '/^station/ { n += $6 - $8 } /^van/ { n -= $4 - $6 } END { print n }' grid)
 echo 'keep bikes 2 docks 2' >> grid
 plan_and_check grid --effort 20
 grep -q '^out of range: .* 0 after' verdict
-[ "$left" -eq "$no_room_for" ]
+[ "$left" -eq "$(no_room_for grid)" ]
 
 # One van has just the time to meet every target of a city that's half full and half empty. Asking
 # for ranges too doesn't change that.

@@ -1,4 +1,20 @@
-# Helpers for the scripts that plan large problems.
+# Helpers that the scripts here share. This file isn't a test, so it has no #! line.
+
+# Runs a command, saves what it prints in the files out and err, and checks its exit code.
+expect_exit() {
+  expected_code=$1
+  shift
+  code=0
+  "$@" > out 2> err || code=$?
+  if [ "$code" != "$expected_code" ]; then
+    echo "$*: expected exit code $expected_code, but got $code: $(cat err)"
+    exit 1
+  fi
+}
+
+expect_text() {
+  grep -qF -- "$2" "$1" || { echo "expected '$2' in $1, but got: $(cat "$1")"; exit 1; }
+}
 
 # Prints a problem with ROWS x COLUMNS stations and VANS vans. With `all`, it gives a time for every
 # pair of stations, and otherwise only for the streets of the grid.
@@ -52,6 +68,12 @@ even_grid() {
       if (i >= side) print "road S" i, "S" i - side, 1
     }
   }'
+}
+
+# Prints the bikes that a `city` has over its targets, beyond those that its vans have room for. No
+# plan can leave fewer off target.
+no_room_for() {
+  awk '/^station/ { n += $6 - $8 } /^van/ { n -= $4 - $6 } END { print n }' "$1"
 }
 
 without_ranges() {

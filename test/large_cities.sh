@@ -2,16 +2,15 @@
 # Plans and checks large problems with the built program, $PROGRAM. It runs in an empty folder.
 set -e
 
-. "$(dirname "$0")/cities.sh"
+. "$(dirname "$0")/helpers.sh"
 
 # In a city of 2,000 stations, all that's left is the surplus that the vans have no room for. That
 # takes much less driving than the first draft does.
 city 40 50 40 streets > grid
-no_room_for=$(awk '/^station/ { n += $6 - $8 } /^van/ { n -= $4 - $6 } END { print n }' grid)
 plan_and_check grid --effort 0
 draft_driving=$driving
 plan_and_check grid --effort 20
-[ "$left" -eq "$no_room_for" ]
+[ "$left" -eq "$(no_room_for grid)" ]
 [ $((driving * 100)) -le $((draft_driving * 80)) ]
 
 # A full table of times has half a million lines. Five vans can't finish, but beat the first draft.
@@ -45,7 +44,5 @@ awk -v most=$most 'BEGIN {
   print "van V capacity 1 load 0 shift 10 base S0"
 }' > line
 awk 'BEGIN { print "route V"; for (i = 0; i < 300000; i++) print "pick 0 S3999\npick 0 S0" }' > to-and-fro
-code=0
-"$PROGRAM" check line to-and-fro 2> complaint || code=$?
-[ "$code" -eq 1 ]
-grep -q 'V is back at minute 10305344527623000000, but' complaint
+expect_exit 1 "$PROGRAM" check line to-and-fro
+expect_text err 'V is back at minute 10305344527623000000, but'

@@ -1,6 +1,7 @@
 #!/bin/sh
-# Plans drawn towns that have several districts, using the built program, $PROGRAM. It runs in an
-# empty folder.
+# Plans many drawn towns that have several districts, using the built program, $PROGRAM. Their best
+# plans aren't known, so each has to do as well as a plan for any one district. districts_by_hand.sh
+# has the towns whose answers are known. It runs in an empty folder.
 set -e
 
 # Prints town number N. District 0 is around the yard, and one to three others are far from it, each
