@@ -1,54 +1,44 @@
 # rebalance
 
-Plans van routes that bring bike-share docking stations close to their targets with little driving.
-Given [ranges](#ranges), it first keeps stations from ending empty or full. Each plan comes with a
-stop-by-stop ledger, and a separate command replays any plan, including one that you've edited by
-hand.
+Shared bikes pile up at some docking stations and run out at others. `rebalance` plans the routes of
+the vans that even them out. You tell it about the stations, the roads and the vans, and it finds
+pickups and drops that bring the stations close to their targets with little driving. Each plan
+comes with a stop-by-stop ledger, and a separate command checks any plan, including one that you've
+edited by hand.
 
-Build it with `stet release -o out/rebalance`, and then:
+## A first plan
+This problem is in [examples/harbor.txt](examples/harbor.txt). Each station has a stock of bikes and
+a target, and each van has to be back at its base when its shift ends. All times are in minutes.
 
-    out/rebalance plan examples/harbor.txt > /tmp/plan.txt
-    out/rebalance check examples/harbor.txt /tmp/plan.txt
+    # After the morning rush, the bikes have rolled downhill.
+    depot Garage
 
-| Command | What it does |
-|-|-|
-| `plan PROBLEM` | Prints routes, their ledger, and the stations that are left unbalanced |
-| `check PROBLEM PLAN` | Replays the routes. If the plan has a ledger, it has to match the replay |
-| `replay PROBLEM PLAN` | Replays the routes, and prints the plan again with a new ledger |
+    station Harbor   capacity 24  stock 22  target 10
+    station Market   capacity 16  stock 14  target 8
+    station Hilltop  capacity 20  stock 0   target 14
+    station College  capacity 15  stock 3   target 9
+    station Airfield capacity 10  stock 1   target 4
 
-PLAN may be `-`, for standard input. The exit code is 0 for a good plan, even if targets or ranges
-are missed, 1 if a plan breaks a rule or its ledger is wrong, 2 for input that can't be read, and 3
-if the output couldn't be written. A closed pipe, as after `| head`, ends it quietly with 141. Both
-files are UTF-8 text, whose lines may end in LF, CR LF or CR.
+    van Red   capacity 10  load 0  shift 45  base Garage
+    van Blue  capacity 8   load 2  shift 40  base Garage
 
-## The problem file
-Lines may come in any order. A name is one word, and a word that begins with `#` starts a comment.
-Numbers are whole, from 0 to 4,294,967,295. [examples/harbor.txt](examples/harbor.txt) is a whole file.
+    stop 3  # minutes at each stop
 
-| Line | Meaning |
-|-|-|
-| `station Harbor capacity 24 stock 22 target 10` | A docking station |
-| `depot Garage` | A place with no docks |
-| `van Red capacity 10 load 0 shift 45 base Garage` | It leaves its base, a depot or a station, at minute 0, and has to be back by minute 45 |
-| `road Garage Harbor 4` | The minutes between two places, both ways |
-| `oneway Hilltop Harbor 7` | The minutes from the first place to the second |
-| `stop 3` | The minutes that each stop takes, apart from handling. It's 0 if you leave this out |
-| `handling 30 seconds` | The [time for each bike](#handling-time) that's picked or dropped. It's 0 if you leave this out |
-| `range Harbor 4 to 20` | Harbor should end with 4 to 20 bikes, inclusive. It's optional |
-| `keep bikes 3 docks 2` | Each station with no `range` line should end with at least 3 bikes and 2 free docks. It's optional |
+    road Garage  Harbor   4
+    road Garage  Market   5
+    road Harbor  Market   3
+    road Market  College  6
+    road College Hilltop  4
+    road Garage  Airfield 25
+    oneway Harbor  Hilltop 11
+    oneway Hilltop Harbor  7
 
-A time that you give is used as it is. For any other pair of places, a van takes the quickest chain
-of the roads that you gave.
+Build the program and plan the day, from the top of this folder:
 
-A problem needs at least one `station` line, though it may have no vans, no roads or nothing to
-move. Without one, all three commands refuse it before they look at any plan file. They print
-nothing on standard output, exit with 2, and write this on standard error, unless there's a mistake
-on one of the lines to report instead:
+    stet build -o out/rebalance
+    out/rebalance plan examples/harbor.txt
 
-    rebalance: FILE:1: the problem has no stations
-
-## The plan file
-This is the example's plan. Hilltop is served by both vans, and Airfield is too far for either.
+It prints each van's route, then the ledger, and then what's left undone:
 
     route Red
       pick 10 Harbor
@@ -80,12 +70,98 @@ This is the example's plan. Hilltop is served by both vans, and Airfield is too 
     off target:   41 bikes before, 5 after
     driving:      52 min
 
-Bikes change hands in the minute that a van arrives. Vans that arrive in the same minute take turns,
-in the order that the problem file lists them.
+The vans leave 5 bikes off target, where there were 41. Both of them serve Hilltop, and Airfield is
+too far for either. To check a plan, save it and give it back with its problem:
 
-To edit a plan, change the routes above `ledger`. A van that's left out stays at its base. Then
-`replay` writes the new ledger, or says which line breaks which rule. Save its output under a new
-name, since `>` empties a file before it's read.
+    out/rebalance plan examples/harbor.txt > /tmp/plan.txt
+    out/rebalance check examples/harbor.txt /tmp/plan.txt
+
+The answer begins `The plan keeps every rule. Its ledger is right.`
+
+## What's proved, and what's tested
+The compiler proves these for any input, as long as memory lasts:
+- **The replay is right.** All three commands replay the routes stop by stop. The replay never
+  crashes, and passes routes if, and only if, each van can be back within its shift, and every van
+  and station holds between zero bikes and its capacity after every stop, at the ledger's minutes.
+  No bike appears or vanishes.
+- **The printed plan is true.** Its stops, minutes, counts and totals are right, and it names just
+  the stations that end off target or out of range. It reads back as the same routes, and passes
+  `check`. When `plan` or `replay` succeeds, that plan is all that it has printed.
+- **The verdicts are right.** `replay` passes a plan file if, and only if, it's well formed and its
+  routes pass the replay. `check` does the same, but any ledger has to be right too, word for word.
+- **The planner's routes are safe.** Once a problem is read, the planner finishes without crashing,
+  and its routes pass the replay. However early or late each van makes its stops, they keep within
+  capacity and to the [limits on lending](#ranges), though a late van may overrun its shift.
+- **Ranges never make a plan worse,** by the [five aims](#the-search), than the same effort and seed
+  give for the problem without them.
+- **A problem that's accepted is read as written,** with the right time between any two places. One
+  with no stations is refused, and then no plan is read or printed.
+- **The planner is given your effort and seed,** or else 100 and 1.
+
+These are only tested:
+- **How good a plan is, and how long it takes.** Routes with no stops would meet every proof. Small
+  towns are compared with an exhaustive search on all five aims, large cities with the greedy
+  routes, and towns of several districts with a plan for each district.
+- **That the planner uses its effort and seed,** and that a seed repeats its plan.
+- **That a good problem file is accepted, and a bad one refused.**
+- **That deleting the `keep` and `range` lines changes nothing else in a problem,** and that
+  `handling 0 seconds` gives the same plan as no `handling` line.
+- **The command line, the exit codes and the messages,** along with getting a file's text, lining up
+  the columns, and what `check` prints about a plan that passes.
+- **That nothing crashes outside the planner and the replay.**
+- **That the proofs mean what this page says.** On small towns, the whole tool is compared with an
+  auditor that shares no code with the program or its proofs.
+
+## The commands
+| Command | What it does |
+|-|-|
+| `plan PROBLEM` | Prints routes, their ledger, and the stations that are left unbalanced |
+| `check PROBLEM PLAN` | Replays the routes. If the plan has a ledger, it has to match the replay |
+| `replay PROBLEM PLAN` | Replays the routes, and prints the plan again with a new ledger |
+
+PLAN may be `-`, for standard input. The exit code is 0 for a good plan, even if targets or ranges
+are missed, 1 if a plan breaks a rule or its ledger is wrong, 2 for input that can't be read, and 3
+if the output couldn't be written. A closed pipe, as after `| head`, ends it quietly with 141. Both
+files are UTF-8 text, whose lines may end in LF, CR LF or CR.
+
+## The problem file
+Lines may come in any order. A name is one word, and a word that begins with `#` starts a comment.
+Numbers are whole, from 0 to 4,294,967,295.
+
+| Line | Meaning |
+|-|-|
+| `station Harbor capacity 24 stock 22 target 10` | A docking station |
+| `depot Garage` | A place with no docks |
+| `van Red capacity 10 load 0 shift 45 base Garage` | It leaves its base, a depot or a station, at minute 0, and has to be back by minute 45 |
+| `road Garage Harbor 4` | The minutes between two places, both ways |
+| `oneway Hilltop Harbor 7` | The minutes from the first place to the second |
+| `stop 3` | The minutes that each stop takes, apart from handling. It's 0 if you leave this out |
+| `handling 30 seconds` | The [time for each bike](#handling-time) that's picked or dropped. It's 0 if you leave this out |
+| `range Harbor 4 to 20` | Harbor should end with 4 to 20 bikes, inclusive. It's optional |
+| `keep bikes 3 docks 2` | Each station with no `range` line should end with at least 3 bikes and 2 free docks. It's optional |
+
+A time that you give is used as it is. For any other pair of places, a van takes the quickest chain
+of the roads that you gave.
+
+A problem needs at least one `station` line, though it may have no vans, no roads or nothing to
+move. Without one, all three commands refuse it before they look at any plan file. They print
+nothing on standard output, exit with 2, and write this on standard error, unless there's a mistake
+on one of the lines to report instead:
+
+    rebalance: FILE:1: the problem has no stations
+
+## The plan file
+A plan is laid out as [above](#a-first-plan). It has a `route VAN` line for each van, followed by
+its stops, which are `pick N STATION` or `drop N STATION`. The ledger comes last, and is optional.
+
+Bikes change hands in the minute that a van arrives. Vans that arrive in the same minute take turns,
+in the order that the problem file lists them. The check takes it that every van keeps to the
+ledger's minutes, so a plan that's edited by hand may pass, and yet not work if a van is late or
+still unloading.
+
+To edit a plan, change the routes above `ledger`. A van may have only one route, and one that's
+left out stays at its base. Then `replay` writes the new ledger, or says which line breaks which
+rule. Save its output under a new name, since `>` empties a file before it's read.
 
     $ sed 's/pick 6 Market/pick 7 Market/' /tmp/plan.txt | out/rebalance replay examples/harbor.txt -
     rebalance: -:7: at minute 5, Blue can't pick 7 at Market: the van has room for 6 bikes
@@ -101,8 +177,10 @@ target 1. A station that neither line covers has no range, and is never outside 
 
 If any station starts outside its range, then each station with a range may lend bikes, or take in
 spare ones, as far as the ends of its range, even if that takes it away from its target or past it.
-Several vans may share a lender, or refill it. A station with no range only ever moves toward its
-target, and so does every station if none starts outside its range.
+Several vans may share a lender, or refill it. Lending has two limits:
+- No pick of the planner's leaves a station below its range, and no drop leaves one above it.
+- A station with no range only ever moves toward its target, and never past it. If no station starts
+  outside its range, that goes for every station.
 
 This is [examples/lending.txt](examples/lending.txt):
 
@@ -197,87 +275,3 @@ If a station starts outside its range, planning takes up to about three times as
 ranges, however long the routes. The exception is where lending makes so much new work that just
 drafting the routes outlasts the search. That takes an effort near 0, or a plan with at least tens
 of thousands of stops.
-
-## What's proved, and what's tested
-The proofs hold for any input, as long as memory lasts. They rule out a crash only where they say
-so.
-
-**Proved of the replay,** the step in all three commands that follows the routes stop by stop:
-- It passes a plan only if, after every stop, every van and every station holds between zero bikes
-  and its capacity, however many vans visit that station.
-- No bike appears or vanishes, at any stop or in the final count.
-- It passes a plan only if every van can drive its route and be back within its shift.
-- Its ledger has each of the plan's stops once, in the order that they happen, with the right
-  minute, load and stock. Each minute counts the handling at all of that van's earlier stops, and so
-  does the minute that it's back.
-- It never refuses a plan that keeps these rules, and never crashes.
-
-That's for vans that keep to the ledger's minutes, with all of a stop's bikes changing hands on
-arrival. A plan that's edited by hand may pass, and yet not work if a van is late or still
-unloading.
-
-**Proved of the planner,** once a problem has been read:
-- It always finishes without crashing, with routes that pass the replay.
-- No pick leaves a station below its range, and no drop leaves one above it.
-- Each stop at a station with no range brings it nearer to its target, and never past it. If no
-  station starts outside its range, that goes for every station.
-- Those two rules and the capacities still hold however early or late each van runs, provided that
-  it makes its own stops in order. A late van may of course overrun its shift.
-- Take away a problem's ranges, plan it, and replay that plan with the ranges back. The plan for the
-  whole problem, with the same effort and seed, is never worse than that one by the five aims. That
-  deleting the `keep` and `range` lines changes nothing else in a problem is only tested.
-
-Routes with no stops would meet all of that. So how much a plan achieves, and that ranges come
-first, is only tested.
-
-**Proved of reading a problem:**
-- If a file is accepted, the problem has just its stations, vans, roads, time for a stop and time
-  for each bike. Each station has the range from its `range` line, or else from `keep`, or else
-  none.
-- The time between two places is the one that the file gives, or else that of the quickest chain of
-  its roads. It's missing only if there's no such chain.
-- A file with no `station` line is refused, so no command succeeds on one.
-- Once a problem is refused, no plan file is read, and nothing is printed on standard output.
-
-**Proved of the search's options,** once the command line has been read:
-- `plan` gives the planner just the effort and the seed in its options, whose defaults are 100 and 1.
-
-**Proved of printing and checking a plan:**
-- A printed plan has the right routes, counts, vans' lines and totals, word for word as
-  [src/ledger_format.stet](src/ledger_format.stet) defines them.
-- It has an `unbalanced` line for each station that ends off target, an `outside` line for each that
-  ends outside its range, and no others.
-- A plan file is read if, and only if, it's well formed: it's laid out as [above](#the-plan-file),
-  with the problem's names and at most one route for a van. Each van gets the stops under its name,
-  and no others.
-- `check` passes a well-formed plan if, and only if, its routes keep the rules and any ledger that
-  it has is right, word for word.
-- `replay` passes a well-formed plan if, and only if, its routes keep the rules.
-- A printed plan reads back as the same routes, and passes `check`.
-- Each command works on the text of its files just as it was read.
-- When `plan` or `replay` succeeds, it has printed the plan that it found or replayed, and nothing
-  else. What `check` prints about a plan that passes is only tested.
-
-**Only tested:**
-- That a good problem file is accepted, and one with a bad line refused, as when it gives a time
-  twice.
-- That reading the files, working out the travel times, printing and explaining a refusal don't
-  crash.
-- The command line, getting the files' text, turning a pass or a refusal into an exit code, the
-  messages and their line numbers, and how the columns line up.
-- That the planner makes use of the effort and the seed that it's given.
-- How good the plans are, and that a seed repeats its plan. They're compared with an exhaustive
-  search on small problems, and with the greedy routes on problems of up to 2,000 stations. Towns
-  whose vans have to share one station's bikes or docks have to meet every target.
-- That ranges come first, and that stations lend no more than is needed. Small problems are compared
-  with the exhaustive search on all five aims, and cities of 400 and 2,000 stations have to end with
-  every station in its range.
-- That the planner makes good use of a shift when bikes take time. Small problems are compared with
-  the exhaustive search on all five aims, and a city of 400 stations with the greedy routes.
-- That far districts are served. In towns of several districts, the plan has to leave no more out of
-  range, and then off target, than a plan for any one district.
-- How long planning takes with ranges. It's timed with and without them, for vans from tiny to huge,
-  on long shifts and short.
-- That `handling 0 seconds` gives the same plan as no `handling` line.
-- That the claims mean what this page says. On small towns, the whole tool is compared with an
-  auditor that shares no code with the program or its claims.

@@ -1,7 +1,7 @@
 #!/bin/sh
-# Plans a few towns that were made so that their work is best done far from the yard, using the built
-# program, $PROGRAM. Every seed has to reach the known count. districts_drawn.sh tries many more
-# shapes of town, with one seed each. It runs in an empty folder.
+# Plans a few towns that were made so that their work is best done far from the yard, using the
+# built program, $PROGRAM. Every seed has to reach the known count. districts_drawn.sh tries many
+# more shapes of town, with one seed each. It runs in an empty folder.
 set -e
 
 # Prints a town for a van with this SHIFT. Twelve stations by the yard are each 8 bikes off target.

@@ -4,6 +4,14 @@ set -e
 
 . "$(dirname "$0")/helpers.sh"
 
+# Checks that README.md shows all of this file, as an indented block.
+expect_in_readme() {
+  case $(cat "$(dirname "$0")/../README.md") in
+    *"$(sed 's/^./    &/' "$1")"*) ;;
+    *) echo "README.md doesn't show $1: $(cat "$1")"; exit 1 ;;
+  esac
+}
+
 cat > town <<'END'
 station Hill capacity 9 stock 8 target 3
 station Quay capacity 6 stock 1 target 6
@@ -24,6 +32,8 @@ expect_text err 'edited:2: at minute 0, Red can'"'"'t pick 6 at Hill'
 # These are README.md's examples.
 harbor=$(dirname "$0")/../examples/harbor.txt
 expect_exit 0 "$PROGRAM" plan "$harbor"
+expect_in_readme "$harbor"
+expect_in_readme out
 mv out planned
 expect_exit 0 "$PROGRAM" check "$harbor" planned
 expect_text out 'off target:   41 bikes before, 5 after'
