@@ -216,6 +216,7 @@ fn Crossroads.usable_supply(self, supplied: Position) -> Change? {
   var most: Change = supplied.load - @now.load
   var usable = @part_used(supplied)
   while @problem.handling_seconds > 0 and (most - usable).abs() > 1 {
+    // The answer lies between these two, which are both picks or both drops.
     invariant rules.is_between(usable, 0, most)
     decreases (most - usable).abs()
 
